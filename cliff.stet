@@ -4,7 +4,12 @@
 import ./units { Extent, Hardness, Length }
 
 // One bed of rock.
-pub data Layer { thickness: Extent, hardness: Hardness }
+pub data Layer {
+  thickness: Extent,
+  hardness: Hardness,
+  // How far it can jut out beyond the deepest cut beneath it.
+  max_overhang: Length,
+}
 
 // A horizontal slice of one layer.
 pub data Course {
@@ -16,6 +21,17 @@ pub data Course {
   // How far inland it has retreated.
   face: Int = 0,
 } where base < top
+
+pub type Cause = unsupported
+
+// A piece of one course that broke away.
+pub data Fall {
+  // The course's position, counting from the lowest.
+  course: Size,
+  // How far its face went back.
+  depth: Int,
+  cause: Cause,
+}
 
 pub type Cliff { pub readonly layers: List<Layer>, pub readonly courses: List<Course> }
   claim every course in @courses { course.layer < @layers.size }
@@ -63,4 +79,54 @@ pub fn Cliff.undercut(edit self, waves: Length, reach: Int) {
     strength = waves - gentle_waves - (course.face - front) / 4
     if strength > 0 { course.face += strength / @layers[course.layer].hardness }
   }
+}
+
+// Whether the rock at `face` in course `index` has nothing directly under it, and juts out further
+// than `max_overhang` beyond one of the courses beneath.
+pub spec fn lacks_support(courses: [Course], index: Int, face: Int, max_overhang: Int) -> Bool {
+  0 < index <= courses.size
+    and face < courses[index - 1].face
+    and any below in 0..index { courses[below].face - face > max_overhang }
+}
+
+// Breaks each course that has lost its support back to the one beneath it. It works upward, so one
+// fall can bring down all that's above.
+pub fn Cliff.collapse(edit self) -> List<Fall> {
+  claim @layers == old @layers and @courses.size == old @courses.size
+  claim every i, was in old @courses {
+    if lacks_support(@courses, i, was.face, @layers[was.layer].max_overhang) {
+      @courses[i] == Course { ..was, face: @courses[i - 1].face }
+    } else {
+      @courses[i] == was
+    }
+  }
+
+  var falls = List<Fall>()
+  if @courses.is_empty() { return falls }
+
+  var deepest = @courses[0].face
+  for index in 1..@courses.size {
+    invariant @courses.size == old @courses.size
+    invariant every i in 0..index { @courses[i].face <= deepest }
+    invariant any i in 0..index { @courses[i].face == deepest }
+    invariant every i in index..@courses.size { @courses[i] == (old @courses)[i] }
+    invariant every i, was in (old @courses)[..index] {
+      if lacks_support(@courses, i, was.face, @layers[was.layer].max_overhang) {
+        @courses[i] == Course { ..was, face: @courses[i - 1].face }
+      } else {
+        @courses[i] == was
+      }
+    }
+
+    beneath = @courses[index - 1].face
+    edit course = @courses[index]
+    if course.face < beneath and deepest - course.face > @layers[course.layer].max_overhang {
+      falls.push(Fall { course: index, depth: beneath - course.face, cause: :unsupported })
+      course.face = beneath
+    }
+
+    deepest = max(deepest, course.face)
+  }
+
+  falls
 }

@@ -1,5 +1,5 @@
-const limestone = Layer { thickness: 500, hardness: 30 }
-const clay = Layer { thickness: 500, hardness: 5 }
+const limestone = Layer { thickness: 500, hardness: 30, max_overhang: 1000 }
+const clay = Layer { thickness: 500, hardness: 5, max_overhang: 200 }
 
 fn Cliff.faces(self) -> List<Int> { @courses.map(course => course.face) }
 
@@ -26,4 +26,40 @@ test "the back of a notch is sheltered" {
   cliff.undercut(2500, 250)
   cliff.undercut(2500, 250)
   expect cliff.faces() == [400 + 380, 0]
+}
+
+// Makes a cliff with one course for each layer, whose face is as given.
+fn carved(courses: [(Layer, Int)]) -> Cliff {
+  var cliff = Cliff.new(courses.map(((layer, _)) => Layer { ..layer, thickness: 250 }))
+  for index, (_, face) in courses { cliff.courses[index].face = face }
+  cliff
+}
+
+test "an overhang stands at its limit, and breaks right back when it's past it" {
+  var at_limit = carved([(clay, 1000), (limestone, 0)])
+  expect at_limit.collapse() == [] and at_limit.faces() == [1000, 0]
+
+  var past_limit = carved([(clay, 1001), (limestone, 0)])
+  expect past_limit.collapse() == [Fall { course: 1, depth: 1001, cause: :unsupported }]
+  expect past_limit.faces() == [1001, 1001]
+}
+
+test "a strong ledge holds up the weak rock on it, until it falls itself" {
+  var held = carved([(clay, 900), (limestone, 0), (clay, 0)])
+  expect held.collapse() == []
+
+  var dropped = carved([(clay, 1100), (limestone, 0), (clay, 0)])
+  expect dropped.collapse().map(fall => fall.course) == [1, 2]
+}
+
+test "strong rock is left jutting over weak rock that falls" {
+  var cliff = carved([(clay, 300), (clay, 0), (limestone, 0)])
+  _ = cliff.collapse()
+  expect cliff.faces() == [300, 300, 0]
+}
+
+test "small steps can't add up to an overhang that's past the limit" {
+  var cliff = carved([(clay, 450), (clay, 300), (clay, 150), (clay, 0)])
+  _ = cliff.collapse()
+  expect cliff.faces() == [450, 300, 300, 300]
 }
