@@ -9,6 +9,8 @@ pub data Layer {
   hardness: Hardness,
   // How far it can jut out beyond the deepest cut beneath it.
   max_overhang: Length,
+  // How many millimetres of rain it can hold without slumping. Rock that never slumps has none.
+  wetness_limit: Length?,
 }
 
 // A horizontal slice of one layer.
@@ -20,9 +22,11 @@ pub data Course {
   top: Int,
   // How far inland it has retreated.
   face: Int = 0,
+  // The millimetres of rain that it's holding.
+  wetness: Int = 0,
 } where base < top
 
-pub type Cause = unsupported
+pub type Cause = unsupported | soaked
 
 // A piece of one course that broke away.
 pub data Fall {
@@ -40,6 +44,9 @@ const max_course_height = 250
 
 // Waves lower than this only wet the rock.
 const gentle_waves = 500
+
+// How far in the rain soaks, and so how much comes away in a slump.
+const slump_depth = 300
 
 // Builds a sheer cliff from its layers, lowest first.
 pub fn Cliff.new(layers: [Layer]) -> Cliff {
@@ -79,6 +86,35 @@ pub fn Cliff.undercut(edit self, waves: Length, reach: Int) {
     strength = waves - gentle_waves - (course.face - front) / 4
     if strength > 0 { course.face += strength / @layers[course.layer].hardness }
   }
+}
+
+// Whether `rain` and `drying` take a course past its layer's wetness limit.
+pub spec fn is_soaked(course: Course, layer: Layer, rain: Int, drying: Int) -> Bool {
+  layer.wetness_limit is some(limit) and course.wetness + rain - drying > limit
+}
+
+// Wets and dries the face. A course that's too wet slumps, which leaves dry rock showing.
+pub fn Cliff.soak(edit self, rain: Length, drying: Length) -> List<Fall> {
+  claim @layers == old @layers and @courses.size == old @courses.size
+  claim every i, was in old @courses {
+    if is_soaked(was, @layers[was.layer], rain, drying) {
+      @courses[i] == Course { ..was, face: was.face + slump_depth, wetness: 0 }
+    } else {
+      @courses[i] == Course { ..was, wetness: max(was.wetness + rain - drying, 0) }
+    }
+  }
+
+  var falls = List<Fall>()
+  for index, edit course in @courses {
+    course.wetness = max(course.wetness + rain - drying, 0)
+    if @layers[course.layer].wetness_limit is some(limit) and course.wetness > limit {
+      falls.push(Fall { course: index, depth: slump_depth, cause: :soaked })
+      course.face += slump_depth
+      course.wetness = 0
+    }
+  }
+
+  falls
 }
 
 // Whether the rock at `face` in course `index` has nothing directly under it, and juts out further

@@ -1,5 +1,5 @@
-const limestone = Layer { thickness: 500, hardness: 30, max_overhang: 1000 }
-const clay = Layer { thickness: 500, hardness: 5, max_overhang: 200 }
+const limestone = Layer { thickness: 500, hardness: 30, max_overhang: 1000, wetness_limit: none }
+const clay = Layer { thickness: 500, hardness: 5, max_overhang: 200, wetness_limit: 40 }
 
 fn Cliff.faces(self) -> List<Int> { @courses.map(course => course.face) }
 
@@ -62,4 +62,20 @@ test "small steps can't add up to an overhang that's past the limit" {
   var cliff = carved([(clay, 450), (clay, 300), (clay, 150), (clay, 0)])
   _ = cliff.collapse()
   expect cliff.faces() == [450, 300, 300, 300]
+}
+
+test "clay stands at its wetness limit, and slumps past it" {
+  var cliff = carved([(limestone, 0), (clay, 0)])
+  expect cliff.soak(25, 0) == [] and cliff.soak(15, 0) == []
+  expect cliff.soak(1, 0) == [Fall { course: 1, depth: 300, cause: :soaked }]
+  expect cliff.faces() == [0, 300]
+
+  // The fresh face starts dry.
+  expect cliff.soak(40, 0) == []
+}
+
+test "dry spells let clay take more rain, but a drought can't be saved up" {
+  var cliff = carved([(clay, 0)])
+  for _ in 0..10 { expect cliff.soak(40, 0) == [] and cliff.soak(0, 1000) == [] }
+  expect cliff.soak(41, 0).size == 1
 }
