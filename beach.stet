@@ -1,0 +1,90 @@
+// The beach is a row of strips, from the sea to the cliff. Each has bedrock, then debris, then
+// sand.
+
+import ./units { Extent, Length }
+
+// The beach that a shore starts with.
+pub data Slope {
+  // From the cliff to the seaward end. It's rounded up to whole metres.
+  width: Extent,
+  // How far the bedrock at the seaward end is below the base of the cliff.
+  drop: Length,
+  // The depth of the sand, which is also what calm weather builds it back up to.
+  sand: Length,
+}
+
+// The size of a fragment of rock, from lightest to heaviest.
+pub type Grade = mud | pebbles | cobbles | boulders
+
+// An amount of rock or sand, in square millimetres of the cross-section.
+pub type Area = Int where 0 <= it
+
+export const strip_width = 1000
+
+// The greatest step between two strips that falling debris will rest on.
+const steepest_step = 600
+
+pub data Strip {
+  bedrock: Int,
+  // The amount of each grade.
+  debris: [Area; 4] = [0; 4],
+  sand: Area = 0,
+}
+
+spec fn Strip.sediment(self) -> Int { @debris[0] + @debris[1] + @debris[2] + @debris[3] + @sand }
+
+pub fn Strip.surface(self) -> Int { @bedrock + (@debris.sum() + @sand) / strip_width }
+
+pub type Beach {
+  // The distance of the seaward end.
+  pub readonly start: Int,
+  pub readonly strips: List<Strip>,
+} where not strips.is_empty()
+
+// Where a load of debris came to rest: the seaward edge of its strip, and its own middle's height.
+pub data Landing { distance: Int, height: Int }
+
+pub fn Beach.new(slope: Slope) -> Beach {
+  count = slope.width.ceil_div(strip_width)
+  strips = List.filled_by(count, index => Strip {
+    bedrock: -(slope.drop * (count - index) / count),
+    sand: slope.sand * strip_width,
+  })
+
+  Beach { start: -count * strip_width, strips }
+}
+
+// Returns all the debris and sand that there is.
+pub spec fn Beach.sediment(self) -> Int { @strips.sum(strip => strip.sediment()) }
+
+// Returns the distance of the landward end.
+pub fn Beach.end(self) -> Int { @start + @strips.size * strip_width }
+
+// Returns the height of the beach where it meets the cliff.
+pub fn Beach.foot(self) -> Int { @strips[@strips.size - 1].surface() }
+
+// Follows a cliff that has retreated to `front`, over the level platform that it leaves.
+pub fn Beach.widen(edit self, front: Int) {
+  claim @sediment() == (old self).sediment()
+
+  while @end() + strip_width <= front { @strips.push(Strip { bedrock: 0 }) }
+}
+
+// Drops debris at the foot of the cliff, from where it rolls down any heap that's too steep.
+pub fn Beach.receive(edit self, grade: Grade, amount: Area) -> Landing {
+  claim @sediment() == (old self).sediment() + amount
+
+  var index = @strips.size - 1
+  while index > 0 and @strips[index].surface() - @strips[index - 1].surface() > steepest_step {
+    index -= 1
+  }
+
+  edit strip = @strips[index]
+  height = strip.surface() + amount / strip_width / 2
+
+  // Sand that's buried can't be on top any more, so it counts as the finest debris from now on.
+  strip.debris[Int(Grade.mud)] += strip.sand
+  strip.sand = 0
+  strip.debris[Int(grade)] += amount
+  Landing { distance: @start + index * strip_width, height }
+}
