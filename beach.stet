@@ -44,6 +44,24 @@ pub type Beach {
 // Where a load of debris came to rest: the seaward edge of its strip, and its own middle's height.
 pub data Landing { distance: Int, height: Int }
 
+// The height of the waves that arrive at each strip, and of those that get past them all.
+pub data Surf { at_strip: List<Length>, at_cliff: Length }
+
+// One strip of the beach, for drawing.
+pub data Ground {
+  // Its seaward edge. It's `strip_width` wide.
+  distance: Int,
+  // The heights of the solid rock, and of whatever is on top.
+  bedrock: Int,
+  surface: Int,
+  // The depth of each material, rounded down. The sand lies over the rest, which are mixed.
+  sand: Int,
+  mud: Int,
+  pebbles: Int,
+  cobbles: Int,
+  boulders: Int,
+}
+
 pub fn Beach.new(slope: Slope) -> Beach {
   count = slope.width.ceil_div(strip_width)
   strips = List.filled_by(count, index => Strip {
@@ -87,4 +105,34 @@ pub fn Beach.receive(edit self, grade: Grade, amount: Area) -> Landing {
   strip.sand = 0
   strip.debris[Int(grade)] += amount
   Landing { distance: @start + index * strip_width, height }
+}
+
+// Follows waves up the beach. No wave is higher than the water is deep, so a heap of debris takes
+// the force of the sea itself, and shelters what's behind it.
+pub fn Beach.surf(self, waves: Length, reach: Int) -> Surf {
+  claim result.at_strip.size == @strips.size and result.at_cliff <= waves
+
+  var at_strip = List<Length>(), height = waves
+  for strip in @strips {
+    at_strip.push(min(height, max(reach - strip.bedrock, 0)))
+    height = min(height, max(reach - strip.surface(), 0))
+  }
+
+  Surf { at_strip, at_cliff: height }
+}
+
+pub fn Beach.ground(self) -> List<Ground> {
+  List.filled_by(@strips.size, index => {
+    strip = @strips[index]
+    Ground {
+      distance: @start + index * strip_width,
+      bedrock: strip.bedrock,
+      surface: strip.surface(),
+      sand: strip.sand / strip_width,
+      mud: strip.debris[Int(Grade.mud)] / strip_width,
+      pebbles: strip.debris[Int(Grade.pebbles)] / strip_width,
+      cobbles: strip.debris[Int(Grade.cobbles)] / strip_width,
+      boulders: strip.debris[Int(Grade.boulders)] / strip_width,
+    }
+  })
 }

@@ -25,3 +25,10 @@ test "a large fall spreads into a heap that slopes toward the sea" {
   for _ in 0..20 { _ = beach.receive(:boulders, 200_000) }
   expect beach.surfaces() == [0, 0, 600, 1400, 2000]
 }
+
+test "waves shrink in the shallows, and a heap shelters the cliff" {
+  var beach = Beach.new(Slope { width: 3000, drop: 1500, sand: 0 })
+  expect beach.surf(2000, 800) == Surf { at_strip: [2000, 1800, 1300], at_cliff: 1300 }
+  _ = beach.receive(:boulders, 1_400_000)
+  expect beach.surf(2000, 800) == Surf { at_strip: [2000, 1800, 1300], at_cliff: 0 }
+}

@@ -1,6 +1,7 @@
 // The cliff is a stack of thin horizontal courses. Each is solid from its face inland, without end,
 // so the faces alone give the cliff's profile, with its notches, ledges and overhangs.
 
+import ./beach { Grade }
 import ./units { Extent, Hardness, Length }
 
 // One bed of rock.
@@ -11,6 +12,8 @@ pub data Layer {
   max_overhang: Length,
   // How many millimetres of rain it can hold without slumping. Rock that never slumps has none.
   wetness_limit: Length?,
+  // The fragments that it leaves on the beach.
+  breaks_into: Grade,
 }
 
 // A horizontal slice of one layer.

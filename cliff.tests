@@ -1,5 +1,18 @@
-const limestone = Layer { thickness: 500, hardness: 30, max_overhang: 1000, wetness_limit: none }
-const clay = Layer { thickness: 500, hardness: 5, max_overhang: 200, wetness_limit: 40 }
+const limestone = Layer {
+  thickness: 500,
+  hardness: 30,
+  max_overhang: 1000,
+  wetness_limit: none,
+  breaks_into: :boulders,
+}
+
+const clay = Layer {
+  thickness: 500,
+  hardness: 5,
+  max_overhang: 200,
+  wetness_limit: 40,
+  breaks_into: :mud,
+}
 
 fn Cliff.faces(self) -> List<Int> { @courses.map(course => course.face) }
 

@@ -1,5 +1,4 @@
-// Every length is in whole millimetres. A height is measured up from the base of the cliff, and a
-// distance inland from where its face began, so the beach starts out at negative distances.
+// The ranges of the numbers that a caller passes in.
 
 // Ten kilometres. It's far beyond any real shore, and keeps the arithmetic from overflowing.
 export const max_length = 10_000_000

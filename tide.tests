@@ -1,0 +1,66 @@
+const limestone = Layer {
+  thickness: 500,
+  hardness: 30,
+  max_overhang: 1000,
+  wetness_limit: none,
+  breaks_into: :boulders,
+}
+
+const clay = Layer {
+  thickness: 2000,
+  hardness: 5,
+  max_overhang: 200,
+  wetness_limit: 40,
+  breaks_into: :mud,
+}
+
+const slope = Slope { width: 30_000, drop: 1500, sand: 200 }
+const springs = Tide { high: 1000, low: -2000 }
+const calm = Weather { waves: 300, rain: 0, drying: 3 }
+const storm = Weather { waves: 2000, rain: 0, drying: 0 }
+const downpour = Weather { waves: 0, rain: 50, drying: 0 }
+
+fn Shore.faces(self) -> List<Int> { @courses().map(course => course.face) }
+
+test "a cliff needs a layer, and a tide has to go out" {
+  expect Shore.new([], slope) fails :no_layers
+  var shore = Shore.new([clay], slope)
+  expect shore.pass_tide(Tide { high: 0, low: 1 }, storm) fails :low_above_high
+}
+
+test "a year of calm, dry weather leaves the cliff as it was" {
+  var shore = Shore.new([clay, limestone], slope)
+  for _ in 0..705 { expect shore.pass_tide(springs, calm).falls == [] }
+  expect shore.faces().all(face => face == 0)
+}
+
+test "a storm undercuts the cliff until the rock above comes down" {
+  var shore = Shore.new([clay, Layer { ..limestone, max_overhang: 300 }], slope)
+  expect shore.pass_tide(springs, storm).falls == []
+
+  // The sea reaches 2000 and the beach 150, so waves of 1850 get to the clay.
+  expect shore.faces() == [270, 270, 270, 270, 270, 270, 270, 270, 0, 0]
+
+  falls = shore.pass_tide(springs, storm).falls
+  expect falls.map(fall => (fall.course, fall.cause)) == [(8, :unsupported), (9, :unsupported)]
+  expect shore.ground().sum(ground => ground.boulders) > 0
+}
+
+test "a storm that stops short of the cliff doesn't cut it" {
+  var shore = Shore.new([clay], slope)
+  _ = shore.pass_tide(Tide { high: -1000, low: -2000 }, storm)
+  expect shore.faces().all(face => face == 0)
+}
+
+test "rain slumps clay onto the beach, and with it the rock that it held up" {
+  var shore = Shore.new(
+    [Layer { ..clay, thickness: 250 }, Layer { ..limestone, thickness: 250, max_overhang: 299 }],
+    slope,
+  )
+  expect shore.pass_tide(springs, downpour).falls == [
+    Fall { course: 0, depth: 300, cause: :soaked },
+    Fall { course: 1, depth: 300, cause: :unsupported },
+  ]
+
+  expect shore.ground().last()?.boulders == 75
+}
