@@ -24,6 +24,9 @@ export const strip_width = 1000
 // The greatest step between two strips that falling debris will rest on.
 const steepest_step = 600
 
+// Waves higher than this are a storm, which takes sand away. Lower ones bring it back.
+const storm_waves = 1000
+
 pub data Strip {
   bedrock: Int,
   // The amount of each grade.
@@ -39,6 +42,10 @@ pub type Beach {
   // The distance of the seaward end.
   pub readonly start: Int,
   pub readonly strips: List<Strip>,
+  // All that has gone out to sea, where it's ground to the sand that calm weather brings back.
+  offshore: Area = 0,
+  // How much sand calm weather leaves on a strip.
+  full_sand: Area,
 } where not strips.is_empty()
 
 // Where a load of debris came to rest: the seaward edge of its strip, and its own middle's height.
@@ -63,17 +70,16 @@ pub data Ground {
 }
 
 pub fn Beach.new(slope: Slope) -> Beach {
+  sand = slope.sand * strip_width
   count = slope.width.ceil_div(strip_width)
-  strips = List.filled_by(count, index => Strip {
-    bedrock: -(slope.drop * (count - index) / count),
-    sand: slope.sand * strip_width,
-  })
+  strips =
+    List.filled_by(count, index => Strip { bedrock: -(slope.drop * (count - index) / count), sand })
 
-  Beach { start: -count * strip_width, strips }
+  Beach { start: -count * strip_width, strips, full_sand: sand }
 }
 
-// Returns all the debris and sand that there is.
-pub spec fn Beach.sediment(self) -> Int { @strips.sum(strip => strip.sediment()) }
+// Returns all the debris and sand that there is, on the beach and off it.
+pub spec fn Beach.sediment(self) -> Int { @strips.sum(strip => strip.sediment()) + @offshore }
 
 // Returns the distance of the landward end.
 pub fn Beach.end(self) -> Int { @start + @strips.size * strip_width }
@@ -119,6 +125,25 @@ pub fn Beach.surf(self, waves: Length, reach: Int) -> Surf {
   }
 
   Surf { at_strip, at_cliff: height }
+}
+
+// A storm drags sand offshore in a tide or two, and calm weather takes weeks to put it back.
+pub fn Beach.shift_sand(edit self, surf: Surf, waves: Length, reach: Int) {
+  require surf.at_strip.size == @strips.size
+  claim @sediment() == (old self).sediment()
+
+  for index, edit strip in @strips {
+    if waves > storm_waves {
+      taken = min(strip.sand, surf.at_strip[index] * strip_width / 10)
+      strip.sand -= taken
+      @offshore += taken
+    } else if strip.surface() < reach and strip.sand < @full_sand {
+      brought =
+        min(surf.at_strip[index] * strip_width / 30, min(@full_sand - strip.sand, @offshore))
+      strip.sand += brought
+      @offshore -= brought
+    }
+  }
 }
 
 pub fn Beach.ground(self) -> List<Ground> {

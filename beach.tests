@@ -32,3 +32,43 @@ test "waves shrink in the shallows, and a heap shelters the cliff" {
   _ = beach.receive(:boulders, 1_400_000)
   expect beach.surf(2000, 800) == Surf { at_strip: [2000, 1800, 1300], at_cliff: 0 }
 }
+
+fn Beach.sand_depths(self) -> List<Int> { @ground().map(ground => ground.sand) }
+
+fn Beach.wash_sand(edit self, waves: Length, reach: Int) {
+  @shift_sand(@surf(waves, reach), waves, reach)
+}
+
+test "a storm strips the sand quickly, and calm weather brings it back slowly" {
+  var beach = Beach.new(Slope { width: 2000, drop: 0, sand: 300 })
+  beach.wash_sand(2000, 9000)
+  expect beach.sand_depths() == [100, 100]
+  beach.wash_sand(2000, 9000)
+  expect beach.sand_depths() == [0, 0]
+
+  beach.wash_sand(300, 9000)
+  expect beach.sand_depths() == [10, 10]
+  for _ in 0..100 { beach.wash_sand(300, 9000) }
+  expect beach.sand_depths() == [300, 300]
+}
+
+test "waves of a metre are not yet a storm" {
+  var beach = Beach.new(Slope { width: 1000, drop: 0, sand: 300 })
+  beach.wash_sand(1000, 9000)
+  expect beach.sand_depths() == [300]
+  beach.wash_sand(1001, 9000)
+  expect beach.sand_depths() == [199]
+}
+
+test "sand stays put where the waves don't come" {
+  var beach = Beach.new(Slope { width: 2000, drop: 8000, sand: 300 })
+  beach.wash_sand(3000, -5000)
+  expect beach.sand_depths() == [0, 300]
+}
+
+test "calm weather has no sand to bring until some has gone offshore" {
+  var beach = Beach.new(Slope { width: 1000, drop: 0, sand: 300 })
+  beach.widen(1000)
+  beach.wash_sand(300, 9000)
+  expect beach.sand_depths() == [300, 0]
+}

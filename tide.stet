@@ -5,13 +5,10 @@
 
 import ./beach { Beach, Ground, Slope }
 import ./cliff { Cliff, Course, Fall, Layer }
-import ./sea { Tide, Weather }
+import ./sea { BadTide, Tide, Weather }
 
 // Why a shore couldn't be made.
 pub type BadShore = no_layers
-
-// Why a tide was refused.
-pub type BadTide = low_above_high
 
 // What there is to see when the sea has gone out.
 pub data LowTide {
@@ -30,10 +27,10 @@ export fn Shore.new(layers: [Layer], slope: Slope) -> Shore fails BadShore {
 
 // Brings the sea in and takes it out again.
 export fn Shore.pass_tide(edit self, tide: Tide, weather: Weather) -> LowTide fails BadTide {
-  claim fails == (tide.low > tide.high)
+  claim fails == (sea.refusal(tide, weather) is not none)
   claim if fails { identical(self, old self) }
 
-  if tide.low > tide.high { fail :low_above_high }
+  if sea.refusal(tide, weather) is some(reason) { fail reason }
 
   reach = sea.reach(tide, weather)
   before = copy @cliff.courses
@@ -43,6 +40,10 @@ export fn Shore.pass_tide(edit self, tide: Tide, weather: Weather) -> LowTide fa
 
   @beach.widen(@cliff.front())
   drop_debris(edit @beach, @cliff, before)
+
+  // The ebb works on the beach as the falls have left it.
+  surf = @beach.surf(weather.waves, reach)
+  @beach.shift_sand(surf, weather.waves, reach)
   LowTide { falls: slumps + collapses }
 }
 

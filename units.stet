@@ -9,9 +9,6 @@ pub type Length = Int where 0 <= it <= max_length
 // Millimetres, for something that can't be empty.
 pub type Extent = Int where 1 <= it <= max_length
 
-// Millimetres above the base of the cliff, or below it if negative.
-pub type Level = Int where -max_length <= it <= max_length
-
 // How well something stands up to the sea. Twice the hardness wears half as fast. Clay is about 5,
 // and limestone about 30.
 pub type Hardness = Int where 1 <= it <= 100

@@ -1,0 +1,78 @@
+// A C++ face for the library's C interface. It frees what the library returns, and throws its
+// failures. The structs are the library's own, and tide.h describes their fields.
+#pragma once
+
+#include <stdexcept>
+#include <string>
+#include <type_traits>
+#include <vector>
+
+#include "tide.h"
+
+// The library's structs are hidden, and g++ warns if a type that holds one isn't.
+#pragma GCC visibility push(hidden)
+
+namespace tide {
+
+struct LowTide {
+  std::vector<tide_Fall> falls;
+};
+
+// A Shore is for one thread at a time.
+class Shore {
+ public:
+  // Layers go lowest first. Throws std::invalid_argument if anything is out of range.
+  Shore(const std::vector<tide_Layer> &layers, const tide_Slope &slope) {
+    tide_ShoreOrBadShore made;
+    tide_TryStatus status =
+        tide_try_Shore_new(nullptr, {layers.data(), layers.size()}, &slope, &made);
+    if (status == tide_PANICKED) throw std::invalid_argument(tide_stopped());
+    if (status != tide_RETURNED) throw std::runtime_error(tide_stopped());
+    if (made.kind != tide_ShoreOrBadShore_ok) throw std::invalid_argument(describe(made.failed));
+    shore_ = made.ok;
+  }
+
+  Shore(const Shore &) = delete;
+  Shore &operator=(const Shore &) = delete;
+  ~Shore() { tide_drop_Shore(&shore_); }
+
+  // Throws std::invalid_argument, and changes nothing, if the tide or the weather is impossible.
+  LowTide pass_tide(const tide_Tide &tide, const tide_Weather &weather) {
+    tide_LowTideOrBadTide passed = tide_Shore_pass_tide(&shore_, &tide, &weather);
+    if (passed.kind != tide_LowTideOrBadTide_ok) {
+      throw std::invalid_argument(describe_tide(passed.failed));
+    }
+
+    return {to_vector(passed.ok.falls, tide_drop_FallList)};
+  }
+
+  std::vector<tide_Course> courses() const {
+    return to_vector(tide_Shore_courses(&shore_), tide_drop_CourseList);
+  }
+
+  std::vector<tide_Ground> ground() const {
+    return to_vector(tide_Shore_ground(&shore_), tide_drop_GroundList);
+  }
+
+ private:
+  template <class List, class Item = std::remove_pointer_t<decltype(List::data)>>
+  static std::vector<Item> to_vector(List list, void (*drop)(List *)) {
+    std::vector<Item> items(list.data, list.data + list.size);
+    drop(&list);
+    return items;
+  }
+
+  static std::string describe(tide_BadShore) { return "the cliff has no layers"; }
+
+  static std::string describe_tide(tide_BadTide problem) {
+    if (problem == tide_BadTide_low_above_high) return "low water is above high water";
+    if (problem == tide_BadTide_level_out_of_range) return "a water level is out of range";
+    return "the waves, rain or drying are out of range";
+  }
+
+  tide_Shore shore_;
+};
+
+}  // namespace tide
+
+#pragma GCC visibility pop

@@ -1,0 +1,81 @@
+// Tests the built library from C++.
+#include "shore.hpp"
+
+#include <cstdio>
+#include <cstdlib>
+
+#define EXPECT(condition) expect(condition, #condition, __LINE__)
+
+namespace {
+
+void expect(bool is_true, const char *what, int line) {
+  if (is_true) return;
+  std::printf("shore_test.cpp:%d: failed: %s\n", line, what);
+  std::exit(1);
+}
+
+// Returns why the action was refused, or nothing if it wasn't.
+template <class Action>
+std::string refusal(Action action) {
+  try {
+    action();
+  } catch (const std::invalid_argument &error) {
+    return error.what();
+  }
+  return "";
+}
+
+const tide_Layer clay = {.thickness = 2000,
+                         .hardness = 5,
+                         .max_overhang = 200,
+                         .wetness_limit = {.is_some = true, .value = 40},
+                         .breaks_into = tide_Grade_mud};
+const tide_Layer limestone = {.thickness = 500,
+                              .hardness = 30,
+                              .max_overhang = 300,
+                              .wetness_limit = {},
+                              .breaks_into = tide_Grade_boulders};
+const tide_Slope slope = {.width = 30'000, .drop = 1500, .sand = 200};
+const tide_Tide springs = {.high = 1000, .low = -2000};
+const tide_Weather storm = {.waves = 2000, .rain = 0, .drying = 0};
+
+void a_storm_undercuts_the_cliff() {
+  tide::Shore shore({clay, limestone}, slope);
+  EXPECT(shore.ground().size() == 30 && shore.ground()[0].distance == -30'000);
+  EXPECT(shore.pass_tide(springs, storm).falls.empty());
+  EXPECT(shore.courses().front().face == 270 && shore.courses().back().face == 0);
+
+  auto falls = shore.pass_tide(springs, storm).falls;
+  EXPECT(falls.size() == 2 && falls[0].course == 8 && falls[0].cause == tide_Cause_unsupported);
+}
+
+void a_bad_shore_is_refused() {
+  EXPECT(refusal([] { tide::Shore({}, slope); }) == "the cliff has no layers");
+
+  tide_Layer flat = clay;
+  flat.thickness = 0;
+  EXPECT(refusal([&] { tide::Shore({flat}, slope); }).ends_with(
+      "isn't a valid Extent (where 1 <= it <= max_length)"));
+}
+
+void a_bad_tide_is_refused_and_the_shore_carries_on() {
+  tide::Shore shore({clay}, slope);
+  EXPECT(refusal([&] { shore.pass_tide({.high = 0, .low = 1}, storm); }) ==
+         "low water is above high water");
+  EXPECT(refusal([&] { shore.pass_tide({.high = INT64_MAX, .low = 0}, storm); }) ==
+         "a water level is out of range");
+  EXPECT(refusal([&] { shore.pass_tide(springs, {.waves = 0, .rain = -1, .drying = 0}); }) ==
+         "the waves, rain or drying are out of range");
+
+  shore.pass_tide(springs, storm);
+  EXPECT(shore.courses().front().face == 270);
+}
+
+}  // namespace
+
+int main() {
+  a_storm_undercuts_the_cliff();
+  a_bad_shore_is_refused();
+  a_bad_tide_is_refused_and_the_shore_carries_on();
+  std::puts("The C++ tests passed.");
+}

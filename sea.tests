@@ -1,0 +1,13 @@
+const still = Weather { waves: 0, rain: 0, drying: 0 }
+const slack = Tide { high: 0, low: 0 }
+
+test refusal {
+  slack, still                                 => none
+  Tide { high: 10_000_000, low: -10_000_000 }, Weather { ..still, waves: 10_000_000 } => none
+  Tide { high: 0, low: 1 }, still              => some(:low_above_high)
+  Tide { high: 10_000_001, low: 0 }, still     => some(:level_out_of_range)
+  Tide { high: 0, low: -10_000_001 }, still    => some(:level_out_of_range)
+  slack, Weather { ..still, waves: -1 }        => some(:weather_out_of_range)
+  slack, Weather { ..still, rain: 10_000_001 } => some(:weather_out_of_range)
+  slack, Weather { ..still, drying: -1 }       => some(:weather_out_of_range)
+}

@@ -1,0 +1,15 @@
+#!/bin/sh
+# Builds the library, and runs its C++ callers. It starts in the project's folder.
+set -e
+
+stet build --lib c tide.stet -o dist/c
+cc -O2 -c dist/c/tide_rt.c -o dist/tide_rt.o
+cc -O2 -c dist/c/tide_try.c -o dist/tide_try.o
+
+compile() {
+  c++ -std=c++20 -O2 -Wall -Wextra -Werror -isystem dist/c "hosts/cpp/$1.cpp" \
+    dist/tide_rt.o dist/tide_try.o dist/c/libtide.a -pthread -o "dist/$1"
+}
+
+compile shore_test
+dist/shore_test
