@@ -1,7 +1,8 @@
 // The beach is a row of strips, from the sea to the cliff. Each has bedrock, then debris, then
 // sand.
 
-import ./units { Extent, Length }
+import ./sea
+import ./units { Extent, Grams, Length }
 
 // The beach that a shore starts with.
 pub data Slope {
@@ -14,7 +15,12 @@ pub data Slope {
 }
 
 // The size of a fragment of rock, from lightest to heaviest.
-pub type Grade = mud | pebbles | cobbles | boulders
+pub table Grade | grams: Grams {
+  mud           | 1
+  pebbles       | 50
+  cobbles       | 2000
+  boulders      | 20_000
+}
 
 // An amount of rock or sand, in square millimetres of the cross-section.
 pub type Area = Int where 0 <= it
@@ -26,6 +32,9 @@ const steepest_step = 600
 
 // Waves higher than this are a storm, which takes sand away. Lower ones bring it back.
 const storm_waves = 1000
+
+// This much sand keeps the waves off the debris beneath it.
+const sheltering_sand = 50 * strip_width
 
 pub data Strip {
   bedrock: Int,
@@ -144,6 +153,39 @@ pub fn Beach.shift_sand(edit self, surf: Surf, waves: Length, reach: Int) {
       @offshore -= brought
     }
   }
+}
+
+// Drags bare debris down the beach, the lightest furthest, and grinds what stays a little finer.
+pub fn Beach.sort_debris(edit self, surf: Surf) {
+  require surf.at_strip.size == @strips.size
+  claim @sediment() == (old self).sediment()
+
+  // It starts from the sea, and from the finest grade, so that nothing moves twice in one tide.
+  for index, waves in surf.at_strip {
+    if @strips[index].sand >= sheltering_sand { continue }
+    for grade in Grade.all {
+      @drag(index, grade, waves)
+      @grind(index, grade, waves)
+    }
+  }
+}
+
+fn Beach.drag(edit self, index: Size, grade: Grade, waves: Length) {
+  claim @sediment() == (old self).sediment() and @strips.size == old @strips.size
+
+  target = index - sea.carry(grade.grams, waves) / strip_width
+  amount = min(@strips[index].debris[Int(grade)], waves * strip_width / 10)
+  @strips[index].debris[Int(grade)] -= amount
+  if target < 0 { @offshore += amount } else { @strips[target].debris[Int(grade)] += amount }
+}
+
+fn Beach.grind(edit self, index: Size, grade: Grade, waves: Length) {
+  claim @sediment() == (old self).sediment() and @strips.size == old @strips.size
+
+  edit debris = @strips[index].debris
+  amount = min(debris[Int(grade)], waves * strip_width / 100)
+  debris[Int(grade)] -= amount
+  if grade == :mud { @offshore += amount } else { debris[Int(grade) - 1] += amount }
 }
 
 pub fn Beach.ground(self) -> List<Ground> {

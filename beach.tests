@@ -72,3 +72,38 @@ test "calm weather has no sand to bring until some has gone offshore" {
   beach.wash_sand(300, 9000)
   expect beach.sand_depths() == [300, 0]
 }
+
+fn Beach.strips_with(self, grade: Grade) -> List<Int> {
+  List
+    .filled_by(@strips.size, index => index)
+    .filter(index => @strips[index].debris[Int(grade)] > 0)
+}
+
+// Returns a level beach of 20 strips after one storm, which began with one grade at the cliff.
+fn after_storm(grade: Grade, amount: Area, waves: Length) -> Beach {
+  var beach = Beach.new(Slope { width: 20_000, drop: 0, sand: 0 })
+  _ = beach.receive(grade, amount)
+  beach.sort_debris(beach.surf(waves, 9000))
+  beach
+}
+
+test "a storm leaves each grade further from the cliff than the next heavier" {
+  expect Grade.all.map(grade => after_storm(grade, 100_000, 2000).strips_with(grade))
+    == [[7], [12], [18], [19]]
+}
+
+test "boulders that can't be moved are ground into cobbles" {
+  expect after_storm(:boulders, 100_000, 2000).strips[19].debris == [0, 0, 20_000, 80_000]
+}
+
+test "what's dragged past the end of the beach goes offshore" {
+  beach = after_storm(:mud, 100_000, 4000)
+  expect beach.strips_with(:mud) == [] and beach.offshore == 100_000
+}
+
+test "sand shelters the debris beneath it" {
+  var beach = Beach.new(Slope { width: 2000, drop: 0, sand: 50 })
+  beach.strips[1].debris = [1000; 4]
+  beach.sort_debris(beach.surf(900, 9000))
+  expect beach.strips[1].debris == [1000; 4]
+}

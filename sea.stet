@@ -1,9 +1,9 @@
-// What the caller says about each tide and its weather.
+// Each tide and its weather, as the caller gives them, and what their waves can do.
 //
 // These numbers are plain Ints, and not ranged types. C++ can't tell a broken range from a panic,
 // so one mistyped tide would cost it the whole shore.
 
-import ./units { max_length }
+import ./units { Grams, Length, max_length }
 
 // One rise and fall of the sea, as heights above the base of the cliff.
 pub data Tide { high: Int, low: Int }
@@ -33,3 +33,18 @@ pub fn refusal(tide: Tide, weather: Weather) -> BadTide? {
 
 // Returns the height that the waves run up to. They touch only what's lower.
 pub fn reach(tide: Tide, weather: Weather) -> Int { tide.high + weather.waves / 2 }
+
+// Returns how far the backwash of one tide drags a loose fragment toward the sea.
+pub fn carry(grams: Grams, waves: Length) -> Int {
+  claim result >= 0
+
+  // The highest waves that leave it where it is: 0.4 m for 100 g, and 3 m for 20 kg.
+  withstood = 200 + 20 * grams.isqrt()
+  max(waves * 1500 / withstood - 1500, 0)
+}
+
+// The same waves never drag a heavier fragment further than a lighter one.
+pub proof fn sorts_by_weight(lighter: Grams, heavier: Grams, waves: Length) {
+  require lighter <= heavier
+  claim carry(heavier, waves) <= carry(lighter, waves)
+}

@@ -11,3 +11,11 @@ test refusal {
   slack, Weather { ..still, rain: 10_000_001 } => some(:weather_out_of_range)
   slack, Weather { ..still, drying: -1 }       => some(:weather_out_of_range)
 }
+
+test carry {
+  100, 400                    => 0
+  100, 2000                   => 6000
+  1600, 2000                  => 1500
+  20_000, 3000                => 0
+  Int.max_value(), 10_000_000 => 0
+}

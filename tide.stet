@@ -44,6 +44,7 @@ export fn Shore.pass_tide(edit self, tide: Tide, weather: Weather) -> LowTide fa
   // The ebb works on the beach as the falls have left it.
   surf = @beach.surf(weather.waves, reach)
   @beach.shift_sand(surf, weather.waves, reach)
+  @beach.sort_debris(surf)
   LowTide { falls: slumps + collapses }
 }
 

@@ -12,3 +12,6 @@ pub type Extent = Int where 1 <= it <= max_length
 // How well something stands up to the sea. Twice the hardness wears half as fast. Clay is about 5,
 // and limestone about 30.
 pub type Hardness = Int where 1 <= it <= 100
+
+// A weight.
+pub type Grams = Int where 1 <= it
