@@ -3,12 +3,13 @@
 // Every length is in whole millimetres. A height is measured up from the base of the cliff, and a
 // distance inland from where its face began, so the beach starts out at negative distances.
 
-import ./beach { Beach, Ground, Slope }
+import ./beach { Beach, Ground, Landing, Slope }
 import ./cliff { Cliff, Course, Fall, Layer }
+import ./fossil { Fossil, Record, Specimen }
 import ./sea { BadTide, Tide, Weather }
 
-// Why a shore couldn't be made.
-pub type BadShore = no_layers
+// Why a shore couldn't be made. A number is the id of the fossil that's at fault.
+pub type BadShore = no_layers | duplicate_id(Int) | outside_its_layer(Int)
 
 // What there is to see when the sea has gone out.
 pub data LowTide {
@@ -17,12 +18,33 @@ pub data LowTide {
 }
 
 // A cross-section of a cliff and its beach.
-pub type Shore { cliff: Cliff, beach: Beach }
+pub type Shore { cliff: Cliff, beach: Beach, specimens: Map<Int, Specimen> }
+  claim every id, specimen in @specimens { specimen.fossil.id == id }
+  // No fossil appears, vanishes or becomes another, and none goes back to an earlier stage.
+  claim every method {
+    @specimens.size == old @specimens.size and every id, earlier in old @specimens {
+      @specimens.get(id) is some(specimen) and specimen.follows(earlier)
+    }
+  }
 
-// Makes a sheer, dry cliff from its layers, lowest first.
-export fn Shore.new(layers: [Layer], slope: Slope) -> Shore fails BadShore {
+// Makes a sheer, dry cliff from its layers, lowest first, with the fossils buried in it.
+export fn Shore.new(layers: [Layer], slope: Slope, fossils: [Fossil]) -> Shore fails BadShore {
+  claim if succeeds {
+    result.specimens.size == fossils.size and every given in fossils {
+      result.specimens.get(given.id) is some(specimen) and specimen.fossil == given
+    }
+  }
+
   if layers.is_empty() { fail :no_layers }
-  Shore { cliff: Cliff.new(layers), beach: Beach.new(slope) }
+
+  cliff = Cliff.new(layers)
+  var specimens = Map<Int, Specimen>()
+  for given in fossils {
+    if specimens.has(given.id) { fail :duplicate_id(given.id) }
+    specimens[given.id] = fossil.bury(given, cliff) else fail :outside_its_layer(given.id)
+  }
+
+  Shore { cliff, beach: Beach.new(slope), specimens }
 }
 
 // Brings the sea in and takes it out again.
@@ -39,7 +61,8 @@ export fn Shore.pass_tide(edit self, tide: Tide, weather: Weather) -> LowTide fa
   collapses = @cliff.collapse()
 
   @beach.widen(@cliff.front())
-  drop_debris(edit @beach, @cliff, before)
+  landings = drop_debris(edit @beach, @cliff, before)
+  for _, edit specimen in @specimens { specimen.fall(@cliff, landings) }
 
   // The ebb works on the beach as the falls have left it.
   surf = @beach.surf(weather.waves, reach)
@@ -48,15 +71,21 @@ export fn Shore.pass_tide(edit self, tide: Tide, weather: Weather) -> LowTide fa
   LowTide { falls: slumps + collapses }
 }
 
-// Puts on the beach all the rock that the cliff has lost since its courses were `before`.
-fn drop_debris(edit beach: Beach, cliff: Cliff, before: [Course]) {
+// Puts on the beach all the rock that the cliff has lost since its courses were `before`, and
+// returns where each course's share landed.
+fn drop_debris(edit beach: Beach, cliff: Cliff, before: [Course]) -> List<Landing?> {
+  var landings = List<Landing?>()
   for index, course in cliff.courses {
     lost = (course.face - before[index].face) * (course.top - course.base)
-    if lost > 0 {
-      _ = beach.receive(cliff.layers[course.layer].breaks_into, lost)
-    }
+    grade = cliff.layers[course.layer].breaks_into
+    landings.push(if lost > 0 { beach.receive(grade, lost) } else { none })
   }
+
+  landings
 }
+
+// Returns what has become of a fossil, whether or not it can be seen, or none for an unknown id.
+export fn Shore.record(self, id: Int) -> Record? { @specimens.get(id)?.record() }
 
 // Returns the cliff's profile, from its base up.
 export fn Shore.courses(self) -> List<Course> { @cliff.courses }

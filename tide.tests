@@ -1,3 +1,5 @@
+import ./fossil { Spot }
+
 const limestone = Layer {
   thickness: 500,
   hardness: 30,
@@ -23,19 +25,19 @@ const downpour = Weather { waves: 0, rain: 50, drying: 0 }
 fn Shore.faces(self) -> List<Int> { @courses().map(course => course.face) }
 
 test "a cliff needs a layer, and a tide has to go out" {
-  expect Shore.new([], slope) fails :no_layers
-  var shore = Shore.new([clay], slope)
+  expect Shore.new([], slope, []) fails :no_layers
+  var shore = Shore.new([clay], slope, [])
   expect shore.pass_tide(Tide { high: 0, low: 1 }, storm) fails :low_above_high
 }
 
 test "a year of calm, dry weather leaves the cliff as it was" {
-  var shore = Shore.new([clay, limestone], slope)
+  var shore = Shore.new([clay, limestone], slope, [])
   for _ in 0..705 { expect shore.pass_tide(springs, calm).falls == [] }
   expect shore.faces().all(face => face == 0)
 }
 
 test "a storm undercuts the cliff until the rock above comes down" {
-  var shore = Shore.new([clay, Layer { ..limestone, max_overhang: 300 }], slope)
+  var shore = Shore.new([clay, Layer { ..limestone, max_overhang: 300 }], slope, [])
   expect shore.pass_tide(springs, storm).falls == []
 
   // The sea reaches 2000 and the beach 150, so waves of 1850 get to the clay.
@@ -47,7 +49,7 @@ test "a storm undercuts the cliff until the rock above comes down" {
 }
 
 test "a storm that stops short of the cliff doesn't cut it" {
-  var shore = Shore.new([clay], slope)
+  var shore = Shore.new([clay], slope, [])
   _ = shore.pass_tide(Tide { high: -1000, low: -2000 }, storm)
   expect shore.faces().all(face => face == 0)
 }
@@ -56,6 +58,7 @@ test "rain slumps clay onto the beach, and with it the rock that it held up" {
   var shore = Shore.new(
     [Layer { ..clay, thickness: 250 }, Layer { ..limestone, thickness: 250, max_overhang: 299 }],
     slope,
+    [],
   )
   expect shore.pass_tide(springs, downpour).falls == [
     Fall { course: 0, depth: 300, cause: :soaked },
@@ -63,4 +66,43 @@ test "rain slumps clay onto the beach, and with it the rock that it held up" {
   ]
 
   expect shore.ground().last()?.boulders == 75
+}
+
+const ammonite = Fossil {
+  id: 7,
+  layer: 0,
+  height: 1500,
+  depth: 100,
+  size: 80,
+  grams: 400,
+  hardness: 30,
+}
+
+fn Shore.place(self, id: Int) -> fossil.Place { (@record(id) else panic("unknown id")).place }
+
+test "a fossil is buried at its height above the base of its own layer" {
+  shore = Shore.new([limestone, clay], slope, [Fossil { ..ammonite, layer: 1, height: 1999 }])
+  expect shore.record(7)?.layer == 1 and shore.record(8) is none
+  expect shore.place(7) == :in_cliff(Spot { distance: 100, height: 2499 })
+}
+
+test "a fossil needs an id of its own, and has to be inside its layer" {
+  expect Shore.new([clay], slope, [ammonite, ammonite]) fails :duplicate_id(7)
+  expect Shore.new([clay], slope, [Fossil { ..ammonite, layer: 1 }]) fails :outside_its_layer(7)
+
+  too_high = Fossil { ..ammonite, height: 2000 }
+  expect Shore.new([clay], slope, [too_high]) fails :outside_its_layer(7)
+  expect Shore.new([clay, clay], slope, [too_high]) fails :outside_its_layer(7)
+}
+
+test "a fossil falls with its rock once the face has passed all of it" {
+  var shore = Shore.new([clay], slope, [
+    Fossil { ..ammonite, depth: 220 },
+    Fossil { ..ammonite, id: 8, depth: 221 },
+  ])
+  _ = shore.pass_tide(springs, downpour)
+
+  // Six courses, of 75 each, fell before its own onto a beach at 150.
+  expect shore.place(7) == :on_beach(Spot { distance: -780, height: 150 + 6 * 75 + 37 })
+  expect shore.place(8) == :in_cliff(Spot { distance: 221, height: 1500 })
 }

@@ -22,10 +22,11 @@ struct LowTide {
 class Shore {
  public:
   // Layers go lowest first. Throws std::invalid_argument if anything is out of range.
-  Shore(const std::vector<tide_Layer> &layers, const tide_Slope &slope) {
+  Shore(const std::vector<tide_Layer> &layers, const tide_Slope &slope,
+        const std::vector<tide_Fossil> &fossils) {
     tide_ShoreOrBadShore made;
-    tide_TryStatus status =
-        tide_try_Shore_new(nullptr, {layers.data(), layers.size()}, &slope, &made);
+    tide_TryStatus status = tide_try_Shore_new(nullptr, {layers.data(), layers.size()}, &slope,
+                                               {fossils.data(), fossils.size()}, &made);
     if (status == tide_PANICKED) throw std::invalid_argument(tide_stopped());
     if (status != tide_RETURNED) throw std::runtime_error(tide_stopped());
     if (made.kind != tide_ShoreOrBadShore_ok) throw std::invalid_argument(describe(made.failed));
@@ -40,10 +41,17 @@ class Shore {
   LowTide pass_tide(const tide_Tide &tide, const tide_Weather &weather) {
     tide_LowTideOrBadTide passed = tide_Shore_pass_tide(&shore_, &tide, &weather);
     if (passed.kind != tide_LowTideOrBadTide_ok) {
-      throw std::invalid_argument(describe_tide(passed.failed));
+      throw std::invalid_argument(describe(passed.failed));
     }
 
     return {to_vector(passed.ok.falls, tide_drop_FallList)};
+  }
+
+  // Throws std::out_of_range if no fossil has this id.
+  tide_Record record(int64_t id) const {
+    tide_RecordOrNone found = tide_Shore_record(&shore_, id);
+    if (!found.is_some) throw std::out_of_range("no fossil has the id " + std::to_string(id));
+    return found.value;
   }
 
   std::vector<tide_Course> courses() const {
@@ -62,9 +70,15 @@ class Shore {
     return items;
   }
 
-  static std::string describe(tide_BadShore) { return "the cliff has no layers"; }
+  static std::string describe(const tide_BadShore &problem) {
+    if (problem.kind == tide_BadShore_no_layers) return "the cliff has no layers";
+    if (problem.kind == tide_BadShore_duplicate_id) {
+      return "two fossils have the id " + std::to_string(problem.duplicate_id);
+    }
+    return "fossil " + std::to_string(problem.outside_its_layer) + " is outside its layer";
+  }
 
-  static std::string describe_tide(tide_BadTide problem) {
+  static std::string describe(tide_BadTide problem) {
     if (problem == tide_BadTide_low_above_high) return "low water is above high water";
     if (problem == tide_BadTide_level_out_of_range) return "a water level is out of range";
     return "the waves, rain or drying are out of range";

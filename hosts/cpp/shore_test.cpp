@@ -38,9 +38,11 @@ const tide_Layer limestone = {.thickness = 500,
 const tide_Slope slope = {.width = 30'000, .drop = 1500, .sand = 200};
 const tide_Tide springs = {.high = 1000, .low = -2000};
 const tide_Weather storm = {.waves = 2000, .rain = 0, .drying = 0};
+const tide_Fossil ammonite = {
+    .id = 7, .layer = 0, .height = 1500, .depth = 100, .size = 80, .grams = 400, .hardness = 30};
 
 void a_storm_undercuts_the_cliff() {
-  tide::Shore shore({clay, limestone}, slope);
+  tide::Shore shore({clay, limestone}, slope, {});
   EXPECT(shore.ground().size() == 30 && shore.ground()[0].distance == -30'000);
   EXPECT(shore.pass_tide(springs, storm).falls.empty());
   EXPECT(shore.courses().front().face == 270 && shore.courses().back().face == 0);
@@ -50,16 +52,20 @@ void a_storm_undercuts_the_cliff() {
 }
 
 void a_bad_shore_is_refused() {
-  EXPECT(refusal([] { tide::Shore({}, slope); }) == "the cliff has no layers");
+  EXPECT(refusal([] { tide::Shore({}, slope, {}); }) == "the cliff has no layers");
+  EXPECT(refusal([] { tide::Shore({clay}, slope, {ammonite, ammonite}); }) ==
+         "two fossils have the id 7");
+  EXPECT(refusal([] { tide::Shore({limestone}, slope, {ammonite}); }) ==
+         "fossil 7 is outside its layer");
 
   tide_Layer flat = clay;
   flat.thickness = 0;
-  EXPECT(refusal([&] { tide::Shore({flat}, slope); }).ends_with(
+  EXPECT(refusal([&] { tide::Shore({flat}, slope, {}); }).ends_with(
       "isn't a valid Extent (where 1 <= it <= max_length)"));
 }
 
 void a_bad_tide_is_refused_and_the_shore_carries_on() {
-  tide::Shore shore({clay}, slope);
+  tide::Shore shore({clay}, slope, {});
   EXPECT(refusal([&] { shore.pass_tide({.high = 0, .low = 1}, storm); }) ==
          "low water is above high water");
   EXPECT(refusal([&] { shore.pass_tide({.high = INT64_MAX, .low = 0}, storm); }) ==

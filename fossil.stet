@@ -1,0 +1,74 @@
+// The life of one fossil: in the cliff, then on the beach, and at last collected or lost.
+
+import ./beach { Landing, strip_width }
+import ./cliff { Cliff }
+import ./units { Extent, Grams, Hardness, Length }
+
+// A fossil, as the caller buries it.
+pub data Fossil {
+  // Any number that no other fossil has.
+  id: Int,
+  // The layer's position in the caller's list.
+  layer: Size,
+  // How far its underside is above the base of that layer.
+  height: Length,
+  // How much rock is in front of it.
+  depth: Length,
+  // How far across it is, both ways.
+  size: Extent,
+  grams: Grams,
+  hardness: Hardness,
+}
+
+// The position of a fossil's lower, seaward corner.
+pub data Spot { distance: Int, height: Int }
+
+pub type Place = in_cliff(Spot) | on_beach(Spot)
+
+// Where a fossil is now, and what has become of it.
+pub data Record { id: Int, layer: Size, place: Place }
+
+pub type Specimen {
+  pub readonly fossil: Fossil,
+  // The course of the cliff that it was buried in.
+  pub readonly course: Size,
+  pub readonly place: Place,
+}
+  claim every method { @follows(old self) }
+
+// Whether this is what `earlier` could have become.
+pub spec fn Specimen.follows(self, earlier: Specimen) -> Bool {
+  @fossil == earlier.fossil and @course == earlier.course and match earlier.place {
+    :in_cliff(_) => @place == earlier.place or @place is not :in_cliff(_)
+    :on_beach(_) => @place is not :in_cliff(_)
+  }
+}
+
+// Returns none if the cliff has no such layer, or the fossil is above the top of it.
+pub fn bury(fossil: Fossil, cliff: Cliff) -> Specimen? {
+  claim if result is some(specimen) { specimen.fossil == fossil }
+
+  lowest =
+    try cliff.courses.get(cliff.courses.partition_point(course => course.layer < fossil.layer))
+  height = lowest.base + fossil.height
+  index = cliff.courses.partition_point(course => course.top <= height)
+  if (try cliff.courses.get(index)).layer != fossil.layer { return none }
+  Specimen { fossil, course: index, place: :in_cliff(Spot { distance: fossil.depth, height }) }
+}
+
+pub fn Specimen.record(self) -> Record {
+  Record { id: @fossil.id, layer: @fossil.layer, place: @place }
+}
+
+// Drops it in among its course's debris, if the face has gone back past the whole of it.
+// `landings` says where each course's debris came to rest during this tide.
+pub fn Specimen.fall(edit self, cliff: Cliff, landings: [Landing?]) {
+  :in_cliff(spot) = @place else return
+  if cliff.courses[@course].face < spot.distance + @fossil.size { return }
+
+  landing = landings[@course] else panic("a face that passes a fossil has dropped debris")
+
+  // Fossils that fall together are scattered across the strip.
+  distance = landing.distance + spot.distance % strip_width
+  @place = :on_beach(Spot { distance, height: landing.height })
+}
