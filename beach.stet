@@ -96,6 +96,15 @@ pub fn Beach.end(self) -> Int { @start + @strips.size * strip_width }
 // Returns the height of the beach where it meets the cliff.
 pub fn Beach.foot(self) -> Int { @strips[@strips.size - 1].surface() }
 
+// Returns the position of the strip that's at a distance.
+pub fn Beach.index_at(self, distance: Int) -> Size {
+  require @start <= distance < @end()
+
+  (distance - @start) / strip_width
+}
+
+pub fn Beach.surface_at(self, distance: Int) -> Int { @strips[@index_at(distance)].surface() }
+
 // Follows a cliff that has retreated to `front`, over the level platform that it leaves.
 pub fn Beach.widen(edit self, front: Int) {
   claim @sediment() == (old self).sediment()

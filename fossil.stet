@@ -1,7 +1,8 @@
 // The life of one fossil: in the cliff, then on the beach, and at last collected or lost.
 
-import ./beach { Landing, strip_width }
+import ./beach { Beach, Landing, Surf, strip_width }
 import ./cliff { Cliff }
+import ./sea
 import ./units { Extent, Grams, Hardness, Length }
 
 // A fossil, as the caller buries it.
@@ -23,25 +24,38 @@ pub data Fossil {
 // The position of a fossil's lower, seaward corner.
 pub data Spot { distance: Int, height: Int }
 
-pub type Place = in_cliff(Spot) | on_beach(Spot)
+pub type Loss = washed_out_to_sea | worn_away
+
+pub type Place = in_cliff(Spot) | on_beach(Spot) | lost(Loss)
+
+// The wear at which nothing is left.
+export const full_wear = 1000
+
+// How much of a fossil has been worn off, in thousandths.
+pub type Wear = Int where 0 <= it <= full_wear
 
 // Where a fossil is now, and what has become of it.
-pub data Record { id: Int, layer: Size, place: Place }
+pub data Record { id: Int, layer: Size, wear: Wear, place: Place }
 
 pub type Specimen {
   pub readonly fossil: Fossil,
   // The course of the cliff that it was buried in.
   pub readonly course: Size,
   pub readonly place: Place,
+  pub readonly wear: Wear = 0,
 }
   claim every method { @follows(old self) }
 
 // Whether this is what `earlier` could have become.
 pub spec fn Specimen.follows(self, earlier: Specimen) -> Bool {
-  @fossil == earlier.fossil and @course == earlier.course and match earlier.place {
-    :in_cliff(_) => @place == earlier.place or @place is not :in_cliff(_)
-    :on_beach(_) => @place is not :in_cliff(_)
-  }
+  @fossil == earlier.fossil
+    and @course == earlier.course
+    and @wear >= earlier.wear
+    and match earlier.place {
+      :in_cliff(_) => self == earlier or @place is not :in_cliff(_)
+      :on_beach(_) => @place is not :in_cliff(_)
+      :lost(_) => self == earlier
+    }
 }
 
 // Returns none if the cliff has no such layer, or the fossil is above the top of it.
@@ -57,7 +71,7 @@ pub fn bury(fossil: Fossil, cliff: Cliff) -> Specimen? {
 }
 
 pub fn Specimen.record(self) -> Record {
-  Record { id: @fossil.id, layer: @fossil.layer, place: @place }
+  Record { id: @fossil.id, layer: @fossil.layer, wear: @wear, place: @place }
 }
 
 // Drops it in among its course's debris, if the face has gone back past the whole of it.
@@ -71,4 +85,39 @@ pub fn Specimen.fall(edit self, cliff: Cliff, landings: [Landing?]) {
   // Fossils that fall together are scattered across the strip.
   distance = landing.distance + spot.distance % strip_width
   @place = :on_beach(Spot { distance, height: landing.height })
+  @abrade(max(spot.height - landing.height, 0) / 10)
+}
+
+// Lets the waves work on it, after they've shifted the beach around it.
+pub fn Specimen.wash(edit self, beach: Beach, surf: Surf, reach: Int) {
+  :on_beach(was) = @place else return
+
+  // It sinks with a beach that's scoured away, and stays where it is under one that builds up.
+  surface = beach.surface_at(was.distance)
+  height = min(was.height, surface)
+  @place = :on_beach(Spot { ..was, height })
+  if height >= reach or surface >= height + @fossil.size { return }
+
+  waves = surf.at_strip[beach.index_at(was.distance)]
+
+  // One that's partly buried is worn where it lies. Only a loose one can move.
+  if height == surface {
+    distance = was.distance - sea.carry(@fossil.grams, waves)
+    if distance < beach.start {
+      @place = :lost(:washed_out_to_sea)
+      return
+    }
+
+    @place = :on_beach(Spot { distance, height: beach.surface_at(distance) })
+  }
+
+  @abrade(waves / 2)
+}
+
+// Wears a fossil that's on the beach.
+fn Specimen.abrade(edit self, battering: Size) {
+  require @place is :on_beach(_)
+
+  @wear = min(@wear + battering / @fossil.hardness, full_wear)
+  if @wear == full_wear { @place = :lost(:worn_away) }
 }

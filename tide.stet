@@ -68,6 +68,8 @@ export fn Shore.pass_tide(edit self, tide: Tide, weather: Weather) -> LowTide fa
   surf = @beach.surf(weather.waves, reach)
   @beach.shift_sand(surf, weather.waves, reach)
   @beach.sort_debris(surf)
+  for _, edit specimen in @specimens { specimen.wash(@beach, surf, reach) }
+
   LowTide { falls: slumps + collapses }
 }
 

@@ -1,0 +1,61 @@
+import ./beach { Slope }
+import ./cliff { Layer }
+
+const ammonite = Fossil { id: 7, layer: 0, height: 0, depth: 0, size: 80, grams: 400, hardness: 20 }
+
+// A level beach of 20 metres, whose surface is at `sand`.
+fn level_beach(sand: Length) -> Beach { Beach.new(Slope { width: 20_000, drop: 0, sand }) }
+
+fn lying(fossil: Fossil, distance: Int, height: Int) -> Specimen {
+  Specimen { fossil, course: 0, place: :on_beach(Spot { distance, height }) }
+}
+
+fn Specimen.washed(take self, beach: Beach, waves: Length, reach: Int = 9000) -> (Place, Wear) {
+  @wash(beach, beach.surf(waves, reach), reach)
+  (@place, @wear)
+}
+
+fn on_beach(distance: Int, height: Int) -> Place { :on_beach(Spot { distance, height }) }
+
+test "a storm rolls a light fossil further than a heavy one, and wears both" {
+  beach = level_beach(0)
+  expect lying(Fossil { ..ammonite, grams: 100 }, -1000, 0).washed(beach, 2000)
+    == (on_beach(-7000, 0), 50)
+  expect lying(Fossil { ..ammonite, grams: 1600 }, -1000, 0).washed(beach, 2000)
+    == (on_beach(-2500, 0), 50)
+}
+
+test "a buried fossil is safe, and one that's partly buried is worn where it lies" {
+  expect lying(ammonite, -1000, 0).washed(level_beach(80), 2000) == (on_beach(-1000, 0), 0)
+  expect lying(ammonite, -1000, 0).washed(level_beach(79), 2000) == (on_beach(-1000, 0), 50)
+}
+
+test "a fossil sinks with the beach, and is safe above the waves" {
+  expect lying(ammonite, -1000, 900).washed(level_beach(500), 2000, reach: 500)
+    == (on_beach(-1000, 500), 0)
+}
+
+test "a fossil that's dragged past the end of the beach is lost" {
+  beach = level_beach(0)
+  expect lying(ammonite, -16_500, 0).washed(beach, 2000).0 == on_beach(-20_000, 0)
+  expect lying(ammonite, -16_501, 0).washed(beach, 2000).0 == :lost(:washed_out_to_sea)
+}
+
+test "a soft fossil wears away" {
+  soft = lying(Fossil { ..ammonite, grams: 50_000, hardness: 1 }, -1000, 0)
+  expect soft.washed(level_beach(0), 1998) == (on_beach(-1000, 0), 999)
+  expect soft.washed(level_beach(0), 3000) == (:lost(:worn_away), 1000)
+}
+
+test "a longer fall does more damage" {
+  var cliff = Cliff.new([
+    Layer { thickness: 9000, hardness: 5, max_overhang: 0, wetness_limit: 0, breaks_into: :mud },
+  ])
+  _ = cliff.soak(1, 0)
+  landings = cliff.courses.map(_ => some(Landing { distance: -1000, height: 200 }))
+  for (height, wear) in [(0, 0), (2200, 10), (8200, 40)] {
+    var specimen = bury(Fossil { ..ammonite, height }, cliff) else panic("it's inside the layer")
+    specimen.fall(cliff, landings)
+    expect specimen.place == on_beach(-1000, 200) and specimen.wear == wear
+  }
+}
