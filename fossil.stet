@@ -26,7 +26,10 @@ pub data Spot { distance: Int, height: Int }
 
 pub type Loss = washed_out_to_sea | worn_away
 
-pub type Place = in_cliff(Spot) | on_beach(Spot) | lost(Loss)
+pub type Place = in_cliff(Spot) | on_beach(Spot) | collected | lost(Loss)
+
+// Why a fossil can't be collected.
+pub type Refusal = unknown_id | already_collected | lost | covered | under_water
 
 // The wear at which nothing is left.
 export const full_wear = 1000
@@ -54,7 +57,7 @@ pub spec fn Specimen.follows(self, earlier: Specimen) -> Bool {
     and match earlier.place {
       :in_cliff(_) => self == earlier or @place is not :in_cliff(_)
       :on_beach(_) => @place is not :in_cliff(_)
-      :lost(_) => self == earlier
+      :collected | :lost(_) => self == earlier
     }
 }
 
@@ -120,4 +123,23 @@ fn Specimen.abrade(edit self, battering: Size) {
 
   @wear = min(@wear + battering / @fossil.hardness, full_wear)
   if @wear == full_wear { @place = :lost(:worn_away) }
+}
+
+// Returns none if it can be seen and picked up, with the sea at `water`.
+pub fn Specimen.refusal(self, cliff: Cliff, beach: Beach, water: Int) -> Refusal? {
+  (spot, ground) = match @place {
+    :collected => return :already_collected
+    :lost(_) => return :lost
+    :in_cliff(spot) if cliff.courses[@course].face < spot.distance => return :covered
+    :in_cliff(spot) => (spot, beach.foot())
+    :on_beach(spot) => (spot, beach.surface_at(spot.distance))
+  }
+
+  if ground >= spot.height + @fossil.size { return :covered }
+  if spot.height <= water { :under_water } else { none }
+}
+
+pub fn Specimen.collect(edit self, cliff: Cliff, beach: Beach, water: Int) fails Refusal {
+  if @refusal(cliff, beach, water) is some(reason) { fail reason }
+  @place = :collected
 }

@@ -5,7 +5,7 @@
 
 import ./beach { Beach, Ground, Landing, Slope }
 import ./cliff { Cliff, Course, Fall, Layer }
-import ./fossil { Fossil, Record, Specimen }
+import ./fossil { Fossil, Record, Refusal, Specimen }
 import ./sea { BadTide, Tide, Weather }
 
 // Why a shore couldn't be made. A number is the id of the fossil that's at fault.
@@ -13,12 +13,20 @@ pub type BadShore = no_layers | duplicate_id(Int) | outside_its_layer(Int)
 
 // What there is to see when the sea has gone out.
 pub data LowTide {
+  // Each fossil that's uncovered and above the water, in the order that they were given.
+  finds: List<Record>,
   // The rock that fell during this tide.
   falls: List<Fall>,
 }
 
 // A cross-section of a cliff and its beach.
-pub type Shore { cliff: Cliff, beach: Beach, specimens: Map<Int, Specimen> }
+pub type Shore {
+  cliff: Cliff,
+  beach: Beach,
+  // The height of the sea, which stays at low water from one tide to the next.
+  water: Int,
+  specimens: Map<Int, Specimen>,
+}
   claim every id, specimen in @specimens { specimen.fossil.id == id }
   // No fossil appears, vanishes or becomes another, and none goes back to an earlier stage.
   claim every method {
@@ -27,7 +35,8 @@ pub type Shore { cliff: Cliff, beach: Beach, specimens: Map<Int, Specimen> }
     }
   }
 
-// Makes a sheer, dry cliff from its layers, lowest first, with the fossils buried in it.
+// Makes a sheer, dry cliff from its layers, lowest first, with the fossils buried in it. Until
+// the first tide, the sea is level with the bedrock at the end of the beach.
 export fn Shore.new(layers: [Layer], slope: Slope, fossils: [Fossil]) -> Shore fails BadShore {
   claim if succeeds {
     result.specimens.size == fossils.size and every given in fossils {
@@ -44,7 +53,7 @@ export fn Shore.new(layers: [Layer], slope: Slope, fossils: [Fossil]) -> Shore f
     specimens[given.id] = fossil.bury(given, cliff) else fail :outside_its_layer(given.id)
   }
 
-  Shore { cliff, beach: Beach.new(slope), specimens }
+  Shore { cliff, beach: Beach.new(slope), water: -slope.drop, specimens }
 }
 
 // Brings the sea in and takes it out again.
@@ -70,7 +79,8 @@ export fn Shore.pass_tide(edit self, tide: Tide, weather: Weather) -> LowTide fa
   @beach.sort_debris(surf)
   for _, edit specimen in @specimens { specimen.wash(@beach, surf, reach) }
 
-  LowTide { falls: slumps + collapses }
+  @water = tide.low
+  LowTide { finds: @finds(), falls: slumps + collapses }
 }
 
 // Puts on the beach all the rock that the cliff has lost since its courses were `before`, and
@@ -84,6 +94,24 @@ fn drop_debris(edit beach: Beach, cliff: Cliff, before: [Course]) -> List<Landin
   }
 
   landings
+}
+
+// Returns the fossils that can be collected now, in the order that they were given.
+export fn Shore.finds(self) -> List<Record> {
+  var finds = List<Record>()
+  for _, specimen in @specimens {
+    if specimen.refusal(@cliff, @beach, @water) is none { finds.push(specimen.record()) }
+  }
+
+  finds
+}
+
+// Takes a fossil off the shore for good, and returns its record as it was found.
+export fn Shore.collect(edit self, id: Int) -> Record fails Refusal {
+  edit specimen = @specimens.get(id) else fail :unknown_id
+  found = specimen.record()
+  specimen.collect(@cliff, @beach, @water)
+  found
 }
 
 // Returns what has become of a fossil, whether or not it can be seen, or none for an unknown id.

@@ -106,3 +106,56 @@ test "a fossil falls with its rock once the face has passed all of it" {
   expect shore.place(7) == :on_beach(Spot { distance: -780, height: 150 + 6 * 75 + 37 })
   expect shore.place(8) == :in_cliff(Spot { distance: 221, height: 1500 })
 }
+
+const still = Weather { waves: 0, rain: 0, drying: 0 }
+
+fn ids(records: [Record]) -> List<Int> { records.map(record => record.id) }
+
+test "a fossil in the face can be collected once, and one behind it can't" {
+  var shore = Shore.new([clay], slope, [
+    Fossil { ..ammonite, depth: 0 },
+    Fossil { ..ammonite, id: 8, depth: 1 },
+  ])
+  expect ids(shore.finds()) == [7]
+  expect shore.collect(8) fails :covered
+  expect shore.collect(9) fails :unknown_id
+
+  expect shore.collect(7)
+    == Record { id: 7, layer: 0, wear: 0, place: :in_cliff(Spot { distance: 0, height: 1500 }) }
+  expect shore.collect(7) fails :already_collected
+
+  for _ in 0..10 { _ = shore.pass_tide(springs, storm) }
+  expect shore.place(7) == :collected
+}
+
+test "the beach hides the foot of the cliff" {
+  // The sand is at 150.
+  low = Fossil { ..ammonite, depth: 0, height: 70 }
+  var shore = Shore.new([clay], slope, [low, Fossil { ..low, id: 8, height: 71 }])
+  expect ids(shore.finds()) == [8]
+  expect shore.collect(7) fails :covered
+}
+
+test "a fossil at the waterline has to wait for a lower tide" {
+  var shore = Shore.new([clay], slope, [Fossil { ..ammonite, depth: 0 }])
+  expect shore.pass_tide(Tide { high: 2000, low: 1500 }, still).finds == []
+  expect shore.collect(7) fails :under_water
+  expect ids(shore.pass_tide(Tide { high: 2000, low: 1499 }, still).finds) == [7]
+  expect shore.collect(7).id == 7
+}
+
+test "a storm uncovers a fossil, calm weather hides it, and later storms show it and then take it" {
+  var shore = Shore.new([Layer { ..clay, hardness: 10 }], slope, [Fossil { ..ammonite, depth: 10 }])
+  first = shore.pass_tide(springs, storm).finds
+  expect ids(first) == [7] and first[0].place is :on_beach(_)
+
+  for _ in 0..28 { _ = shore.pass_tide(springs, calm) }
+  expect shore.collect(7) fails :covered
+
+  second = shore.pass_tide(springs, storm).finds
+  expect ids(second) == [7] and second[0].wear > first[0].wear
+
+  for _ in 0..20 { _ = shore.pass_tide(springs, storm) }
+  expect shore.place(7) == :lost(:washed_out_to_sea)
+  expect shore.collect(7) fails :lost
+}

@@ -15,7 +15,24 @@
 namespace tide {
 
 struct LowTide {
+  std::vector<tide_Record> finds;
   std::vector<tide_Fall> falls;
+};
+
+// Says why a fossil can't be collected.
+struct Refused : std::runtime_error {
+  explicit Refused(tide_Refusal why) : std::runtime_error(describe(why)), reason(why) {}
+
+  tide_Refusal reason;
+
+ private:
+  static const char *describe(tide_Refusal why) {
+    if (why == tide_Refusal_unknown_id) return "no fossil has that id";
+    if (why == tide_Refusal_already_collected) return "it has already been collected";
+    if (why == tide_Refusal_lost) return "it has been lost";
+    if (why == tide_Refusal_covered) return "it's covered";
+    return "it's under the water";
+  }
 };
 
 // A Shore is for one thread at a time.
@@ -44,7 +61,19 @@ class Shore {
       throw std::invalid_argument(describe(passed.failed));
     }
 
-    return {to_vector(passed.ok.falls, tide_drop_FallList)};
+    return {to_vector(passed.ok.finds, tide_drop_RecordList),
+            to_vector(passed.ok.falls, tide_drop_FallList)};
+  }
+
+  std::vector<tide_Record> finds() const {
+    return to_vector(tide_Shore_finds(&shore_), tide_drop_RecordList);
+  }
+
+  // Throws Refused, and changes nothing, unless the fossil is one of the finds.
+  tide_Record collect(int64_t id) {
+    tide_RecordOrRefusal collected = tide_Shore_collect(&shore_, id);
+    if (collected.kind != tide_RecordOrRefusal_ok) throw Refused(collected.failed);
+    return collected.ok;
   }
 
   // Throws std::out_of_range if no fossil has this id.

@@ -15,11 +15,11 @@ void expect(bool is_true, const char *what, int line) {
 }
 
 // Returns why the action was refused, or nothing if it wasn't.
-template <class Action>
+template <class Error = std::invalid_argument, class Action>
 std::string refusal(Action action) {
   try {
     action();
-  } catch (const std::invalid_argument &error) {
+  } catch (const Error &error) {
     return error.what();
   }
   return "";
@@ -49,6 +49,24 @@ void a_storm_undercuts_the_cliff() {
 
   auto falls = shore.pass_tide(springs, storm).falls;
   EXPECT(falls.size() == 2 && falls[0].course == 8 && falls[0].cause == tide_Cause_unsupported);
+}
+
+void a_fossil_is_followed_from_burial_to_collection() {
+  tide::Shore shore({clay, limestone}, slope, {ammonite});
+  auto collect = [&] { shore.collect(7); };
+  EXPECT(shore.record(7).place.kind == tide_Place_in_cliff);
+  EXPECT(shore.record(7).place.in_cliff.height == 1500);
+  EXPECT(refusal<tide::Refused>(collect) == "it's covered");
+
+  auto finds = shore.pass_tide(springs, storm).finds;
+  EXPECT(finds.size() == 1 && finds[0].id == 7 && finds[0].layer == 0 && finds[0].wear > 0);
+  EXPECT(finds[0].place.kind == tide_Place_on_beach && finds[0].place.on_beach.distance < 0);
+
+  EXPECT(shore.collect(7).wear == finds[0].wear);
+  EXPECT(shore.finds().empty() && shore.record(7).place.kind == tide_Place_collected);
+  EXPECT(refusal<tide::Refused>(collect) == "it has already been collected");
+  EXPECT(refusal<tide::Refused>([&] { shore.collect(8); }) == "no fossil has that id");
+  EXPECT(refusal<std::out_of_range>([&] { shore.record(8); }) == "no fossil has the id 8");
 }
 
 void a_bad_shore_is_refused() {
@@ -81,6 +99,7 @@ void a_bad_tide_is_refused_and_the_shore_carries_on() {
 
 int main() {
   a_storm_undercuts_the_cliff();
+  a_fossil_is_followed_from_burial_to_collection();
   a_bad_shore_is_refused();
   a_bad_tide_is_refused_and_the_shore_carries_on();
   std::puts("The C++ tests passed.");
