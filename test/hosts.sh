@@ -13,3 +13,10 @@ compile() {
 
 compile shore_test
 dist/shore_test
+
+# The lesson has to come true: after each of its storms, the beach beats both calm and digging.
+compile lesson
+dist/lesson > dist/lesson.txt
+awk '/^ +[0-9]+ +[0-9]+ +[0-9]+ +[0-9]+$/ && $3 > $2 && $3 > $4 { won++ } END { exit won != 12 }' \
+  dist/lesson.txt
+test "$(grep -c '% worn$' dist/lesson.txt)" = 5
