@@ -45,6 +45,11 @@ pub data Strip {
 
 spec fn Strip.sediment(self) -> Int { @debris[0] + @debris[1] + @debris[2] + @debris[3] + @sand }
 
+// Whether the bedrock and all that's on it come up to a height.
+pub spec fn Strip.comes_up_to(self, height: Int) -> Bool {
+  @sediment() >= (height - @bedrock) * strip_width
+}
+
 pub fn Strip.surface(self) -> Int { @bedrock + (@debris.sum() + @sand) / strip_width }
 
 pub type Beach {

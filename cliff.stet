@@ -42,6 +42,13 @@ pub data Fall {
 
 pub type Cliff { pub readonly layers: List<Layer>, pub readonly courses: List<Course> }
   claim every course in @courses { course.layer < @layers.size }
+  // The courses are stacked from the ground up, with no gaps or overlaps.
+  claim every i, course in @courses {
+    course.base == if i == 0 { 0 } else { @courses[i - 1].top }
+  }
+  claim every i, upper in @courses {
+    every lower in @courses[..i] { lower.top <= upper.base }
+  }
 
 const max_course_height = 250
 
@@ -53,6 +60,8 @@ const slump_depth = 300
 
 // Builds a sheer cliff from its layers, lowest first.
 pub fn Cliff.new(layers: [Layer]) -> Cliff {
+  claim every course in result.courses { course.face == 0 }
+
   var courses = List<Course>(), base = 0
   for index, layer in layers {
     layer_top = base + layer.thickness

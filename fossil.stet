@@ -61,6 +61,37 @@ pub spec fn Specimen.follows(self, earlier: Specimen) -> Bool {
     }
 }
 
+// Whether it's held by rock that's still standing, and of its own layer, if it's in the cliff at
+// all.
+pub spec fn Specimen.fits(self, cliff: Cliff) -> Bool {
+  if @place is :in_cliff(spot) {
+    cliff.courses.get(@course) is some(course)
+      and course.layer == @fossil.layer
+      and course.base <= spot.height < course.top
+      and course.face < spot.distance + @fossil.size
+  } else {
+    true
+  }
+}
+
+// Whether it's uncovered and above the water. This goes by the shapes of the cliff and the beach
+// alone, and shares no lookups with `refusal`.
+pub spec fn Specimen.is_exposed(self, cliff: Cliff, beach: Beach, water: Int) -> Bool {
+  match @place {
+    :collected | :lost(_) => false
+    :in_cliff(spot) => spot.height > water
+      and not beach.strips[beach.strips.size - 1].comes_up_to(spot.height + @fossil.size)
+      and every course in cliff.courses {
+        if course.base <= spot.height < course.top { course.face >= spot.distance }
+      }
+    :on_beach(spot) => spot.height > water and every i, strip in beach.strips {
+      if 0 <= spot.distance - beach.start - i * strip_width < strip_width {
+        not strip.comes_up_to(spot.height + @fossil.size)
+      }
+    }
+  }
+}
+
 // Returns none if the cliff has no such layer, or the fossil is above the top of it.
 pub fn bury(fossil: Fossil, cliff: Cliff) -> Specimen? {
   claim if result is some(specimen) { specimen.fossil == fossil }
@@ -80,6 +111,8 @@ pub fn Specimen.record(self) -> Record {
 // Drops it in among its course's debris, if the face has gone back past the whole of it.
 // `landings` says where each course's debris came to rest during this tide.
 pub fn Specimen.fall(edit self, cliff: Cliff, landings: [Landing?]) {
+  claim if @place is :in_cliff(spot) { cliff.courses[@course].face < spot.distance + @fossil.size }
+
   :in_cliff(spot) = @place else return
   if cliff.courses[@course].face < spot.distance + @fossil.size { return }
 
@@ -127,6 +160,8 @@ fn Specimen.abrade(edit self, battering: Size) {
 
 // Returns none if it can be seen and picked up, with the sea at `water`.
 pub fn Specimen.refusal(self, cliff: Cliff, beach: Beach, water: Int) -> Refusal? {
+  claim if @fits(cliff) { (result is none) == @is_exposed(cliff, beach, water) }
+
   (spot, ground) = match @place {
     :collected => return :already_collected
     :lost(_) => return :lost

@@ -27,13 +27,26 @@ pub type Shore {
   water: Int,
   specimens: Map<Int, Specimen>,
 }
-  claim every id, specimen in @specimens { specimen.fossil.id == id }
+  claim every id, specimen in @specimens { specimen.fossil.id == id and specimen.fits(@cliff) }
   // No fossil appears, vanishes or becomes another, and none goes back to an earlier stage.
   claim every method {
     @specimens.size == old @specimens.size and every id, earlier in old @specimens {
       @specimens.get(id) is some(specimen) and specimen.follows(earlier)
     }
   }
+
+// Whether a fossil is uncovered and above the water.
+spec fn Shore.shows(self, id: Int) -> Bool {
+  @specimens.get(id) is some(specimen) and specimen.is_exposed(@cliff, @beach, @water)
+}
+
+// Whether `finds` has the true record of every fossil that shows, and nothing else.
+spec fn Shore.is_listed_by(self, finds: [Record]) -> Bool {
+  (every find in finds { @shows(find.id) and @record(find.id) == find })
+    and every id, specimen in @specimens {
+      if @shows(id) { finds.has(specimen.record()) }
+    }
+}
 
 // Makes a sheer, dry cliff from its layers, lowest first, with the fossils buried in it. Until
 // the first tide, the sea is level with the bedrock at the end of the beach.
@@ -60,6 +73,12 @@ export fn Shore.new(layers: [Layer], slope: Slope, fossils: [Fossil]) -> Shore f
 export fn Shore.pass_tide(edit self, tide: Tide, weather: Weather) -> LowTide fails BadTide {
   claim fails == (sea.refusal(tide, weather) is not none)
   claim if fails { identical(self, old self) }
+  claim if succeeds { @water == tide.low and @is_listed_by(result.finds) }
+
+  // The sea never collects anything.
+  claim every id, specimen in @specimens {
+    if specimen.place is :collected { (old @specimens)[id].place is :collected }
+  }
 
   if sea.refusal(tide, weather) is some(reason) { fail reason }
 
@@ -72,6 +91,7 @@ export fn Shore.pass_tide(edit self, tide: Tide, weather: Weather) -> LowTide fa
   @beach.widen(@cliff.front())
   landings = drop_debris(edit @beach, @cliff, before)
   for _, edit specimen in @specimens { specimen.fall(@cliff, landings) }
+  prove every _, specimen in @specimens { specimen.fits(@cliff) }
 
   // The ebb works on the beach as the falls have left it.
   surf = @beach.surf(weather.waves, reach)
@@ -98,6 +118,8 @@ fn drop_debris(edit beach: Beach, cliff: Cliff, before: [Course]) -> List<Landin
 
 // Returns the fossils that can be collected now, in the order that they were given.
 export fn Shore.finds(self) -> List<Record> {
+  claim @is_listed_by(result)
+
   var finds = List<Record>()
   for _, specimen in @specimens {
     if specimen.refusal(@cliff, @beach, @water) is none { finds.push(specimen.record()) }
@@ -108,6 +130,17 @@ export fn Shore.finds(self) -> List<Record> {
 
 // Takes a fossil off the shore for good, and returns its record as it was found.
 export fn Shore.collect(edit self, id: Int) -> Record fails Refusal {
+  claim succeeds == (old self).shows(id)
+  claim if succeeds {
+    (old self).record(id) == result and @specimens[id].place is :collected
+  }
+
+  // Nothing else changes.
+  claim @cliff == old @cliff and @beach == old @beach and @water == old @water
+  claim every other, specimen in old @specimens {
+    if fails or other != id { @specimens.get(other) == specimen }
+  }
+
   edit specimen = @specimens.get(id) else fail :unknown_id
   found = specimen.record()
   specimen.collect(@cliff, @beach, @water)
@@ -115,7 +148,18 @@ export fn Shore.collect(edit self, id: Int) -> Record fails Refusal {
 }
 
 // Returns what has become of a fossil, whether or not it can be seen, or none for an unknown id.
-export fn Shore.record(self, id: Int) -> Record? { @specimens.get(id)?.record() }
+export fn Shore.record(self, id: Int) -> Record? {
+  claim (result is not none) == @specimens.has(id)
+  claim if result is some(record) {
+    spec specimen = @specimens[id]
+    record.id == id
+      and record.layer == specimen.fossil.layer
+      and record.wear == specimen.wear
+      and record.place == specimen.place
+  }
+
+  @specimens.get(id)?.record()
+}
 
 // Returns the cliff's profile, from its base up.
 export fn Shore.courses(self) -> List<Course> { @cliff.courses }
