@@ -2,6 +2,7 @@
 // so the faces alone give the cliff's profile, with its notches, ledges and overhangs.
 
 import ./beach { Grade }
+import ./sea { Weather }
 import ./units { Extent, Hardness, Length }
 
 // One bed of rock.
@@ -75,6 +76,11 @@ pub fn Cliff.new(layers: [Layer]) -> Cliff {
   Cliff { layers, courses }
 }
 
+// Returns how much rock some courses have lost, in square millimetres of the cross-section.
+pub spec fn lost_rock(courses: [Course]) -> Int {
+  courses.sum(course => course.face * (course.top - course.base))
+}
+
 // Returns the distance of the rock that's nearest the sea.
 pub fn Cliff.front(self) -> Int { @courses.map(course => course.face).min() else 0 }
 
@@ -90,6 +96,8 @@ pub fn Cliff.undercut(edit self, waves: Length, reach: Int) {
     if was.base >= reach or waves <= gentle_waves { @courses[i].face == was.face }
   }
 
+  claim every i, was in old @courses { @courses[i].face - was.face <= waves }
+
   front = @front()
   for edit course in @courses {
     if course.base >= reach { continue }
@@ -101,7 +109,7 @@ pub fn Cliff.undercut(edit self, waves: Length, reach: Int) {
 }
 
 // Whether `rain` and `drying` take a course past its layer's wetness limit.
-pub spec fn is_soaked(course: Course, layer: Layer, rain: Int, drying: Int) -> Bool {
+spec fn is_soaked(course: Course, layer: Layer, rain: Int, drying: Int) -> Bool {
   layer.wetness_limit is some(limit) and course.wetness + rain - drying > limit
 }
 
@@ -114,6 +122,12 @@ pub fn Cliff.soak(edit self, rain: Length, drying: Length) -> List<Fall> {
     } else {
       @courses[i] == Course { ..was, wetness: max(was.wetness + rain - drying, 0) }
     }
+  }
+
+  claim every fall in result {
+    fall.cause == :soaked
+      and (old @courses).get(fall.course) is some(was)
+      and is_soaked(was, @layers[was.layer], rain, drying)
   }
 
   var falls = List<Fall>()
@@ -131,10 +145,21 @@ pub fn Cliff.soak(edit self, rain: Length, drying: Length) -> List<Fall> {
 
 // Whether the rock at `face` in course `index` has nothing directly under it, and juts out further
 // than `max_overhang` beyond one of the courses beneath.
-pub spec fn lacks_support(courses: [Course], index: Int, face: Int, max_overhang: Int) -> Bool {
+spec fn lacks_support(courses: [Course], index: Int, face: Int, max_overhang: Int) -> Bool {
   0 < index <= courses.size
     and face < courses[index - 1].face
     and any below in 0..index { courses[below].face - face > max_overhang }
+}
+
+// Whether the piece that fell would be hanging without support, if it were put back.
+spec fn Cliff.had_lost_support(self, fall: Fall) -> Bool {
+  @courses.get(fall.course) is some(course)
+    and lacks_support(
+      @courses,
+      fall.course,
+      course.face - fall.depth,
+      @layers[course.layer].max_overhang,
+    )
 }
 
 // Breaks each course that has lost its support back to the one beneath it. It works upward, so one
@@ -148,6 +173,8 @@ pub fn Cliff.collapse(edit self) -> List<Fall> {
       @courses[i] == was
     }
   }
+
+  claim every fall in result { fall.cause == :unsupported and @had_lost_support(fall) }
 
   var falls = List<Fall>()
   if @courses.is_empty() { return falls }
@@ -177,4 +204,38 @@ pub fn Cliff.collapse(edit self) -> List<Fall> {
   }
 
   falls
+}
+
+// The next three are the rules for a whole tide, which found the cliff as `earlier`.
+
+// Rock that was neither too wet nor unsupported lost only what waves cut where they reached it.
+pub spec fn Cliff.kept_sound_rock(self, earlier: Cliff, reach: Int, weather: Weather) -> Bool {
+  @layers == earlier.layers
+    and @courses.size == earlier.courses.size
+    and every i, was in earlier.courses {
+      layer = @layers[was.layer]
+      most_cut = if was.base < reach { weather.waves } else { 0 }
+      is_soaked(was, layer, weather.rain, weather.drying)
+        or lacks_support(@courses, i, was.face, layer.max_overhang)
+        or 0 <= @courses[i].face - was.face <= most_cut
+    }
+}
+
+// Nothing is left hanging, and whatever got too wet has slumped.
+pub spec fn Cliff.shed_unsound_rock(self, earlier: Cliff, weather: Weather) -> Bool {
+  @courses.size == earlier.courses.size and every i, course in @courses {
+    layer = @layers[course.layer]
+    was = earlier.courses[i]
+    not lacks_support(@courses, i, course.face, layer.max_overhang)
+      and (course.face > was.face or not is_soaked(was, layer, weather.rain, weather.drying))
+  }
+}
+
+// The cause that a fall gives is true.
+pub spec fn Cliff.explains(self, fall: Fall, earlier: Cliff, weather: Weather) -> Bool {
+  match fall.cause {
+    :unsupported => @had_lost_support(fall)
+    :soaked => earlier.courses.get(fall.course) is some(was)
+      and is_soaked(was, earlier.layers[was.layer], weather.rain, weather.drying)
+  }
 }

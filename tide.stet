@@ -4,7 +4,7 @@
 // distance inland from where its face began, so the beach starts out at negative distances.
 
 import ./beach { Beach, Ground, Landing, Slope }
-import ./cliff { Cliff, Course, Fall, Layer }
+import ./cliff { Cliff, Course, Fall, Layer, lost_rock }
 import ./fossil { Fossil, Record, Refusal, Specimen }
 import ./sea { BadTide, Tide, Weather }
 
@@ -48,6 +48,12 @@ spec fn Shore.is_listed_by(self, finds: [Record]) -> Bool {
     }
 }
 
+spec fn none_newly_collected(earlier: Map<Int, Specimen>, now: Map<Int, Specimen>) -> Bool {
+  every id, specimen in now {
+    if specimen.place is :collected { earlier.get(id) == specimen }
+  }
+}
+
 // Makes a sheer, dry cliff from its layers, lowest first, with the fossils buried in it. Until
 // the first tide, the sea is level with the bedrock at the end of the beach.
 export fn Shore.new(layers: [Layer], slope: Slope, fossils: [Fossil]) -> Shore fails BadShore {
@@ -76,9 +82,21 @@ export fn Shore.pass_tide(edit self, tide: Tide, weather: Weather) -> LowTide fa
   claim if succeeds { @water == tide.low and @is_listed_by(result.finds) }
 
   // The sea never collects anything.
-  claim every id, specimen in @specimens {
-    if specimen.place is :collected { (old @specimens)[id].place is :collected }
+  claim none_newly_collected(old @specimens, @specimens)
+
+  // Rock falls when it should, and only then, and each fall has the cause that's reported.
+  claim if succeeds {
+    @cliff.kept_sound_rock(old @cliff, tide.high + weather.waves / 2, weather)
   }
+
+  claim if succeeds { @cliff.shed_unsound_rock(old @cliff, weather) }
+  claim if succeeds {
+    every fall in result.falls { @cliff.explains(fall, old @cliff, weather) }
+  }
+
+  // The beach and the sea gain exactly what the cliff loses.
+  claim @beach.sediment() - (old @beach).sediment()
+    == lost_rock(@cliff.courses) - lost_rock(old @cliff.courses)
 
   if sea.refusal(tide, weather) is some(reason) { fail reason }
 
@@ -92,6 +110,7 @@ export fn Shore.pass_tide(edit self, tide: Tide, weather: Weather) -> LowTide fa
   landings = drop_debris(edit @beach, @cliff, before)
   for _, edit specimen in @specimens { specimen.fall(@cliff, landings) }
   prove every _, specimen in @specimens { specimen.fits(@cliff) }
+  prove none_newly_collected(old @specimens, @specimens)
 
   // The ebb works on the beach as the falls have left it.
   surf = @beach.surf(weather.waves, reach)
@@ -106,8 +125,20 @@ export fn Shore.pass_tide(edit self, tide: Tide, weather: Weather) -> LowTide fa
 // Puts on the beach all the rock that the cliff has lost since its courses were `before`, and
 // returns where each course's share landed.
 fn drop_debris(edit beach: Beach, cliff: Cliff, before: [Course]) -> List<Landing?> {
+  proved require before.size == cliff.courses.size
+  proved require every i, was in before {
+    was.base == cliff.courses[i].base
+      and was.top == cliff.courses[i].top
+      and was.face <= cliff.courses[i].face
+  }
+
+  claim beach.sediment() - (old beach).sediment() == lost_rock(cliff.courses) - lost_rock(before)
+
   var landings = List<Landing?>()
   for index, course in cliff.courses {
+    invariant beach.sediment() - (old beach).sediment()
+      == lost_rock(cliff.courses[..index]) - lost_rock(before[..index])
+
     lost = (course.face - before[index].face) * (course.top - course.base)
     grade = cliff.layers[course.layer].breaks_into
     landings.push(if lost > 0 { beach.receive(grade, lost) } else { none })
