@@ -1,0 +1,106 @@
+// Runs generated shores through generated weather, and watches them as a caller would. It goes by
+// the profiles and records that the library returns, and calls none of its helpers.
+
+import ../beach { Grade, Slope }
+import ../cliff { Layer }
+import ../fossil { Fossil, Record }
+import ../sea { Tide, Weather }
+import ../tide { Shore }
+
+// Each is scaled up below, so that the small numbers that are generated most are still eventful.
+type Digit = Int where 0 <= it <= 9
+data Bed { thickness: Digit, hardness: Digit, overhang: Digit, limit: Digit?, grade: Grade }
+data Burial { layer: Digit, height: Digit, depth: Digit, size: Digit, hardness: Digit }
+data Day { high: Digit, fall: Digit, waves: Digit, rain: Digit, picks: Digit }
+
+fn to_layer(bed: Bed) -> Layer {
+  Layer {
+    thickness: 1 + bed.thickness * 170,
+    hardness: 1 + bed.hardness * 4,
+    max_overhang: bed.overhang * 150,
+    wetness_limit: bed.limit.map(limit => limit * 10),
+    breaks_into: bed.grade,
+  }
+}
+
+fn to_fossil(id: Int, burial: Burial, layers: [Layer]) -> Fossil {
+  layer = burial.layer % layers.size
+  Fossil {
+    id,
+    layer,
+    height: layers[layer].thickness * burial.height / 10,
+    depth: burial.depth * 130,
+    size: 10 + burial.size * 30,
+    grams: 1 + burial.size.pow(4),
+    hardness: 1 + burial.hardness * 11,
+  }
+}
+
+// Says whether someone looking at the caller's drawing would see the fossil above the water.
+fn is_in_view(shore: Shore, fossil: Fossil, record: Record, water: Int) -> Bool {
+  match record.place {
+    :collected | :lost(_) => false
+    :in_cliff(spot) => {
+      [course] = shore.courses().filter(course => course.base <= spot.height < course.top)
+        else panic("a fossil in the cliff is in one course")
+      foot = shore.ground().last() else panic("there's always a beach")
+      expect course.layer == fossil.layer and course.face < spot.distance + fossil.size
+      course.face >= spot.distance
+        and foot.surface < spot.height + fossil.size
+        and spot.height > water
+    }
+    :on_beach(spot) => {
+      [ground] = shore.ground().filter(ground => 0 <= spot.distance - ground.distance < 1000)
+        else panic("a fossil on the beach is in one strip")
+      expect ground.bedrock <= spot.height <= ground.surface
+      ground.surface < spot.height + fossil.size and spot.height > water
+    }
+  }
+}
+
+test "every fossil is accounted for, and is a find exactly when it's in view" (
+  first: Bed,
+  beds: List<Bed>,
+  shape: (Digit, Digit, Digit),
+  burials: List<Burial>,
+  days: List<Day>,
+) {
+  layers = [to_layer(first)] + beds.map(to_layer)
+  fossils = List.filled_by(burials.size, id => to_fossil(id, burials[id], layers))
+  slope = Slope { width: 1 + shape.0 * 3000, drop: shape.1 * 300, sand: shape.2 * 60 }
+  var shore = Shore.new(layers, slope, fossils), bag = List<Int>()
+
+  for day in days {
+    tide = Tide { high: 2500 - day.high * 400, low: 2500 - day.high * 400 - day.fall * 900 }
+    weather = Weather { waves: day.waves * 450, rain: day.rain * 8, drying: 10 }
+    before = shore.courses()
+    low_tide = shore.pass_tide(tide, weather)
+
+    // Above the waves, the falls that are reported are all that the cliff lost.
+    for index, course in shore.courses() {
+      fallen = low_tide.falls.filter(fall => fall.course == index).sum(fall => fall.depth)
+      cut = course.face - before[index].face - fallen
+      expect cut == 0 or (cut > 0 and course.base < tide.high + weather.waves / 2)
+    }
+
+    var in_view = List<Record>()
+    for fossil in fossils {
+      record = shore.record(fossil.id) else panic("no fossil is forgotten")
+      expect record.id == fossil.id and record.layer == fossil.layer
+      expect (record.place is :collected) == bag.has(fossil.id)
+      expect (record.place is :lost(:worn_away)) == (record.wear == 1000)
+      if is_in_view(shore, fossil, record, tide.low) { in_view.push(record) }
+    }
+
+    expect low_tide.finds == in_view
+
+    for fossil in fossils.filter(fossil => fossil.id % 10 == day.picks) {
+      if in_view.first_where(record => record.id == fossil.id) is some(record) {
+        expect shore.collect(fossil.id) == record
+        bag.push(fossil.id)
+      } else {
+        expect shore.collect(fossil.id) fails
+      }
+    }
+  }
+}
