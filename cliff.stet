@@ -108,31 +108,40 @@ pub fn Cliff.undercut(edit self, waves: Length, reach: Int) {
   }
 }
 
-// Whether `rain` and `drying` take a course past its layer's wetness limit.
-spec fn is_soaked(course: Course, layer: Layer, rain: Int, drying: Int) -> Bool {
-  layer.wetness_limit is some(limit) and course.wetness + rain - drying > limit
+// Returns the rain that a course would hold after some weather, with the beach up to `ground`.
+spec fn wetness_after(course: Course, weather: Weather, ground: Int) -> Int {
+  max(course.wetness + (if course.top > ground { weather.rain } else { 0 }) - weather.drying, 0)
+}
+
+spec fn is_soaked(course: Course, layer: Layer, weather: Weather, ground: Int) -> Bool {
+  layer.wetness_limit is some(limit) and wetness_after(course, weather, ground) > limit
 }
 
 // Wets and dries the face. A course that's too wet slumps, which leaves dry rock showing.
-pub fn Cliff.soak(edit self, rain: Length, drying: Length) -> List<Fall> {
+//
+// No rain gets to a course that's buried, below `ground`. Otherwise clay that the sea can't clear
+// would go on slumping onto a heap that was higher than the cliff.
+pub fn Cliff.soak(edit self, weather: Weather, ground: Int) -> List<Fall> {
   claim @layers == old @layers and @courses.size == old @courses.size
   claim every i, was in old @courses {
-    if is_soaked(was, @layers[was.layer], rain, drying) {
+    if is_soaked(was, @layers[was.layer], weather, ground) {
       @courses[i] == Course { ..was, face: was.face + slump_depth, wetness: 0 }
     } else {
-      @courses[i] == Course { ..was, wetness: max(was.wetness + rain - drying, 0) }
+      @courses[i].wetness == wetness_after(was, weather, ground)
+        and @courses[i] == Course { ..was, wetness: @courses[i].wetness }
     }
   }
 
   claim every fall in result {
     fall.cause == :soaked
       and (old @courses).get(fall.course) is some(was)
-      and is_soaked(was, @layers[was.layer], rain, drying)
+      and is_soaked(was, @layers[was.layer], weather, ground)
   }
 
   var falls = List<Fall>()
   for index, edit course in @courses {
-    course.wetness = max(course.wetness + rain - drying, 0)
+    if course.top > ground { course.wetness += weather.rain }
+    course.wetness = max(course.wetness - weather.drying, 0)
     if @layers[course.layer].wetness_limit is some(limit) and course.wetness > limit {
       falls.push(Fall { course: index, depth: slump_depth, cause: :soaked })
       course.face += slump_depth
@@ -206,36 +215,49 @@ pub fn Cliff.collapse(edit self) -> List<Fall> {
   falls
 }
 
-// The next three are the rules for a whole tide, which found the cliff as `earlier`.
+// The next three are the rules for a whole tide, which found the cliff as `earlier`, and the beach
+// at its foot up to `ground`.
 
 // Rock that was neither too wet nor unsupported lost only what waves cut where they reached it.
-pub spec fn Cliff.kept_sound_rock(self, earlier: Cliff, reach: Int, weather: Weather) -> Bool {
+pub spec fn Cliff.kept_sound_rock(
+  self,
+  earlier: Cliff,
+  reach: Int,
+  weather: Weather,
+  ground: Int,
+) -> Bool {
   @layers == earlier.layers
     and @courses.size == earlier.courses.size
     and every i, was in earlier.courses {
       layer = @layers[was.layer]
       most_cut = if was.base < reach { weather.waves } else { 0 }
-      is_soaked(was, layer, weather.rain, weather.drying)
+      is_soaked(was, layer, weather, ground)
         or lacks_support(@courses, i, was.face, layer.max_overhang)
         or 0 <= @courses[i].face - was.face <= most_cut
     }
 }
 
 // Nothing is left hanging, and whatever got too wet has slumped.
-pub spec fn Cliff.shed_unsound_rock(self, earlier: Cliff, weather: Weather) -> Bool {
+pub spec fn Cliff.shed_unsound_rock(self, earlier: Cliff, weather: Weather, ground: Int) -> Bool {
   @courses.size == earlier.courses.size and every i, course in @courses {
     layer = @layers[course.layer]
     was = earlier.courses[i]
     not lacks_support(@courses, i, course.face, layer.max_overhang)
-      and (course.face > was.face or not is_soaked(was, layer, weather.rain, weather.drying))
+      and (course.face > was.face or not is_soaked(was, layer, weather, ground))
   }
 }
 
 // The cause that a fall gives is true.
-pub spec fn Cliff.explains(self, fall: Fall, earlier: Cliff, weather: Weather) -> Bool {
+pub spec fn Cliff.explains(
+  self,
+  fall: Fall,
+  earlier: Cliff,
+  weather: Weather,
+  ground: Int,
+) -> Bool {
   match fall.cause {
     :unsupported => @had_lost_support(fall)
     :soaked => earlier.courses.get(fall.course) is some(was)
-      and is_soaked(was, earlier.layers[was.layer], weather.rain, weather.drying)
+      and is_soaked(was, earlier.layers[was.layer], weather, ground)
   }
 }

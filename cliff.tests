@@ -77,18 +77,32 @@ test "small steps can't add up to an overhang that's past the limit" {
   expect cliff.faces() == [450, 300, 300, 300]
 }
 
+fn Cliff.rain_on(edit self, rain: Int, drying: Int) -> List<Fall> {
+  @soak(Weather { waves: 0, rain, drying }, 0)
+}
+
 test "clay stands at its wetness limit, and slumps past it" {
   var cliff = carved([(limestone, 0), (clay, 0)])
-  expect cliff.soak(25, 0) == [] and cliff.soak(15, 0) == []
-  expect cliff.soak(1, 0) == [Fall { course: 1, depth: 300, cause: :soaked }]
+  expect cliff.rain_on(25, 0) == [] and cliff.rain_on(15, 0) == []
+  expect cliff.rain_on(1, 0) == [Fall { course: 1, depth: 300, cause: :soaked }]
   expect cliff.faces() == [0, 300]
 
   // The fresh face starts dry.
-  expect cliff.soak(40, 0) == []
+  expect cliff.rain_on(40, 0) == []
 }
 
 test "dry spells let clay take more rain, but a drought can't be saved up" {
   var cliff = carved([(clay, 0)])
-  for _ in 0..10 { expect cliff.soak(40, 0) == [] and cliff.soak(0, 1000) == [] }
-  expect cliff.soak(41, 0).size == 1
+  for _ in 0..10 {
+    expect cliff.rain_on(40, 0) == [] and cliff.rain_on(0, 1000) == []
+  }
+
+  expect cliff.rain_on(41, 0).size == 1
+}
+
+test "rain reaches a course until the beach is level with its top" {
+  var cliff = carved([(clay, 0), (clay, 0)])
+  _ = cliff.soak(Weather { waves: 0, rain: 10, drying: 0 }, 249)
+  _ = cliff.soak(Weather { waves: 0, rain: 10, drying: 0 }, 250)
+  expect cliff.courses.map(course => course.wetness) == [10, 20]
 }

@@ -85,13 +85,14 @@ export fn Shore.pass_tide(edit self, tide: Tide, weather: Weather) -> LowTide fa
   claim none_newly_collected(old @specimens, @specimens)
 
   // Rock falls when it should, and only then, and each fall has the cause that's reported.
+  spec ground = (old @beach).foot()
   claim if succeeds {
-    @cliff.kept_sound_rock(old @cliff, tide.high + weather.waves / 2, weather)
+    @cliff.kept_sound_rock(old @cliff, tide.high + weather.waves / 2, weather, ground)
   }
 
-  claim if succeeds { @cliff.shed_unsound_rock(old @cliff, weather) }
+  claim if succeeds { @cliff.shed_unsound_rock(old @cliff, weather, ground) }
   claim if succeeds {
-    every fall in result.falls { @cliff.explains(fall, old @cliff, weather) }
+    every fall in result.falls { @cliff.explains(fall, old @cliff, weather, ground) }
   }
 
   // The beach and the sea gain exactly what the cliff loses.
@@ -103,7 +104,7 @@ export fn Shore.pass_tide(edit self, tide: Tide, weather: Weather) -> LowTide fa
   reach = sea.reach(tide, weather)
   before = copy @cliff.courses
   @cliff.undercut(@beach.surf(weather.waves, reach).at_cliff, reach)
-  slumps = @cliff.soak(weather.rain, weather.drying)
+  slumps = @cliff.soak(weather, @beach.foot())
   collapses = @cliff.collapse()
 
   @beach.widen(@cliff.front())

@@ -159,3 +159,12 @@ test "a storm uncovers a fossil, calm weather hides it, and later storms show it
   expect shore.place(7) == :lost(:washed_out_to_sea)
   expect shore.collect(7) fails :lost
 }
+
+test "rain can't reach clay that its own debris has buried, so the heap stops growing" {
+  var shore = Shore.new([limestone, clay], slope, [])
+  for _ in 0..2000 { _ = shore.pass_tide(springs, downpour) }
+
+  // The cliff is 2500 high, and the last slump of its top course adds 75 at most.
+  expect shore.ground().all(ground => ground.surface < 2575)
+  expect shore.pass_tide(springs, downpour).falls == []
+}
