@@ -95,6 +95,46 @@ void a_bad_tide_is_refused_and_the_shore_carries_on() {
   EXPECT(shore.courses().front().face == 270);
 }
 
+void a_year_passes_over_a_hundred_thousand_fossils() {
+  std::vector<tide_Fossil> fossils(100'000, ammonite);
+  for (int64_t id = 0; tide_Fossil &fossil : fossils) {
+    fossil.id = id++;
+    fossil.height = id * 7 % 2000;
+    fossil.depth = id * 13 % 50'000;
+  }
+
+  tide::Shore shore({clay, limestone}, slope, fossils);
+  size_t bagged = 0;
+  for (int number = 0; number < 705; number++) {
+    tide_Weather weather = number % 60 < 3 ? storm : tide_Weather{300, 2, 3};
+    for (const tide_Record &find : shore.pass_tide(springs, weather).finds) {
+      EXPECT(shore.collect(find.id).wear == find.wear);
+      bagged++;
+    }
+  }
+
+  size_t collected = 0;
+  for (const tide_Fossil &fossil : fossils) {
+    collected += shore.record(fossil.id).place.kind == tide_Place_collected;
+  }
+  EXPECT(bagged > 1000 && collected == bagged);
+}
+
+void the_largest_numbers_do_not_overflow() {
+  const int64_t most = tide_max_length;
+  for (int64_t width : {int64_t{1}, most}) {
+    for (int64_t drop : {int64_t{0}, most}) {
+      tide::Shore shore({{most, 1, 0, {true, 0}, tide_Grade_boulders},
+                         {most, 1, most, {}, tide_Grade_mud}},
+                        {.width = width, .drop = drop, .sand = drop},
+                        {{INT64_MIN, 0, most - 1, 0, most, INT64_MAX, 1},
+                         {INT64_MAX, 1, most - 1, most, 1, 1, 100}});
+      for (int number = 0; number < 3; number++) shore.pass_tide({most, -most}, {most, most, 0});
+      EXPECT(shore.courses().front().face > 0 && shore.record(INT64_MAX).layer == 1);
+    }
+  }
+}
+
 }  // namespace
 
 int main() {
@@ -102,5 +142,7 @@ int main() {
   a_fossil_is_followed_from_burial_to_collection();
   a_bad_shore_is_refused();
   a_bad_tide_is_refused_and_the_shore_carries_on();
+  a_year_passes_over_a_hundred_thousand_fossils();
+  the_largest_numbers_do_not_overflow();
   std::puts("The C++ tests passed.");
 }
