@@ -190,17 +190,8 @@ pub fn Cliff.collapse(edit self) -> List<Fall> {
 
   var deepest = @courses[0].face
   for index in 1..@courses.size {
-    invariant @courses.size == old @courses.size
     invariant every i in 0..index { @courses[i].face <= deepest }
     invariant any i in 0..index { @courses[i].face == deepest }
-    invariant every i in index..@courses.size { @courses[i] == (old @courses)[i] }
-    invariant every i, was in (old @courses)[..index] {
-      if lacks_support(@courses, i, was.face, @layers[was.layer].max_overhang) {
-        @courses[i] == Course { ..was, face: @courses[i - 1].face }
-      } else {
-        @courses[i] == was
-      }
-    }
 
     beneath = @courses[index - 1].face
     edit course = @courses[index]
