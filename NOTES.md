@@ -17,3 +17,29 @@
 5. Rock falls only after losing its support or exceeding its wetness limit.
 6. A worn fossil never mends.
 7. Rock and sand move, but never appear from nowhere or vanish.
+
+## Other rules
+- Each layer is sliced into courses of at most 250 mm, which erode and fall separately.
+- Waves run up to high water plus half their height, and are never higher than the water is deep. So
+  a heap of debris shelters the cliff until it's washed away.
+- Waves over 500 mm at the foot cut every course that they reach, including any behind the beach. They
+  cut less at the back of a notch. Cutting isn't reported as a fall.
+- A course has lost its support when nothing is directly under it, and it juts more than its layer's
+  `max_overhang` beyond some course below. It then breaks back to the course beneath it.
+- A course's wetness rises by the rain and falls by the drying, but never below zero. Past the limit,
+  300 mm of it slumps and leaves it dry. No rain reaches a course that the beach has buried.
+- All debris lands at the foot of the cliff, even from behind a ledge, and rolls down any step over
+  600 mm. Sand that it buries becomes mud.
+- The beach is in strips of a metre, and gains one for each metre that the whole cliff retreats. The
+  last strip's height carries on to the rock, and hides what's lower in the face.
+- Waves over 1000 mm are a storm, which takes sand offshore. Lower waves bring it back, up to its
+  first depth, for as long as there's any offshore. Debris that goes out to sea becomes such sand.
+- Waves drag debris and loose fossils only seaward, and grind debris finer. 50 mm of sand shelters
+  the debris under it.
+- A fossil is uncovered when any of it shows, and above the water when all of it is. One whose
+  underside is exactly at the waterline can't be collected.
+- The sea stays at low water between tides. Before the first, it's level with the bedrock at the
+  seaward end of the beach.
+- A fossil drops out of the cliff when the face has passed all of it. It's worn by that fall, and by
+  waves while it's uncovered on the beach. One that's partly buried doesn't move.
+- A fossil is lost when its wear reaches 1000, or it's dragged past the seaward end of the beach.

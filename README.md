@@ -1,4 +1,97 @@
 # What the Tide Uncovers
 
 A library for C++ that undercuts a layered cliff, washes the debris across a beach, and follows each
-fossil from burial to collection or loss.
+fossil from burial through exposure to collection or loss. You supply the layers, fossils, tides and
+weather, and keep the names and illustrations. At each low tide it returns the finds, with their
+wear and the layer that each came from. The same inputs always give the same shore.
+
+## Build it, and run the lesson
+
+It needs Stet, and gcc or clang with C++20.
+
+```sh
+stet build --lib c tide.stet -o dist/c
+cc -O2 -c dist/c/tide_rt.c -o dist/tide_rt.o
+cc -O2 -c dist/c/tide_try.c -o dist/tide_try.o
+c++ -std=c++20 -O2 -Idist/c -Ihosts/cpp hosts/cpp/lesson.cpp \
+  dist/tide_rt.o dist/tide_try.o dist/c/libtide.a -pthread -o dist/lesson
+dist/lesson
+```
+
+The lesson runs two years of weather. It draws the shore before and after a storm, tells one fossil's
+story, and compares the beach with what a spade could reach:
+
+```text
+Storm  Beach before  Beach after  Digging
+   10             4           22        5
+   11             0           28        4
+   12             0           18        3
+```
+
+## Call it
+
+Build your own program in the same way, in place of lesson.cpp.
+
+```cpp
+#include <cstdio>
+#include "shore.hpp"
+
+int main() {
+  tide_Layer clay = {.thickness = 3000, .hardness = 5, .max_overhang = 200,
+                     .wetness_limit = {.is_some = true, .value = 90},
+                     .breaks_into = tide_Grade_mud};
+  tide_Fossil ammonite = {.id = 7, .layer = 0, .height = 1500, .depth = 100,
+                          .size = 80, .grams = 400, .hardness = 30};
+  tide::Shore shore({clay}, {.width = 30'000, .drop = 1500, .sand = 200}, {ammonite});
+
+  for (int number = 1; number <= 3; number++) {
+    auto low_tide = shore.pass_tide({.high = 1000, .low = -2000},
+                                    {.waves = 2000, .rain = 20, .drying = 0});
+    for (const tide_Record &find : low_tide.finds) {
+      std::printf("Tide %d: fossil %d, from layer %d, %.1f%% worn\n", number, int(find.id),
+                  int(find.layer), find.wear / 10.0);
+      shore.collect(find.id);
+    }
+  }
+}
+```
+
+The shore is one cross-section, and every length is in millimetres, up to 10 km. Heights are measured
+up from the base of the cliff, and distances inland from where its face began. Hardness is from 1 to
+100, and wear from 0 to 1000. dist/c/tide.h describes every field, and NOTES.md has the finer rules.
+
+| `tide::Shore` | What it does |
+|-|-|
+| `Shore(layers, slope, fossils)` | Builds the cliff from its layers, lowest first, and its beach |
+| `pass_tide(tide, weather)` | Runs one tide, and returns its `finds` and its rock `falls` |
+| `finds()` | Lists the fossils that are uncovered and above the water now |
+| `collect(id)` | Takes one of those, or throws `tide::Refused` with the reason |
+| `record(id)` | Says where any fossil is: in the cliff, on the beach, collected or lost |
+| `courses()`, `ground()` | Return the profiles of the cliff and the beach, for drawing |
+
+Impossible layers, fossils, tides or weather throw `std::invalid_argument`, and change nothing.
+
+## What's proved
+
+- Every fossil keeps its id and its original layer, and has exactly one place. It never returns to
+  the cliff, and once it's collected or lost its record never changes. Its wear never goes down.
+- While a fossil is in the cliff, it's in rock of its own layer that's still standing.
+- Collecting succeeds exactly when the fossil is uncovered and above the water, and changes nothing
+  else. A tide never collects anything.
+- The finds include every such fossil and no other, each with its true layer, wear and place.
+- Rock that has neither lost its support nor passed its wetness limit loses only what waves cut from
+  it, below their reach and no deeper than they are high. Each reported fall has the cause that it
+  gives. No tide leaves rock unsupported, or standing when it's too wet.
+- In each tide, the beach and the sea gain exactly as much as the cliff loses.
+- The rule for how far waves drag a fragment never takes a heavier one further than a lighter one.
+
+## What's only tested
+
+How fast the waves cut, how high the beach shelters the cliff from rain, where debris and fossils
+land, how sand and debris move, and how fast fossils wear are only tested. So are when a fossil drops
+out of the cliff, which inputs are refused, that no find or fall is listed twice and no fall left
+out, the drawing profiles, and all of the C++.
+
+The proofs are about calls that return. Indexes and overflow are checked at run time, and a failed
+check would abort the program, as would running out of memory during a tide. The rates are chosen to
+teach, and not measured from a real coast.
