@@ -20,8 +20,8 @@
 
 ## Other rules
 - Each layer is sliced into courses of at most 250 mm, which erode and fall separately.
-- Waves run up to high water plus half their height, and are never higher than the water is deep. So
-  a heap of debris shelters the cliff until it's washed away.
+- Waves run up to high water plus half their height, and shrink to the gap between that reach and
+  the beach. So a heap of debris shelters the cliff until it's washed away.
 - Waves over 500 mm at the foot cut every course that they reach, including any behind the beach. They
   cut less at the back of a notch. Cutting isn't reported as a fall.
 - A course has lost its support when nothing is directly under it, and it juts more than its layer's

@@ -7,7 +7,7 @@ wear and the layer that each came from. The same inputs always give the same sho
 
 ## Build it, and run the lesson
 
-It needs Stet, and gcc or clang with C++20.
+It needs Stet and a C++20 compiler, and is tested with g++ 12.
 
 ```sh
 stet build --lib c tide.stet -o dist/c
