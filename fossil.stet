@@ -74,15 +74,22 @@ pub spec fn Specimen.fits(self, cliff: Cliff) -> Bool {
   }
 }
 
+// Whether the millimetre of the cliff just above `height` has neither rock nor beach in front of
+// it, as far in as `distance`. Above the top, there's no cliff to be bare.
+spec fn is_bare(cliff: Cliff, beach: Beach, distance: Int, height: Int) -> Bool {
+  not beach.strips[beach.strips.size - 1].comes_up_to(height + 1) and any course in cliff.courses {
+    course.base <= height < course.top and course.face >= distance
+  }
+}
+
 // Whether it's uncovered and above the water. This goes by the shapes of the cliff and the beach
 // alone, and shares no lookups with `refusal`.
 pub spec fn Specimen.is_exposed(self, cliff: Cliff, beach: Beach, water: Int) -> Bool {
   match @place {
     :collected | :lost(_) => false
     :in_cliff(spot) => spot.height > water
-      and not beach.strips[beach.strips.size - 1].comes_up_to(spot.height + @fossil.size)
-      and every course in cliff.courses {
-        if course.base <= spot.height < course.top { course.face >= spot.distance }
+      and any height in spot.height..spot.height + @fossil.size {
+        is_bare(cliff, beach, spot.distance, height)
       }
     :on_beach(spot) => spot.height > water and every i, strip in beach.strips {
       if 0 <= spot.distance - beach.start - i * strip_width < strip_width {

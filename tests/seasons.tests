@@ -2,8 +2,8 @@
 // the profiles and records that the library returns, and calls none of its helpers.
 
 import ../beach { Grade, Slope }
-import ../cliff { Layer }
-import ../fossil { Fossil, Record }
+import ../cliff { Course, Layer }
+import ../fossil { Fossil, Record, Spot }
 import ../sea { Tide, Weather }
 import ../tide { Shore }
 
@@ -36,6 +36,13 @@ fn to_fossil(id: Int, burial: Burial, layers: [Layer]) -> Fossil {
   }
 }
 
+// Returns the courses that a fossil buried at `spot` overlaps by at least a millimetre.
+fn courses_around(courses: [Course], fossil: Fossil, spot: Spot) -> List<Course> {
+  courses.filter(
+    course => min(course.top, spot.height + fossil.size) - max(course.base, spot.height) >= 1
+  )
+}
+
 // Says whether someone looking at the caller's drawing would see the fossil above the water.
 fn is_in_view(shore: Shore, fossil: Fossil, record: Record, water: Int) -> Bool {
   match record.place {
@@ -45,9 +52,9 @@ fn is_in_view(shore: Shore, fossil: Fossil, record: Record, water: Int) -> Bool 
         else panic("a fossil in the cliff is in one course")
       foot = shore.ground().last() else panic("there's always a beach")
       expect course.layer == fossil.layer and course.face < spot.distance + fossil.size
-      course.face >= spot.distance
-        and foot.surface < spot.height + fossil.size
-        and spot.height > water
+      spot.height > water and courses_around(shore.courses(), fossil, spot).any(around => {
+        around.face >= spot.distance and min(around.top, spot.height + fossil.size) > foot.surface
+      })
     }
     :on_beach(spot) => {
       [ground] = shore.ground().filter(ground => 0 <= spot.distance - ground.distance < 1000)
