@@ -13,7 +13,8 @@
 1. A fossil keeps its identity and its original layer.
 2. A fossil is always in exactly one place, and one that's collected or lost never comes back.
 3. A fossil can be collected only while it's uncovered and above the water.
-4. The finds at low tide are exactly the fossils that can be collected.
+4. The finds at low tide are exactly the fossils that can be collected. One in the cliff is a find
+   exactly when some of it shows in the face and all of it is above the water.
 5. Rock falls only after losing its support or exceeding its wetness limit.
 6. A worn fossil never mends.
 7. Rock and sand move, but never appear from nowhere or vanish.
@@ -36,8 +37,13 @@
   first depth, for as long as there's any offshore. Debris that goes out to sea becomes such sand.
 - Waves drag debris and loose fossils only seaward, and grind debris finer. 50 mm of sand shelters
   the debris under it.
-- A fossil is uncovered when any of it shows, and above the water when all of it is. One whose
-  underside is exactly at the waterline can't be collected.
+- A fossil in the cliff is a square of its size. It lies in every course, of any layer, that it
+  overlaps by at least a millimetre of height. Touching a course doesn't count.
+- It's uncovered when one of those courses has come back to its seaward edge or further, and the
+  part of it in that course rises above the beach at the foot. A part that's level with the beach is
+  hidden.
+- A fossil is above the water when all of it is. One whose underside is exactly at the waterline
+  can't be collected.
 - The sea stays at low water between tides. Before the first, it's level with the bedrock at the
   seaward end of the beach.
 - A fossil drops out of the cliff when the face has passed all of it. It's worn by that fall, and by

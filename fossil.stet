@@ -42,7 +42,7 @@ pub data Record { id: Int, layer: Size, wear: Wear, place: Place }
 
 pub type Specimen {
   pub readonly fossil: Fossil,
-  // The course of the cliff that it was buried in.
+  // The lowest of the cliff's courses that it was buried in.
   pub readonly course: Size,
   pub readonly place: Place,
   pub readonly wear: Wear = 0,
@@ -165,19 +165,42 @@ fn Specimen.abrade(edit self, battering: Size) {
   if @wear == full_wear { @place = :lost(:worn_away) }
 }
 
+// Whether some course has gone back as far as a part of it that's higher than the beach.
+fn Specimen.shows_in_face(self, spot: Spot, cliff: Cliff, beach: Beach) -> Bool {
+  claim if @fits(cliff) and @place == :in_cliff(spot) {
+    result == any height in spot.height..spot.height + @fossil.size {
+      is_bare(cliff, beach, spot.distance, height)
+    }
+  }
+
+  top = spot.height + @fossil.size
+  for index in @course..cliff.courses.size {
+    course = cliff.courses[index]
+    if course.base >= top { break }
+    if course.face >= spot.distance and min(course.top, top) > beach.foot() {
+      prove if @fits(cliff) and @place == :in_cliff(spot) {
+        is_bare(cliff, beach, spot.distance, min(course.top, top) - 1)
+      }
+
+      return true
+    }
+  }
+
+  false
+}
+
 // Returns none if it can be seen and picked up, with the sea at `water`.
 pub fn Specimen.refusal(self, cliff: Cliff, beach: Beach, water: Int) -> Refusal? {
   claim if @fits(cliff) { (result is none) == @is_exposed(cliff, beach, water) }
 
-  (spot, ground) = match @place {
+  (spot, is_uncovered) = match @place {
     :collected => return :already_collected
     :lost(_) => return :lost
-    :in_cliff(spot) if cliff.courses[@course].face < spot.distance => return :covered
-    :in_cliff(spot) => (spot, beach.foot())
-    :on_beach(spot) => (spot, beach.surface_at(spot.distance))
+    :in_cliff(spot) => (spot, @shows_in_face(spot, cliff, beach))
+    :on_beach(spot) => (spot, beach.surface_at(spot.distance) < spot.height + @fossil.size)
   }
 
-  if ground >= spot.height + @fossil.size { return :covered }
+  if not is_uncovered { return :covered }
   if spot.height <= water { :under_water } else { none }
 }
 
