@@ -32,6 +32,7 @@ const shale = Layer {
 
 const slope = Slope { width: 30_000, drop: 1500, sand: 200 }
 const springs = Tide { high: 1000, low: -2000 }
+const storm = Weather { waves: 2000, rain: 0, drying: 0 }
 const downpour = Weather { waves: 0, rain: 50, drying: 0 }
 
 fn ammonite(height: Int, depth: Int, size: Int, id: Int = 7) -> Fossil {
@@ -40,6 +41,10 @@ fn ammonite(height: Int, depth: Int, size: Int, id: Int = 7) -> Fossil {
 
 fn in_cliff(distance: Int, height: Int, id: Int = 7) -> Record {
   Record { id, layer: 0, wear: 0, place: :in_cliff(Spot { distance, height }) }
+}
+
+fn on_beach(distance: Int, height: Int, wear: Int, id: Int = 7) -> Record {
+  Record { id, layer: 0, wear, place: :on_beach(Spot { distance, height }) }
 }
 
 fn faces(shore: Shore) -> List<Int> { shore.courses().map(course => course.face) }
@@ -101,4 +106,65 @@ test "the part of a fossil that's above the top of the cliff doesn't show" {
   fossils = [ammonite(height: 999, depth: 0, size: 300)]
   expect Shore.new([limestone], Slope { ..slope, drop: 0, sand: 999 }, fossils).finds().size == 1
   expect Shore.new([limestone], Slope { ..slope, drop: 0, sand: 1000 }, fossils).finds() == []
+}
+
+test "a fossil hangs unworn from the layer above, and then lands with that layer's debris" {
+  var shore = Shore.new([shale, limestone], slope, [ammonite(height: 490, depth: 50, size: 200)])
+  first = shore.pass_tide(springs, storm).finds
+  expect faces(shore) == [270, 270, 13, 13, 13, 13]
+  expect first == [in_cliff(50, 490)]
+
+  second = shore.pass_tide(springs, storm).finds
+  expect faces(shore).all(face => face == 557)
+  expect second == [on_beach(-950, 174, wear: 19)]
+}
+
+test "a fossil drops out in a tide that takes nothing from its lowest course" {
+  var shore = Shore.new(
+    [Layer { ..shale, thickness: 250 }, Layer { ..clay, hardness: 100, max_overhang: 300 }],
+    slope,
+    [ammonite(height: 200, depth: 50, size: 200)],
+  )
+  expect shore.pass_tide(springs, storm).finds == [in_cliff(50, 200)]
+  expect faces(shore) == [270, 13, 13, 13, 13]
+
+  foot = shore.ground().last() else panic("there's always a beach")
+  _ = shore.pass_tide(springs, downpour)
+  expect faces(shore) == [270, 313, 313, 313, 313]
+
+  // It's in the middle of the first 75 of clay that fell.
+  expect shore.record(7)?.place == :on_beach(Spot { distance: -950, height: foot.surface + 37 })
+}
+
+test "a course holds a fossil by a millimetre either way, but not by touching it" {
+  var shore = Shore.new([shale, limestone], slope, [
+    ammonite(height: 300, depth: 50, size: 200, id: 1),
+    ammonite(height: 301, depth: 50, size: 200, id: 2),
+    ammonite(height: 499, depth: 3, size: 10, id: 3),
+    ammonite(height: 499, depth: 4, size: 10, id: 4),
+  ])
+  _ = shore.pass_tide(springs, storm)
+  expect faces(shore) == [270, 270, 13, 13, 13, 13]
+  expect shore.record(1)?.place is some(:on_beach(_))
+    and shore.record(2) == in_cliff(50, 301, id: 2)
+  expect shore.record(3)?.place is some(:on_beach(_)) and shore.record(4) == in_cliff(4, 499, id: 4)
+}
+
+test "the part of a fossil that's above the top of the cliff doesn't hold it" {
+  var shore = Shore.new([clay], slope, [
+    ammonite(height: 999, depth: 5000, size: 300, id: 1),
+    ammonite(height: 999, depth: 0, size: 300, id: 2),
+  ])
+  finds = shore.pass_tide(springs, downpour).finds
+  expect faces(shore).all(face => face == 300)
+  expect finds == [on_beach(-1000, 412, wear: 1, id: 2)]
+  expect shore.record(1) == in_cliff(5000, 999, id: 1)
+  expect shore.collect(1) fails :covered
+}
+
+test "a fossil that several courses let go at once lands with the lowest of them" {
+  var shore = Shore.new([clay], slope, [ammonite(height: 490, depth: 0, size: 300)])
+
+  // It lies in the upper three courses. One course of 75 fell before those, onto a beach at 150.
+  expect shore.pass_tide(springs, downpour).finds == [on_beach(-1000, 150 + 75 + 37, wear: 0)]
 }
