@@ -61,16 +61,22 @@ pub spec fn Specimen.follows(self, earlier: Specimen) -> Bool {
     }
 }
 
-// Whether it's held by rock that's still standing, and of its own layer, if it's in the cliff at
-// all.
+// Whether its underside is in `course`, and that's of its own layer, if it's in the cliff at all.
 pub spec fn Specimen.fits(self, cliff: Cliff) -> Bool {
   if @place is :in_cliff(spot) {
     cliff.courses.get(@course) is some(course)
       and course.layer == @fossil.layer
       and course.base <= spot.height < course.top
-      and course.face < spot.distance + @fossil.size
   } else {
     true
+  }
+}
+
+// Whether it's in the cliff, with some of it inside rock that's still standing.
+pub spec fn Specimen.is_held(self, cliff: Cliff) -> Bool {
+  @place is :in_cliff(spot) and any course in cliff.courses {
+    min(course.top, spot.height + @fossil.size) - max(course.base, spot.height) >= 1
+      and course.face < spot.distance + @fossil.size
   }
 }
 
@@ -118,7 +124,7 @@ pub fn Specimen.record(self) -> Record {
 // Drops it in among its course's debris, if the face has gone back past the whole of it.
 // `landings` says where each course's debris came to rest during this tide.
 pub fn Specimen.fall(edit self, cliff: Cliff, landings: [Landing?]) {
-  claim if @place is :in_cliff(spot) { cliff.courses[@course].face < spot.distance + @fossil.size }
+  claim if (old self).fits(cliff) { (@place is :in_cliff(_)) == (old self).is_held(cliff) }
 
   :in_cliff(spot) = @place else return
   if cliff.courses[@course].face < spot.distance + @fossil.size { return }

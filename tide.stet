@@ -28,6 +28,18 @@ pub type Shore {
   specimens: Map<Int, Specimen>,
 }
   claim every id, specimen in @specimens { specimen.fossil.id == id and specimen.fits(@cliff) }
+  // A fossil is in the cliff for exactly as long as rock holds some of it, unless it's collected.
+  claim every _, specimen in @specimens {
+    (specimen.place is :in_cliff(_)) == specimen.is_held(@cliff)
+  }
+  claim every method {
+    every id, earlier in old @specimens {
+      if earlier.is_held(@cliff) {
+        @specimens.get(id) is some(specimen)
+          and (specimen == earlier or specimen.place is :collected)
+      }
+    }
+  }
   // No fossil appears, vanishes or becomes another, and none goes back to an earlier stage.
   claim every method {
     @specimens.size == old @specimens.size and every id, earlier in old @specimens {

@@ -43,6 +43,11 @@ fn courses_around(courses: [Course], fossil: Fossil, spot: Spot) -> List<Course>
   )
 }
 
+fn burial_spot(fossil: Fossil, layers: [Layer]) -> Spot {
+  base = layers[..fossil.layer].sum(layer => layer.thickness)
+  Spot { distance: fossil.depth, height: base + fossil.height }
+}
+
 // Says whether someone looking at the caller's drawing would see the fossil above the water.
 fn is_in_view(shore: Shore, fossil: Fossil, record: Record, water: Int) -> Bool {
   match record.place {
@@ -51,7 +56,7 @@ fn is_in_view(shore: Shore, fossil: Fossil, record: Record, water: Int) -> Bool 
       [course] = shore.courses().filter(course => course.base <= spot.height < course.top)
         else panic("a fossil in the cliff is in one course")
       foot = shore.ground().last() else panic("there's always a beach")
-      expect course.layer == fossil.layer and course.face < spot.distance + fossil.size
+      expect course.layer == fossil.layer
       spot.height > water and courses_around(shore.courses(), fossil, spot).any(around => {
         around.face >= spot.distance and min(around.top, spot.height + fossil.size) > foot.surface
       })
@@ -96,6 +101,17 @@ test "every fossil is accounted for, and is a find exactly when it's in view" (
       expect record.id == fossil.id and record.layer == fossil.layer
       expect (record.place is :collected) == bag.has(fossil.id)
       expect (record.place is :lost(:worn_away)) == (record.wear == 1000)
+
+      // Until it's collected, it stays just as it was buried for as long as any rock holds it.
+      spot = burial_spot(fossil, layers)
+      is_held = courses_around(shore.courses(), fossil, spot)
+        .any(around => around.face < spot.distance + fossil.size)
+      if is_held and not bag.has(fossil.id) {
+        expect record.place == :in_cliff(spot) and record.wear == 0
+      } else {
+        expect record.place is not :in_cliff(_)
+      }
+
       if is_in_view(shore, fossil, record, tide.low) { in_view.push(record) }
     }
 
