@@ -18,6 +18,8 @@
 5. Rock falls only after losing its support or exceeding its wetness limit.
 6. A worn fossil never mends.
 7. Rock and sand move, but never appear from nowhere or vanish.
+8. A fossil is in the cliff exactly as long as standing rock holds some of it, unless it's collected
+   first.
 
 ## Other rules
 - Each layer is sliced into courses of at most 250 mm, which erode and fall separately.
@@ -46,6 +48,9 @@
   can't be collected.
 - The sea stays at low water between tides. Before the first, it's level with the bedrock at the
   seaward end of the beach.
-- A fossil drops out of the cliff when the face has passed all of it. It's worn by that fall, and by
-  waves while it's uncovered on the beach. One that's partly buried doesn't move.
+- A fossil drops out of the cliff in the tide when the face has passed all of it in every course
+  that it lies in. Until then it stays where it was buried, unworn, even if only a higher layer
+  holds it. It lands with the debris of the lowest course that still held it when that tide began.
+- A fossil is worn by its fall, which is measured from its underside, and by waves while it's
+  uncovered on the beach. One that's partly buried doesn't move.
 - A fossil is lost when its wear reaches 1000, or it's dragged past the seaward end of the beach.

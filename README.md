@@ -75,7 +75,9 @@ Impossible layers, fossils, tides or weather throw `std::invalid_argument`, and 
 
 - Every fossil keeps its id and its original layer, and has exactly one place. It never returns to
   the cliff, and once it's collected or lost its record never changes. Its wear never goes down.
-- While a fossil is in the cliff, it's in rock of its own layer that's still standing.
+- A fossil is in the cliff exactly as long as standing rock holds some of it, unless it's collected
+  first. All that time it neither moves nor wears, and its underside is at the level of its own
+  layer.
 - Collecting succeeds exactly when the fossil is uncovered and above the water, and changes nothing
   else. A tide never collects anything.
 - The finds include every such fossil and no other, each with its true layer, wear and place.
@@ -88,9 +90,9 @@ Impossible layers, fossils, tides or weather throw `std::invalid_argument`, and 
 ## What's only tested
 
 How fast the waves cut, how high the beach shelters the cliff from rain, where debris and fossils
-land, how sand and debris move, and how fast fossils wear are only tested. So are when a fossil drops
-out of the cliff, which inputs are refused, that no find or fall is listed twice and no fall left
-out, the drawing profiles, and all of the C++.
+land, how sand and debris move, and how fast fossils wear are only tested. So are which inputs are
+refused, that no find or fall is listed twice and no fall left out, the drawing profiles, and all of
+the C++.
 
 The proofs are about calls that return. Indexes and overflow are checked at run time, and a failed
 check would abort the program, as would running out of memory during a tide. The rates are chosen to

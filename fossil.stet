@@ -1,7 +1,7 @@
 // The life of one fossil: in the cliff, then on the beach, and at last collected or lost.
 
 import ./beach { Beach, Landing, Surf, strip_width }
-import ./cliff { Cliff }
+import ./cliff { Cliff, Course }
 import ./sea
 import ./units { Extent, Grams, Hardness, Length }
 
@@ -121,15 +121,29 @@ pub fn Specimen.record(self) -> Record {
   Record { id: @fossil.id, layer: @fossil.layer, wear: @wear, place: @place }
 }
 
-// Drops it in among its course's debris, if the face has gone back past the whole of it.
-// `landings` says where each course's debris came to rest during this tide.
-pub fn Specimen.fall(edit self, cliff: Cliff, landings: [Landing?]) {
-  claim if (old self).fits(cliff) { (@place is :in_cliff(_)) == (old self).is_held(cliff) }
+// Returns the position of the lowest course that has some of it inside standing rock.
+fn Specimen.lowest_holder(self, spot: Spot, courses: [Course]) -> Size? {
+  for index in @course..courses.size {
+    if courses[index].base >= spot.height + @fossil.size { break }
+    if courses[index].face < spot.distance + @fossil.size { return index }
+  }
+
+  none
+}
+
+// Drops it once no course holds it, in among the debris of the lowest that did when the tide began.
+// `before` is the courses as they were then, and `landings` is where each one's debris came to
+// rest.
+pub fn Specimen.fall(edit self, cliff: Cliff, before: [Course], landings: [Landing?]) {
+  claim if (old self).fits(cliff) {
+    if (old self).is_held(cliff) { self == old self } else { @place is not :in_cliff(_) }
+  }
 
   :in_cliff(spot) = @place else return
-  if cliff.courses[@course].face < spot.distance + @fossil.size { return }
+  if @lowest_holder(spot, cliff.courses) is not none { return }
 
-  landing = landings[@course] else panic("a face that passes a fossil has dropped debris")
+  holder = @lowest_holder(spot, before) else panic("a fossil in the cliff was held until this tide")
+  landing = landings[holder] else panic("a face that passes a fossil has dropped debris")
 
   // Fossils that fall together are scattered across the strip.
   distance = landing.distance + spot.distance % strip_width
@@ -139,6 +153,8 @@ pub fn Specimen.fall(edit self, cliff: Cliff, landings: [Landing?]) {
 
 // Lets the waves work on it, after they've shifted the beach around it.
 pub fn Specimen.wash(edit self, beach: Beach, surf: Surf, reach: Int) {
+  claim if (old self).place is :in_cliff(_) { self == old self }
+
   :on_beach(was) = @place else return
 
   // It sinks with a beach that's scoured away, and stays where it is under one that builds up.

@@ -51,11 +51,12 @@ test "a longer fall does more damage" {
   var cliff = Cliff.new([
     Layer { thickness: 9000, hardness: 5, max_overhang: 0, wetness_limit: 0, breaks_into: :mud },
   ])
+  before = copy cliff.courses
   _ = cliff.soak(sea.Weather { waves: 0, rain: 1, drying: 0 }, 0)
   landings = cliff.courses.map(_ => some(Landing { distance: -1000, height: 200 }))
   for (height, wear) in [(0, 0), (2200, 10), (8200, 40)] {
     var specimen = bury(Fossil { ..ammonite, height }, cliff) else panic("it's inside the layer")
-    specimen.fall(cliff, landings)
+    specimen.fall(cliff, before, landings)
     expect specimen.place == on_beach(-1000, 200) and specimen.wear == wear
   }
 }
