@@ -23,9 +23,9 @@ story, and compares the beach with what a spade could reach:
 
 ```text
 Storm  Beach before  Beach after  Digging
-   10             4           22        5
-   11             0           28        4
-   12             0           18        3
+   10             4           22        8
+   11             0           28        7
+   12             0           18        6
 ```
 
 ## Call it

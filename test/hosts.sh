@@ -20,3 +20,6 @@ dist/lesson > dist/lesson.txt
 awk '/^ +[0-9]+ +[0-9]+ +[0-9]+ +[0-9]+$/ && $3 > $2 && $3 > $4 { won++ } END { exit won != 12 }' \
   dist/lesson.txt
 test "$(grep -c '% worn$' dist/lesson.txt)" = 5
+
+# It prints the rows that README.md shows.
+test "$(grep -E '^( +[0-9]+){4}$' README.md | grep -cxFf - dist/lesson.txt)" = 3

@@ -132,9 +132,12 @@ int count_diggable(const tide::Shore &shore) {
   for (int64_t id = 0; id < fossil_count; id++) {
     tide_Place place = shore.record(id).place;
     if (place.kind != tide_Place_in_cliff) continue;
-    auto [distance, height] = place.in_cliff;
-    auto course = std::ranges::find_if(courses, [&](auto &each) { return each.top > height; });
-    count += feet <= height && height < feet + arms_reach && distance < course->face + spade_depth;
+    tide_Spot spot = place.in_cliff;
+    if (spot.height < feet || spot.height >= feet + arms_reach) continue;
+    count += std::ranges::any_of(courses, [&](const tide_Course &course) {
+      bool lies_in = course.top > spot.height && course.base < spot.height + species_of(id).size;
+      return lies_in && spot.distance < course.face + spade_depth;
+    });
   }
   return count;
 }
