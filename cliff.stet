@@ -84,6 +84,9 @@ pub spec fn lost_rock(courses: [Course]) -> Int {
 // Returns the distance of the rock that's nearest the sea.
 pub fn Cliff.front(self) -> Int { @courses.map(course => course.face).min() else 0 }
 
+// Returns the distance of the face that has gone back furthest.
+pub fn Cliff.back(self) -> Int { @courses.map(course => course.face).max() else 0 }
+
 // Cuts back the courses that are lower than `reach`, with waves that are `waves` high at the foot.
 pub fn Cliff.undercut(edit self, waves: Length, reach: Int) {
   claim @layers == old @layers and @courses.size == old @courses.size

@@ -172,8 +172,11 @@ fn drop_debris(edit beach: Beach, cliff: Cliff, before: [Course]) -> List<Landin
 export fn Shore.finds(self) -> List<Record> {
   claim @is_listed_by(result)
 
+  back = @cliff.back()
   var finds = List<Record>()
   for _, specimen in @specimens {
+    // Most fossils are behind every face, and this saves searching the courses of each.
+    if specimen.place is :in_cliff(spot) and spot.distance > back { continue }
     if specimen.refusal(@cliff, @beach, @water) is none { finds.push(specimen.record()) }
   }
 
