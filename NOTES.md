@@ -1,13 +1,7 @@
 # Notes
 
 ## Open questions
-- **Does a fossil that shows high on the cliff count as a find?** The spec asks only that it be
-  uncovered and above the water, so it's listed and can be collected. Each find gives its height and
-  says whether it's still in the cliff, so that the caller can leave those out of reach.
-- **Is a beach a line or an area?** The library models one cross-section, from the sea to the cliff.
-  Nothing drifts along the shore.
-- **Can anyone dig?** No. The spec lists only what the sea and the rain do, and rock may fall for no
-  other reason. The caller can ask where any fossil is, and so what digging would have found.
+None.
 
 ## Rules that must always hold
 1. A fossil keeps its identity and its original layer.
@@ -44,6 +38,9 @@
 - It's uncovered when one of those courses has come back to its seaward edge or further, and the
   part of it in that course rises above the beach at the foot. A part that's level with the beach is
   hidden.
+- A fossil that shows high on the cliff is a find. Each find gives its height and says whether it's
+  still in the cliff, so that the caller can leave those out of reach.
+- Nothing digs. The caller can ask where any fossil is, and so what digging would have found.
 - A fossil is above the water when all of it is. One whose underside is exactly at the waterline
   can't be collected.
 - The sea stays at low water between tides. Before the first, it's level with the bedrock at the

@@ -71,6 +71,13 @@ up from the base of the cliff, and distances inland from where its face began. H
 
 Impossible layers, fossils, tides or weather throw `std::invalid_argument`, and change nothing.
 
+A fossil is a square of its size. In the cliff, it can show in, or be held by, any course that it
+overlaps, of any layer. There are two limits to keep in mind when you draw one:
+
+- Any part that's higher than the top of the cliff neither shows nor holds it.
+- On the beach, the one strip under its seaward edge decides whether it's covered, even if it reaches
+  into the next.
+
 ## What's proved
 
 - Every fossil keeps its id and its original layer, and has exactly one place. It never returns to
@@ -79,7 +86,8 @@ Impossible layers, fossils, tides or weather throw `std::invalid_argument`, and 
   first. All that time it neither moves nor wears, and its underside is at the level of its own
   layer.
 - Collecting succeeds exactly when the fossil is uncovered and above the water, and changes nothing
-  else. A tide never collects anything.
+  else. In the cliff, that's when some of it shows in the face, above the beach, and all of it is
+  above the water. A tide never collects anything.
 - The finds include every such fossil and no other, each with its true layer, wear and place.
 - Rock that has neither lost its support nor passed its wetness limit loses only what waves cut from
   it, below their reach and no deeper than they are high. Each reported fall has the cause that it
@@ -91,8 +99,8 @@ Impossible layers, fossils, tides or weather throw `std::invalid_argument`, and 
 
 How fast the waves cut, how high the beach shelters the cliff from rain, where debris and fossils
 land, how sand and debris move, and how fast fossils wear are only tested. So are which inputs are
-refused, that no find or fall is listed twice and no fall left out, the drawing profiles, and all of
-the C++.
+refused, that a fossil starts at the height and depth that you gave, that no find or fall is listed
+twice and no fall left out, the drawing profiles, and all of the C++.
 
 The proofs are about calls that return. Indexes and overflow are checked at run time, and a failed
 check would abort the program, as would running out of memory during a tide. The rates are chosen to
