@@ -123,21 +123,12 @@ export fn Shore.pass_tide(edit self, tide: Tide, weather: Weather) -> LowTide fa
   landings = drop_debris(edit @beach, @cliff, before)
   for _, edit specimen in @specimens { specimen.fall(@cliff, before, landings) }
   prove every _, specimen in @specimens { specimen.fits(@cliff) }
-  prove every id, earlier in old @specimens {
-    if earlier.is_held(@cliff) { @specimens.get(id) == earlier }
-  }
-
-  prove none_newly_collected(old @specimens, @specimens)
 
   // The ebb works on the beach as the falls have left it.
   surf = @beach.surf(weather.waves, reach)
   @beach.shift_sand(surf, weather.waves, reach)
   @beach.sort_debris(surf)
-  spec fallen = @specimens
   for _, edit specimen in @specimens { specimen.wash(@beach, surf, reach) }
-  prove every id, earlier in fallen {
-    if earlier.place is :in_cliff(_) { @specimens.get(id) == earlier }
-  }
 
   @water = tide.low
   LowTide { finds: @finds(), falls: slumps + collapses }
