@@ -83,7 +83,22 @@ pub data Ground {
   boulders: Int,
 }
 
+// Whether it's as wide as `slope` asks, and rises from that drop toward the cliff under even sand.
+pub spec fn Beach.is_laid_as(self, slope: Slope) -> Bool {
+  @start + @strips.size * strip_width == 0
+    and slope.width <= -@start < slope.width + strip_width
+    and @offshore == 0
+    and @full_sand == slope.sand * strip_width
+    and every i, strip in @strips {
+      strip.bedrock == -(slope.drop * (@strips.size - i) / @strips.size)
+        and strip.sand == @full_sand
+        and strip.sediment() == strip.sand
+    }
+}
+
 pub fn Beach.new(slope: Slope) -> Beach {
+  claim result.is_laid_as(slope)
+
   sand = slope.sand * strip_width
   count = slope.width.ceil_div(strip_width)
   strips =

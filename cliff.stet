@@ -48,8 +48,20 @@ pub type Cliff { pub readonly layers: List<Layer>, pub readonly courses: List<Co
     course.base == if i == 0 { 0 } else { @courses[i - 1].top }
   }
   claim every i, upper in @courses {
-    every lower in @courses[..i] { lower.top <= upper.base }
+    every lower in @courses[..i] { lower.top <= upper.base and lower.layer <= upper.layer }
   }
+  // They fill the layers exactly, and none is in two.
+  claim every course in @courses {
+    layer_base(@layers, course.layer) <= course.base
+      and course.top <= layer_base(@layers, course.layer + 1)
+      and course.top - course.base <= max_course_height
+  }
+  claim (@courses.last()?.top else 0) == layer_base(@layers, @layers.size)
+
+// Returns the height at which a layer begins, which is the thickness of all those beneath it.
+pub spec fn layer_base(layers: [Layer], index: Int) -> Int {
+  if index <= 0 or index > layers.size { 0 } else { layers[..index].sum(layer => layer.thickness) }
+}
 
 const max_course_height = 250
 
@@ -61,11 +73,15 @@ const slump_depth = 300
 
 // Builds a sheer cliff from its layers, lowest first.
 pub fn Cliff.new(layers: [Layer]) -> Cliff {
-  claim every course in result.courses { course.face == 0 }
+  claim result.layers == layers
+  claim every course in result.courses { course.face == 0 and course.wetness == 0 }
 
   var courses = List<Course>(), base = 0
   for index, layer in layers {
+    invariant base == layer_base(layers, index)
+
     layer_top = base + layer.thickness
+    prove layer_top == layer_base(layers, index + 1)
     while base < layer_top {
       top = min(base + max_course_height, layer_top)
       courses.push(Course { layer: index, base, top })

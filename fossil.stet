@@ -1,7 +1,7 @@
 // The life of one fossil: in the cliff, then on the beach, and at last collected or lost.
 
 import ./beach { Beach, Landing, Surf, strip_width }
-import ./cliff { Cliff, Course }
+import ./cliff { Cliff, Course, Layer, layer_base }
 import ./sea
 import ./units { Extent, Grams, Hardness, Length }
 
@@ -105,9 +105,26 @@ pub spec fn Specimen.is_exposed(self, cliff: Cliff, beach: Beach, water: Int) ->
   }
 }
 
+// Whether there's such a layer, and the fossil's underside is below the top of it.
+pub spec fn Fossil.is_inside(self, layers: [Layer]) -> Bool {
+  layers.get(@layer) is some(layer) and @height < layer.thickness
+}
+
+// Whether it's `given`, unworn, and in the cliff just where the caller asked.
+pub spec fn Specimen.is_buried_as(self, given: Fossil, layers: [Layer]) -> Bool {
+  @fossil == given
+    and @wear == 0
+    and @place is :in_cliff(spot)
+    and spot.distance == given.depth
+    and spot.height == layer_base(layers, given.layer) + given.height
+}
+
 // Returns none if the cliff has no such layer, or the fossil is above the top of it.
 pub fn bury(fossil: Fossil, cliff: Cliff) -> Specimen? {
-  claim if result is some(specimen) { specimen.fossil == fossil }
+  claim (result is not none) == fossil.is_inside(cliff.layers)
+  claim if result is some(specimen) {
+    specimen.is_buried_as(fossil, cliff.layers) and specimen.fits(cliff)
+  }
 
   lowest =
     try cliff.courses.get(cliff.courses.partition_point(course => course.layer < fossil.layer))

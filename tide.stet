@@ -71,15 +71,43 @@ spec fn none_newly_collected(earlier: Map<Int, Specimen>, now: Map<Int, Specimen
 export fn Shore.new(layers: [Layer], slope: Slope, fossils: [Fossil]) -> Shore fails BadShore {
   claim if succeeds {
     result.specimens.size == fossils.size and every given in fossils {
-      result.specimens.get(given.id) is some(specimen) and specimen.fossil == given
+      result.specimens.get(given.id) is some(specimen) and specimen.is_buried_as(given, layers)
     }
+  }
+
+  claim if succeeds {
+    result.cliff.layers == layers
+      and (every course in result.cliff.courses { course.face == 0 and course.wetness == 0 })
+      and result.beach.is_laid_as(slope)
+      and result.water == -slope.drop
+  }
+
+  // Nothing else is refused, and the reason that's given is true.
+  claim succeeds
+    == (not layers.is_empty() and every i, given in fossils {
+      given.is_inside(layers) and every earlier in fossils[..i] { earlier.id != given.id }
+    })
+
+  claim if fails :no_layers { layers.is_empty() }
+  claim if fails :duplicate_id(id) {
+    any i, given in fossils {
+      given.id == id and any earlier in fossils[..i] { earlier.id == id }
+    }
+  }
+
+  claim if fails :outside_its_layer(id) {
+    any given in fossils { given.id == id and not given.is_inside(layers) }
   }
 
   if layers.is_empty() { fail :no_layers }
 
   cliff = Cliff.new(layers)
   var specimens = Map<Int, Specimen>()
-  for given in fossils {
+  for index, given in fossils {
+    invariant every id, _ in specimens {
+      any earlier in fossils[..index] { earlier.id == id }
+    }
+
     if specimens.has(given.id) { fail :duplicate_id(given.id) }
     specimens[given.id] = fossil.bury(given, cliff) else fail :outside_its_layer(given.id)
   }

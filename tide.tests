@@ -95,6 +95,18 @@ test "a fossil needs an id of its own, and has to be inside its layer" {
   expect Shore.new([clay, clay], slope, [too_high]) fails :outside_its_layer(7)
 }
 
+test "a fossil can be buried from the very base of a layer to its very top, however thin" {
+  layers = [Layer { ..clay, thickness: 251 }, Layer { ..limestone, thickness: 1 }, clay]
+  (layer, height, above_base) = each((0, 0, 0), (0, 250, 250), (1, 0, 251), (2, 0, 252))
+  shore = Shore.new(layers, slope, [Fossil { ..ammonite, layer, height }])
+  expect shore.record(7) == Record {
+    id: 7,
+    layer,
+    wear: 0,
+    place: :in_cliff(Spot { distance: 100, height: above_base }),
+  }
+}
+
 test "a fossil falls with its rock once the face has passed all of it" {
   var shore = Shore.new([clay], slope, [
     Fossil { ..ammonite, depth: 220 },
