@@ -46,15 +46,24 @@ pub type Shore {
       @specimens.get(id) is some(specimen) and specimen.follows(earlier)
     }
   }
+  // The fossils stay in their order, and the cliff keeps its layers.
+  claim every method {
+    @ids() == (old self).ids() and @cliff.layers == old @cliff.layers
+  }
 
 // Whether a fossil is uncovered and above the water.
 spec fn Shore.shows(self, id: Int) -> Bool {
   @specimens.get(id) is some(specimen) and specimen.is_exposed(@cliff, @beach, @water)
 }
 
-// Whether `finds` has the true record of every fossil that shows, and nothing else.
+// Returns the ids of the fossils, in the order that they were given.
+spec fn Shore.ids(self) -> [Int] { @specimens.keys() }
+
+// Whether `finds` has the true record of every fossil that shows, once and in order, and nothing
+// else.
 spec fn Shore.is_listed_by(self, finds: [Record]) -> Bool {
-  (every find in finds { @shows(find.id) and @record(find.id) == find })
+  finds.map(find => find.id) == @ids().filter(id => @shows(id))
+    and (every find in finds { @shows(find.id) and @record(find.id) == find })
     and every id, specimen in @specimens {
       if @shows(id) { finds.has(specimen.record()) }
     }
@@ -70,7 +79,7 @@ spec fn none_newly_collected(earlier: Map<Int, Specimen>, now: Map<Int, Specimen
 // the first tide, the sea is level with the bedrock at the end of the beach.
 export fn Shore.new(layers: [Layer], slope: Slope, fossils: [Fossil]) -> Shore fails BadShore {
   claim if succeeds {
-    result.specimens.size == fossils.size and every given in fossils {
+    result.ids() == fossils.map(given => given.id) and every given in fossils {
       result.specimens.get(given.id) is some(specimen) and specimen.is_buried_as(given, layers)
     }
   }
@@ -104,9 +113,7 @@ export fn Shore.new(layers: [Layer], slope: Slope, fossils: [Fossil]) -> Shore f
   cliff = Cliff.new(layers)
   var specimens = Map<Int, Specimen>()
   for index, given in fossils {
-    invariant every id, _ in specimens {
-      any earlier in fossils[..index] { earlier.id == id }
-    }
+    invariant specimens.keys() == fossils[..index].map(earlier => earlier.id)
 
     if specimens.has(given.id) { fail :duplicate_id(given.id) }
     specimens[given.id] = fossil.bury(given, cliff) else fail :outside_its_layer(given.id)
@@ -194,6 +201,9 @@ export fn Shore.finds(self) -> List<Record> {
   back = @cliff.back()
   var finds = List<Record>()
   for _, specimen in @specimens {
+    invariant finds.map(find => find.id) + _rest.keys().filter(id => @shows(id))
+      == @ids().filter(id => @shows(id))
+
     // Most fossils are behind every face, and this saves searching the courses of each.
     if specimen.place is :in_cliff(spot) and spot.distance > back { continue }
     if specimen.refusal(@cliff, @beach, @water) is none { finds.push(specimen.record()) }

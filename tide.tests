@@ -140,6 +140,20 @@ test "a fossil in the face can be collected once, and one behind it can't" {
   expect shore.place(7) == :collected
 }
 
+test "the finds keep the order that they were given in, whatever their ids and places" {
+  in_face = Fossil { ..ammonite, depth: 0, size: 400 }
+  var shore = Shore.new([clay], slope, [
+    Fossil { ..in_face, id: 5 },
+    Fossil { ..in_face, id: 9, height: 1900, size: 80 },
+    Fossil { ..in_face, id: -2, height: 1700 },
+    Fossil { ..in_face, id: 3, height: 1200 },
+  ])
+  expect ids(shore.finds()) == [5, 9, -2, 3]
+  _ = shore.collect(5)
+  expect ids(shore.pass_tide(springs, downpour).finds) == [9, -2, 3]
+  expect shore.place(9) is :on_beach(_)
+}
+
 test "the beach hides the foot of the cliff" {
   // The sand is at 150.
   low = Fossil { ..ammonite, depth: 0, height: 70 }
