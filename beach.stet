@@ -50,7 +50,11 @@ pub spec fn Strip.comes_up_to(self, height: Int) -> Bool {
   @sediment() >= (height - @bedrock) * strip_width
 }
 
-pub fn Strip.surface(self) -> Int { @bedrock + (@debris.sum() + @sand) / strip_width }
+pub fn Strip.surface(self) -> Int {
+  claim @comes_up_to(result) and not @comes_up_to(result + 1)
+
+  @bedrock + (@debris.sum() + @sand) / strip_width
+}
 
 pub type Beach {
   // The distance of the seaward end.
@@ -85,7 +89,7 @@ pub data Ground {
 
 // Whether it's as wide as `slope` asks, and rises from that drop toward the cliff under even sand.
 pub spec fn Beach.is_laid_as(self, slope: Slope) -> Bool {
-  @start + @strips.size * strip_width == 0
+  @landward_end() == 0
     and slope.width <= -@start < slope.width + strip_width
     and @offshore == 0
     and @full_sand == slope.sand * strip_width
@@ -110,11 +114,19 @@ pub fn Beach.new(slope: Slope) -> Beach {
 // Returns all the debris and sand that there is, on the beach and off it.
 pub spec fn Beach.sediment(self) -> Int { @strips.sum(strip => strip.sediment()) + @offshore }
 
+// The same as `end`, for claims, whose arithmetic can't overflow.
+pub spec fn Beach.landward_end(self) -> Int { @start + @strips.size * strip_width }
+
 // Returns the distance of the landward end.
 pub fn Beach.end(self) -> Int { @start + @strips.size * strip_width }
 
 // Returns the height of the beach where it meets the cliff.
-pub fn Beach.foot(self) -> Int { @strips[@strips.size - 1].surface() }
+pub fn Beach.foot(self) -> Int {
+  spec last = @strips[@strips.size - 1]
+  claim last.comes_up_to(result) and not last.comes_up_to(result + 1)
+
+  @strips[@strips.size - 1].surface()
+}
 
 // Returns the position of the strip that's at a distance.
 pub fn Beach.index_at(self, distance: Int) -> Size {
@@ -128,6 +140,8 @@ pub fn Beach.surface_at(self, distance: Int) -> Int { @strips[@index_at(distance
 // Follows a cliff that has retreated to `front`, over the level platform that it leaves.
 pub fn Beach.widen(edit self, front: Int) {
   claim @sediment() == (old self).sediment()
+  claim @start == old @start and front < @landward_end() + strip_width
+  claim (old self).landward_end() <= @landward_end() <= max((old self).landward_end(), front)
 
   while @end() + strip_width <= front { @strips.push(Strip { bedrock: 0 }) }
 }
@@ -217,7 +231,30 @@ fn Beach.grind(edit self, index: Size, grade: Grade, waves: Length) {
   if grade == :mud { @offshore += amount } else { debris[Int(grade) - 1] += amount }
 }
 
+// Whether `depth` is the whole millimetres that an amount fills, when it's spread over a strip.
+spec fn is_depth_of(depth: Int, amount: Int) -> Bool {
+  depth * strip_width <= amount < (depth + 1) * strip_width
+}
+
+// Whether `profile` has each strip in its place, with its true heights and depths.
+pub spec fn Beach.is_drawn_by(self, profile: [Ground]) -> Bool {
+  profile.size == @strips.size and every i, strip in @strips {
+    ground = profile[i]
+    ground.distance == @start + i * strip_width
+      and ground.bedrock == strip.bedrock
+      and strip.comes_up_to(ground.surface)
+      and not strip.comes_up_to(ground.surface + 1)
+      and is_depth_of(ground.sand, strip.sand)
+      and is_depth_of(ground.mud, strip.debris[Int(Grade.mud)])
+      and is_depth_of(ground.pebbles, strip.debris[Int(Grade.pebbles)])
+      and is_depth_of(ground.cobbles, strip.debris[Int(Grade.cobbles)])
+      and is_depth_of(ground.boulders, strip.debris[Int(Grade.boulders)])
+  }
+}
+
 pub fn Beach.ground(self) -> List<Ground> {
+  claim @is_drawn_by(result)
+
   List.filled_by(@strips.size, index => {
     strip = @strips[index]
     Ground {

@@ -107,3 +107,19 @@ test "sand shelters the debris beneath it" {
   beach.sort_debris(beach.surf(900, 9000))
   expect beach.strips[1].debris == [1000; 4]
 }
+
+test "the profile gives each material its own depth, and the surface goes by their total" {
+  var beach = Beach.new(Slope { width: 2000, drop: 600, sand: 0 })
+  beach.strips[1].debris = [1999, 2999, 3999, 4999]
+  beach.strips[1].sand = 5999
+  expect beach.ground()[1] == Ground {
+    distance: -1000,
+    bedrock: -300,
+    surface: -281,
+    sand: 5,
+    mud: 1,
+    pebbles: 2,
+    cobbles: 3,
+    boulders: 4,
+  }
+}

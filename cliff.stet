@@ -98,7 +98,12 @@ pub spec fn lost_rock(courses: [Course]) -> Int {
 }
 
 // Returns the distance of the rock that's nearest the sea.
-pub fn Cliff.front(self) -> Int { @courses.map(course => course.face).min() else 0 }
+pub fn Cliff.front(self) -> Int {
+  claim every course in @courses { result <= course.face }
+  claim @courses.is_empty() or any course in @courses { result == course.face }
+
+  @courses.map(course => course.face).min() else 0
+}
 
 // Returns the distance of the face that has gone back furthest.
 pub fn Cliff.back(self) -> Int { @courses.map(course => course.face).max() else 0 }

@@ -3,7 +3,7 @@
 // Every length is in whole millimetres. A height is measured up from the base of the cliff, and a
 // distance inland from where its face began, so the beach starts out at negative distances.
 
-import ./beach { Beach, Ground, Landing, Slope }
+import ./beach { Beach, Ground, Landing, Slope, strip_width }
 import ./cliff { Cliff, Course, Fall, Layer, lost_rock }
 import ./fossil { Fossil, Record, Refusal, Specimen }
 import ./sea { BadTide, Tide, Weather }
@@ -46,6 +46,9 @@ pub type Shore {
       @specimens.get(id) is some(specimen) and specimen.follows(earlier)
     }
   }
+  // The beach follows the cliff, so the two profiles never overlap or leave a whole strip between.
+  claim every course in @cliff.courses { @beach.landward_end() <= course.face }
+  claim any course in @cliff.courses { course.face < @beach.landward_end() + strip_width }
   // The fossils stay in their order, and the cliff keeps its layers.
   claim every method {
     @ids() == (old self).ids() and @cliff.layers == old @cliff.layers
@@ -246,7 +249,16 @@ export fn Shore.record(self, id: Int) -> Record? {
 }
 
 // Returns the cliff's profile, from its base up.
-export fn Shore.courses(self) -> List<Course> { @cliff.courses }
+export fn Shore.courses(self) -> List<Course> {
+  // These are the courses that every other claim is about, and Cliff's claims say how they stack.
+  claim result == @cliff.courses
+
+  @cliff.courses
+}
 
 // Returns the beach's profile, from the sea to the cliff.
-export fn Shore.ground(self) -> List<Ground> { @beach.ground() }
+export fn Shore.ground(self) -> List<Ground> {
+  claim @beach.is_drawn_by(result)
+
+  @beach.ground()
+}
