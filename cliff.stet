@@ -108,11 +108,22 @@ pub fn Cliff.front(self) -> Int {
 // Returns the distance of the face that has gone back furthest.
 pub fn Cliff.back(self) -> Int { @courses.map(course => course.face).max() else 0 }
 
+// Returns how far waves that are `waves` high at the foot would cut into one of its courses.
+spec fn Cliff.cut_into(self, course: Course, waves: Int, reach: Int) -> Int {
+  layer = @layers.get(course.layer) else return 0
+  strength = waves - gentle_waves - (course.face - @front()) / 4
+  if course.base < reach and strength > 0 { strength / layer.hardness } else { 0 }
+}
+
 // Cuts back the courses that are lower than `reach`, with waves that are `waves` high at the foot.
 pub fn Cliff.undercut(edit self, waves: Length, reach: Int) {
   claim @layers == old @layers and @courses.size == old @courses.size
   claim every i, was in old @courses {
     @courses[i] == Course { ..was, face: @courses[i].face } and @courses[i].face >= was.face
+  }
+
+  claim every i, was in old @courses {
+    @courses[i].face == was.face + (old self).cut_into(was, waves, reach)
   }
 
   // The sea takes no rock that it doesn't reach.
@@ -141,6 +152,19 @@ spec fn is_soaked(course: Course, layer: Layer, weather: Weather, ground: Int) -
   layer.wetness_limit is some(limit) and wetness_after(course, weather, ground) > limit
 }
 
+// Whether no fall is listed twice. The slumps are first, and each kind is from the base up.
+pub spec fn are_in_order(falls: [Fall]) -> Bool {
+  every j, later in falls {
+    every fall in falls[..j] {
+      if fall.cause == later.cause { fall.course < later.course } else { fall.cause == :soaked }
+    }
+  }
+}
+
+spec fn lists(falls: [Fall], course: Int, cause: Cause) -> Bool {
+  any fall in falls { fall.course == course and fall.cause == cause }
+}
+
 // Wets and dries the face. A course that's too wet slumps, which leaves dry rock showing.
 //
 // No rain gets to a course that's buried, below `ground`. Otherwise clay that the sea can't clear
@@ -158,8 +182,14 @@ pub fn Cliff.soak(edit self, weather: Weather, ground: Int) -> List<Fall> {
 
   claim every fall in result {
     fall.cause == :soaked
+      and fall.depth == slump_depth
       and (old @courses).get(fall.course) is some(was)
       and is_soaked(was, @layers[was.layer], weather, ground)
+  }
+
+  claim are_in_order(result)
+  claim every i, was in old @courses {
+    if is_soaked(was, @layers[was.layer], weather, ground) { lists(result, i, :soaked) }
   }
 
   var falls = List<Fall>()
@@ -208,6 +238,15 @@ pub fn Cliff.collapse(edit self) -> List<Fall> {
   }
 
   claim every fall in result { fall.cause == :unsupported and @had_lost_support(fall) }
+  claim every fall in result {
+    (old @courses).get(fall.course) is some(was)
+      and 0 < fall.depth == @courses[fall.course].face - was.face
+  }
+
+  claim are_in_order(result)
+  claim every i, was in old @courses {
+    if @courses[i].face != was.face { lists(result, i, :unsupported) }
+  }
 
   var falls = List<Fall>()
   if @courses.is_empty() { return falls }
@@ -230,7 +269,7 @@ pub fn Cliff.collapse(edit self) -> List<Fall> {
   falls
 }
 
-// The next three are the rules for a whole tide, which found the cliff as `earlier`, and the beach
+// The rest are the rules for a whole tide, which found the cliff as `earlier`, and the beach
 // at its foot up to `ground`.
 
 // Rock that was neither too wet nor unsupported lost only what waves cut where they reached it.
@@ -274,5 +313,35 @@ pub spec fn Cliff.explains(
     :unsupported => @had_lost_support(fall)
     :soaked => earlier.courses.get(fall.course) is some(was)
       and is_soaked(was, earlier.layers[was.layer], weather, ground)
+  }
+}
+
+// Whether the falls, with what waves cut, are just what each course lost. `waves` is their height
+// at the foot.
+pub spec fn Cliff.is_accounted_for(
+  self,
+  falls: [Fall],
+  earlier: Cliff,
+  waves: Int,
+  reach: Int,
+  weather: Weather,
+  ground: Int,
+) -> Bool {
+  @courses.size == earlier.courses.size and every i, was in earlier.courses {
+    slumped = if is_soaked(was, earlier.layers[was.layer], weather, ground) {
+      slump_depth
+    } else {
+      0
+    }
+
+    collapsed = @courses[i].face - was.face - earlier.cut_into(was, waves, reach) - slumped
+    is_reported(falls, i, :soaked, slumped) and is_reported(falls, i, :unsupported, collapsed)
+  }
+}
+
+// Whether a course's fall is listed with its depth, or isn't listed if that's zero.
+spec fn is_reported(falls: [Fall], course: Int, cause: Cause, depth: Int) -> Bool {
+  (depth == 0 or lists(falls, course, cause)) and every fall in falls {
+    if fall.course == course and fall.cause == cause { 0 < fall.depth == depth }
   }
 }

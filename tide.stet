@@ -4,7 +4,7 @@
 // distance inland from where its face began, so the beach starts out at negative distances.
 
 import ./beach { Beach, Ground, Landing, Slope, strip_width }
-import ./cliff { Cliff, Course, Fall, Layer, lost_rock }
+import ./cliff { Cliff, Course, Fall, Layer, are_in_order, lost_rock }
 import ./fossil { Fossil, Record, Refusal, Specimen }
 import ./sea { BadTide, Tide, Weather }
 
@@ -143,6 +143,14 @@ export fn Shore.pass_tide(edit self, tide: Tide, weather: Weather) -> LowTide fa
   claim if succeeds { @cliff.shed_unsound_rock(old @cliff, weather, ground) }
   claim if succeeds {
     every fall in result.falls { @cliff.explains(fall, old @cliff, weather, ground) }
+  }
+
+  // Each fall is listed once, with its true depth, and none is left out.
+  claim if succeeds { are_in_order(result.falls) }
+  claim if succeeds {
+    spec run_up = tide.high + weather.waves / 2
+    spec at_foot = (old @beach).surf(weather.waves, run_up).at_cliff
+    @cliff.is_accounted_for(result.falls, old @cliff, at_foot, run_up, weather, ground)
   }
 
   // The beach and the sea gain exactly what the cliff loses.

@@ -68,6 +68,20 @@ test "rain slumps clay onto the beach, and with it the rock that it held up" {
   expect shore.ground().last()?.boulders == 75
 }
 
+test "a course that's cut, slumps and collapses in one tide has two falls, without the cut" {
+  soft = Layer { ..clay, thickness: 250, hardness: 1 }
+  var shore = Shore.new([soft, Layer { ..soft, hardness: 10 }], slope, [])
+
+  // Waves of 1850 cut 1350 from the lower course, and 135 from the upper.
+  expect shore.pass_tide(springs, Weather { ..storm, rain: 50 }).falls == [
+    Fall { course: 0, depth: 300, cause: :soaked },
+    Fall { course: 1, depth: 300, cause: :soaked },
+    Fall { course: 1, depth: 1215, cause: :unsupported },
+  ]
+
+  expect shore.faces() == [1650, 1650]
+}
+
 const ammonite = Fossil {
   id: 7,
   layer: 0,
