@@ -50,7 +50,11 @@ pub spec fn Strip.comes_up_to(self, height: Int) -> Bool {
   @sediment() >= (height - @bedrock) * strip_width
 }
 
+// The same as `surface`, for claims.
+pub spec fn Strip.level(self) -> Int { @bedrock + @sediment() / strip_width }
+
 pub fn Strip.surface(self) -> Int {
+  claim result == @level()
   claim @comes_up_to(result) and not @comes_up_to(result + 1)
 
   @bedrock + (@debris.sum() + @sand) / strip_width
@@ -165,10 +169,22 @@ pub fn Beach.receive(edit self, grade: Grade, amount: Area) -> Landing {
   Landing { distance: @start + index * strip_width, height }
 }
 
+// Returns the height of the waves that have crossed the first `count` strips.
+spec fn Beach.waves_past(self, count: Int, waves: Int, reach: Int) -> Int {
+  claim min(waves, 0) <= result <= waves
+
+  if not 0 < count <= @strips.size { return waves }
+  min(@waves_past(count - 1, waves, reach), max(reach - @strips[count - 1].level(), 0))
+}
+
 // Follows waves up the beach. No wave is higher than the water is deep, so a heap of debris takes
 // the force of the sea itself, and shelters what's behind it.
 pub fn Beach.surf(self, waves: Length, reach: Int) -> Surf {
   claim result.at_strip.size == @strips.size and result.at_cliff <= waves
+  claim result.at_cliff == @waves_past(@strips.size, waves, reach)
+  claim every i, strip in @strips {
+    result.at_strip[i] == min(@waves_past(i, waves, reach), max(reach - strip.bedrock, 0))
+  }
 
   var at_strip = List<Length>(), height = waves
   for strip in @strips {

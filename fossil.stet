@@ -105,6 +105,28 @@ pub spec fn Specimen.is_exposed(self, cliff: Cliff, beach: Beach, water: Int) ->
   }
 }
 
+// Whether it's uncovered, which is to say that it would be exposed if the sea were low enough.
+spec fn Specimen.is_uncovered(self, cliff: Cliff, beach: Beach) -> Bool {
+  @place is :in_cliff(spot) | :on_beach(spot) and @is_exposed(cliff, beach, spot.height - 1)
+}
+
+// Whether `reason` is true of it. One that's both covered and under water counts as covered.
+pub spec fn Specimen.is_refused_for(
+  self,
+  reason: Refusal,
+  cliff: Cliff,
+  beach: Beach,
+  water: Int,
+) -> Bool {
+  match reason {
+    :unknown_id => false
+    :already_collected => @place is :collected
+    :lost => @place is :lost(_)
+    :covered => @place is :in_cliff(_) | :on_beach(_) and not @is_uncovered(cliff, beach)
+    :under_water => @is_uncovered(cliff, beach) and not @is_exposed(cliff, beach, water)
+  }
+}
+
 // Whether there's such a layer, and the fossil's underside is below the top of it.
 pub spec fn Fossil.is_inside(self, layers: [Layer]) -> Bool {
   layers.get(@layer) is some(layer) and @height < layer.thickness

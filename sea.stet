@@ -21,6 +21,12 @@ pub data Weather {
 pub type BadTide = level_out_of_range | low_above_high | weather_out_of_range
 
 pub fn refusal(tide: Tide, weather: Weather) -> BadTide? {
+  claim (result is none)
+    == (-max_length <= tide.low <= tide.high <= max_length
+      and 0 <= weather.waves <= max_length
+      and 0 <= weather.rain <= max_length
+      and 0 <= weather.drying <= max_length)
+
   if tide.low > tide.high { return :low_above_high }
   if tide.low < -max_length or tide.high > max_length { return :level_out_of_range }
 

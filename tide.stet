@@ -230,6 +230,12 @@ export fn Shore.collect(edit self, id: Int) -> Record fails Refusal {
     (old self).record(id) == result and @specimens[id].place is :collected
   }
 
+  // The reason that's given is true.
+  claim (fails :unknown_id) == not (old @specimens).has(id)
+  claim if fails reason and (old @specimens).get(id) is some(was) {
+    was.is_refused_for(reason, @cliff, @beach, @water)
+  }
+
   // Nothing else changes.
   claim @cliff == old @cliff and @beach == old @beach and @water == old @water
   claim every other, specimen in old @specimens {
