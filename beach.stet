@@ -2,7 +2,7 @@
 // sand.
 
 import ./sea
-import ./units { Extent, Grams, Length }
+import ./units { Extent, Grams, Length, max_length }
 
 // The beach that a shore starts with.
 pub data Slope {
@@ -69,6 +69,8 @@ pub type Beach {
   // How much sand calm weather leaves on a strip.
   full_sand: Area,
 } where not strips.is_empty()
+  claim -max_length <= @start < 0
+  claim every strip in @strips { -max_length <= strip.bedrock <= 0 }
 
 // Where a load of debris came to rest: the seaward edge of its strip, and its own middle's height.
 pub data Landing { distance: Int, height: Int }
@@ -132,6 +134,38 @@ pub fn Beach.foot(self) -> Int {
   @strips[@strips.size - 1].surface()
 }
 
+// Returns the strip that's at a distance, or none if that's past either end.
+pub spec fn Beach.strip_at(self, distance: Int) -> Strip? {
+  if distance < @start { none } else { @strips.get((distance - @start) / strip_width) }
+}
+
+// Whether a point is on the beach or in it, and not in the air, in the bedrock or past an end.
+pub spec fn Beach.bears(self, distance: Int, height: Int) -> Bool {
+  @strip_at(distance) is some(strip) and strip.bedrock <= height <= strip.level()
+}
+
+// Whether it has all the strips of `earlier`, in the same places and on the same bedrock.
+pub spec fn Beach.extends(self, earlier: Beach) -> Bool {
+  @start == earlier.start
+    and @strips.size >= earlier.strips.size
+    and every i, was in earlier.strips { @strips[i].bedrock == was.bedrock }
+}
+
+// Whether it's `earlier` with debris heaped on it, and so nowhere lower.
+pub spec fn Beach.is_heaped_on(self, earlier: Beach) -> Bool {
+  @extends(earlier) and @offshore == earlier.offshore and every i, was in earlier.strips {
+    strip = @strips[i]
+    strip.sediment() >= was.sediment()
+      and strip.sand <= was.sand
+      and every grade in 0..4 { strip.debris[grade] >= was.debris[grade] }
+  }
+}
+
+// Whether a landing is at the seaward edge of a strip, and no higher than what's there.
+pub spec fn Beach.has_landing(self, landing: Landing) -> Bool {
+  (landing.distance - @start) % strip_width == 0 and @bears(landing.distance, landing.height)
+}
+
 // Returns the position of the strip that's at a distance.
 pub fn Beach.index_at(self, distance: Int) -> Size {
   require @start <= distance < @end()
@@ -144,7 +178,7 @@ pub fn Beach.surface_at(self, distance: Int) -> Int { @strips[@index_at(distance
 // Follows a cliff that has retreated to `front`, over the level platform that it leaves.
 pub fn Beach.widen(edit self, front: Int) {
   claim @sediment() == (old self).sediment()
-  claim @start == old @start and front < @landward_end() + strip_width
+  claim @is_heaped_on(old self) and front < @landward_end() + strip_width
   claim (old self).landward_end() <= @landward_end() <= max((old self).landward_end(), front)
 
   while @end() + strip_width <= front { @strips.push(Strip { bedrock: 0 }) }
@@ -153,6 +187,7 @@ pub fn Beach.widen(edit self, front: Int) {
 // Drops debris at the foot of the cliff, from where it rolls down any heap that's too steep.
 pub fn Beach.receive(edit self, grade: Grade, amount: Area) -> Landing {
   claim @sediment() == (old self).sediment() + amount
+  claim @is_heaped_on(old self) and @has_landing(result)
 
   var index = @strips.size - 1
   while index > 0 and @strips[index].surface() - @strips[index - 1].surface() > steepest_step {

@@ -56,6 +56,9 @@ pub type Cliff { pub readonly layers: List<Layer>, pub readonly courses: List<Co
       and course.top <= layer_base(@layers, course.layer + 1)
       and course.top - course.base <= max_course_height
   }
+  claim every i, course in @courses {
+    0 <= course.base and course.top <= (i + 1) * max_course_height
+  }
   claim (@courses.last()?.top else 0) == layer_base(@layers, @layers.size)
 
 // Returns the height at which a layer begins, which is the thickness of all those beneath it.

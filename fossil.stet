@@ -3,7 +3,7 @@
 import ./beach { Beach, Landing, Surf, strip_width }
 import ./cliff { Cliff, Course, Layer, layer_base }
 import ./sea
-import ./units { Extent, Grams, Hardness, Length }
+import ./units { Extent, Grams, Hardness, Length, max_length }
 
 // A fossil, as the caller buries it.
 pub data Fossil {
@@ -48,6 +48,7 @@ pub type Specimen {
   pub readonly wear: Wear = 0,
 }
   claim every method { @follows(old self) }
+  claim if @place is :in_cliff(spot) { spot.distance == @fossil.depth and @wear == 0 }
 
 // Whether this is what `earlier` could have become.
 pub spec fn Specimen.follows(self, earlier: Specimen) -> Bool {
@@ -72,12 +73,16 @@ pub spec fn Specimen.fits(self, cliff: Cliff) -> Bool {
   }
 }
 
+// Whether it's in the cliff, with some of it inside what's left of `course`.
+spec fn Specimen.is_held_by(self, course: Course) -> Bool {
+  @place is :in_cliff(spot)
+    and min(course.top, spot.height + @fossil.size) - max(course.base, spot.height) >= 1
+    and course.face < spot.distance + @fossil.size
+}
+
 // Whether it's in the cliff, with some of it inside rock that's still standing.
-pub spec fn Specimen.is_held(self, cliff: Cliff) -> Bool {
-  @place is :in_cliff(spot) and any course in cliff.courses {
-    min(course.top, spot.height + @fossil.size) - max(course.base, spot.height) >= 1
-      and course.face < spot.distance + @fossil.size
-  }
+pub spec fn Specimen.is_held(self, courses: [Course]) -> Bool {
+  any course in courses { @is_held_by(course) }
 }
 
 // Whether the millimetre of the cliff just above `height` has neither rock nor beach in front of
@@ -170,18 +175,57 @@ fn Specimen.lowest_holder(self, spot: Spot, courses: [Course]) -> Size? {
   none
 }
 
+// Whether `landings` has a place for each course that has gone back since they were `before`.
+pub spec fn has_landed(cliff: Cliff, before: [Course], landings: [Landing?]) -> Bool {
+  before.size == cliff.courses.size == landings.size and every i, course in cliff.courses {
+    course.base == before[i].base and course.top == before[i].top and match landings[i] {
+      none => course.face == before[i].face
+      // Any beach is within these limits, which keep a fall's arithmetic from overflowing.
+      some(landing) => landing.distance < 1 << 62 and landing.height >= -max_length
+    }
+  }
+}
+
+// Whether it's what `earlier` became by dropping out of the cliff onto `landing`.
+pub spec fn Specimen.fell_onto(self, landing: Landing, earlier: Specimen) -> Bool {
+  earlier.place is :in_cliff(was)
+    and @wear == min(max(was.height - landing.height, 0) / 10 / @fossil.hardness, full_wear)
+    and if @wear == full_wear {
+      @place is :lost(:worn_away)
+    } else {
+      @place is :on_beach(spot)
+        and spot.height == landing.height
+        and 0 <= spot.distance - landing.distance < strip_width
+    }
+}
+
 // Drops it once no course holds it, in among the debris of the lowest that did when the tide began.
 // `before` is the courses as they were then, and `landings` is where each one's debris came to
 // rest.
 pub fn Specimen.fall(edit self, cliff: Cliff, before: [Course], landings: [Landing?]) {
-  claim if (old self).fits(cliff) {
-    if (old self).is_held(cliff) { self == old self } else { @place is not :in_cliff(_) }
+  proved require @fits(cliff) and has_landed(cliff, before, landings)
+  proved require if @place is :in_cliff(_) { @is_held(before) }
+
+  claim never panics
+
+  spec earlier = old self
+  claim if earlier.place is :in_cliff(_) and not earlier.is_held(cliff.courses) {
+    any i, course in before {
+      earlier.is_held_by(course)
+        and not earlier.is_held(before[..i])
+        and landings[i] is some(landing)
+        and @fell_onto(landing, earlier)
+    }
+  } else {
+    self == earlier
   }
 
   :in_cliff(spot) = @place else return
   if @lowest_holder(spot, cliff.courses) is not none { return }
+  prove not @is_held(cliff.courses)
 
   holder = @lowest_holder(spot, before) else panic("a fossil in the cliff was held until this tide")
+  prove @is_held_by(before[holder]) and not @is_held(before[..holder])
   landing = landings[holder] else panic("a face that passes a fossil has dropped debris")
 
   // Fossils that fall together are scattered across the strip.

@@ -5,7 +5,7 @@
 
 import ./beach { Beach, Ground, Landing, Slope, strip_width }
 import ./cliff { Cliff, Course, Fall, Layer, are_in_order, lost_rock }
-import ./fossil { Fossil, Record, Refusal, Specimen }
+import ./fossil { Fossil, Record, Refusal, Specimen, has_landed }
 import ./sea { BadTide, Tide, Weather }
 
 // Why a shore couldn't be made. A number is the id of the fossil that's at fault.
@@ -30,11 +30,11 @@ pub type Shore {
   claim every id, specimen in @specimens { specimen.fossil.id == id and specimen.fits(@cliff) }
   // A fossil is in the cliff for exactly as long as rock holds some of it, unless it's collected.
   claim every _, specimen in @specimens {
-    (specimen.place is :in_cliff(_)) == specimen.is_held(@cliff)
+    (specimen.place is :in_cliff(_)) == specimen.is_held(@cliff.courses)
   }
   claim every method {
     every id, earlier in old @specimens {
-      if earlier.is_held(@cliff) {
+      if earlier.is_held(@cliff.courses) {
         @specimens.get(id) is some(specimen)
           and (specimen == earlier or specimen.place is :collected)
       }
@@ -191,11 +191,22 @@ fn drop_debris(edit beach: Beach, cliff: Cliff, before: [Course]) -> List<Landin
   }
 
   claim beach.sediment() - (old beach).sediment() == lost_rock(cliff.courses) - lost_rock(before)
+  claim beach.is_heaped_on(old beach) and has_landed(cliff, before, result)
+  claim every landed in result {
+    if landed is some(landing) { beach.has_landing(landing) }
+  }
 
   var landings = List<Landing?>()
   for index, course in cliff.courses {
     invariant beach.sediment() - (old beach).sediment()
       == lost_rock(cliff.courses[..index]) - lost_rock(before[..index])
+    invariant beach.is_heaped_on(old beach) and landings.size == index
+    invariant every i, landed in landings {
+      match landed {
+        none => cliff.courses[i].face == before[i].face
+        some(landing) => beach.has_landing(landing)
+      }
+    }
 
     lost = (course.face - before[index].face) * (course.top - course.base)
     grade = cliff.layers[course.layer].breaks_into
