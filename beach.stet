@@ -212,14 +212,21 @@ spec fn Beach.waves_past(self, count: Int, waves: Int, reach: Int) -> Int {
   min(@waves_past(count - 1, waves, reach), max(reach - @strips[count - 1].level(), 0))
 }
 
+// Whether this is the surf that it makes of waves that are `waves` high offshore.
+pub spec fn Beach.has_surf(self, surf: Surf, waves: Int, reach: Int) -> Bool {
+  surf.at_strip.size == @strips.size
+    and surf.at_cliff == @waves_past(@strips.size, waves, reach)
+    and every i, strip in @strips {
+      surf.at_strip[i] == min(@waves_past(i, waves, reach), max(reach - strip.bedrock, 0))
+    }
+}
+
 // Follows waves up the beach. No wave is higher than the water is deep, so a heap of debris takes
 // the force of the sea itself, and shelters what's behind it.
 pub fn Beach.surf(self, waves: Length, reach: Int) -> Surf {
   claim result.at_strip.size == @strips.size and result.at_cliff <= waves
-  claim result.at_cliff == @waves_past(@strips.size, waves, reach)
-  claim every i, strip in @strips {
-    result.at_strip[i] == min(@waves_past(i, waves, reach), max(reach - strip.bedrock, 0))
-  }
+  claim every height in result.at_strip { height <= waves }
+  claim @has_surf(result, waves, reach)
 
   var at_strip = List<Length>(), height = waves
   for strip in @strips {
@@ -234,6 +241,7 @@ pub fn Beach.surf(self, waves: Length, reach: Int) -> Surf {
 pub fn Beach.shift_sand(edit self, surf: Surf, waves: Length, reach: Int) {
   require surf.at_strip.size == @strips.size
   claim @sediment() == (old self).sediment()
+  claim @extends(old self) and @strips.size == old @strips.size
 
   for index, edit strip in @strips {
     if waves > storm_waves {
@@ -253,6 +261,7 @@ pub fn Beach.shift_sand(edit self, surf: Surf, waves: Length, reach: Int) {
 pub fn Beach.sort_debris(edit self, surf: Surf) {
   require surf.at_strip.size == @strips.size
   claim @sediment() == (old self).sediment()
+  claim @extends(old self) and @strips.size == old @strips.size
 
   // It starts from the sea, and from the finest grade, so that nothing moves twice in one tide.
   for index, waves in surf.at_strip {

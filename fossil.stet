@@ -49,6 +49,7 @@ pub type Specimen {
 }
   claim every method { @follows(old self) }
   claim if @place is :in_cliff(spot) { spot.distance == @fossil.depth and @wear == 0 }
+  claim (@place is :lost(:worn_away)) == (@wear == full_wear)
 
 // Whether this is what `earlier` could have become.
 pub spec fn Specimen.follows(self, earlier: Specimen) -> Bool {
@@ -234,9 +235,81 @@ pub fn Specimen.fall(edit self, cliff: Cliff, before: [Course], landings: [Landi
   @abrade(max(spot.height - landing.height, 0) / 10)
 }
 
+// Whether it's resting on the beach or buried in that, if it's said to be on the beach at all.
+pub spec fn Specimen.rests_on(self, beach: Beach) -> Bool {
+  if @place is :on_beach(spot) { beach.bears(spot.distance, spot.height) }
+}
+
+// The same, but it may be in the air, as it is when the waves have just scoured under it.
+pub spec fn Specimen.is_over(self, beach: Beach) -> Bool {
+  if @place is :on_beach(spot) {
+    beach.strip_at(spot.distance) is some(strip) and strip.bedrock <= spot.height
+  }
+}
+
+// Whether it's just what `earlier` became in `surf`, which left the beach as it's given here.
+pub spec fn Specimen.is_washed_from(
+  self,
+  earlier: Specimen,
+  beach: Beach,
+  surf: Surf,
+  reach: Int,
+) -> Bool {
+  opaque
+
+  :on_beach(was) = earlier.place else return self == earlier
+  strip = beach.strip_at(was.distance) else return false
+  waves = surf.at_strip.get((was.distance - beach.start) / strip_width) else return false
+
+  height = min(was.height, strip.level())
+  is_struck = height < reach and not strip.comes_up_to(was.height + @fossil.size)
+  is_dragged = is_struck and not strip.comes_up_to(was.height + 1)
+  distance = was.distance - if is_dragged { sea.carry(@fossil.grams, waves) } else { 0 }
+  last = beach.strip_at(distance)
+    else return @place is :lost(:washed_out_to_sea) and @wear == earlier.wear
+
+  worn = if is_struck { waves / 2 / @fossil.hardness } else { 0 }
+  @wear == min(earlier.wear + worn, full_wear)
+    and (@wear == full_wear
+      or (@place is :on_beach(spot)
+        and spot.distance == distance
+        and spot.height == if is_dragged { last.level() } else { height }))
+}
+
+// Whether a fossil that was on the beach came to no harm that it shouldn't have, from waves that
+// were `waves` high offshore. The beach is as they left it.
+pub spec fn Specimen.is_spared(
+  self,
+  earlier: Specimen,
+  beach: Beach,
+  waves: Length,
+  reach: Int,
+) -> Bool {
+  opaque
+
+  :on_beach(was) = earlier.place else return true
+  strip = beach.strip_at(was.distance) else return false
+
+  is_covered = strip.comes_up_to(was.height + @fossil.size)
+  is_dry = was.height >= reach and strip.comes_up_to(reach)
+  is_fixed = is_dry or strip.comes_up_to(was.height + 1)
+  most_wear = if is_covered or is_dry { 0 } else { waves / 2 / @fossil.hardness }
+  most_drag = if is_fixed { 0 } else { sea.carry(@fossil.grams, waves) }
+  @wear - earlier.wear <= most_wear and match @place {
+    :on_beach(spot) => 0 <= was.distance - spot.distance <= most_drag
+      and (spot.height == was.height or not strip.comes_up_to(was.height + 1))
+    :lost(:washed_out_to_sea) => was.distance - most_drag < beach.start
+    :lost(:worn_away) => @wear == full_wear
+    :in_cliff(_) | :collected => false
+  }
+}
+
 // Lets the waves work on it, after they've shifted the beach around it.
 pub fn Specimen.wash(edit self, beach: Beach, surf: Surf, reach: Int) {
-  claim if (old self).place is :in_cliff(_) { self == old self }
+  proved require surf.at_strip.size == beach.strips.size
+
+  claim @is_washed_from(old self, beach, surf, reach)
+  claim if (old self).is_over(beach) { @rests_on(beach) }
 
   :on_beach(was) = @place else return
 
@@ -260,6 +333,20 @@ pub fn Specimen.wash(edit self, beach: Beach, surf: Surf, reach: Int) {
   }
 
   @abrade(waves / 2)
+}
+
+// The rule for washing does no such harm.
+pub proof fn washing_spares(
+  now: Specimen,
+  earlier: Specimen,
+  beach: Beach,
+  surf: Surf,
+  waves: Length,
+  reach: Int,
+) {
+  require now.fossil == earlier.fossil and now.is_washed_from(earlier, beach, surf, reach)
+  require every height in surf.at_strip { height <= waves }
+  claim now.is_spared(earlier, beach, waves, reach)
 }
 
 // Wears a fossil that's on the beach.

@@ -28,6 +28,7 @@ pub type Shore {
   specimens: Map<Int, Specimen>,
 }
   claim every id, specimen in @specimens { specimen.fossil.id == id and specimen.fits(@cliff) }
+  claim every _, specimen in @specimens { specimen.rests_on(@beach) }
   // A fossil is in the cliff for exactly as long as rock holds some of it, unless it's collected.
   claim every _, specimen in @specimens {
     (specimen.place is :in_cliff(_)) == specimen.is_held(@cliff.courses)
@@ -134,6 +135,14 @@ export fn Shore.pass_tide(edit self, tide: Tide, weather: Weather) -> LowTide fa
   // The sea never collects anything.
   claim none_newly_collected(old @specimens, @specimens)
 
+  // On the beach, waves leave a covered fossil alone, and move only a loose one, toward the sea.
+  // It's lost only if they could have worn it away, or dragged it past the end.
+  claim if succeeds {
+    every id, earlier in old @specimens {
+      @specimens[id].is_spared(earlier, @beach, weather.waves, tide.high + weather.waves / 2)
+    }
+  }
+
   // Rock falls when it should, and only then, and each fall has the cause that's reported.
   spec ground = (old @beach).foot()
   claim if succeeds {
@@ -169,12 +178,21 @@ export fn Shore.pass_tide(edit self, tide: Tide, weather: Weather) -> LowTide fa
   landings = drop_debris(edit @beach, @cliff, before)
   for _, edit specimen in @specimens { specimen.fall(@cliff, before, landings) }
   prove every _, specimen in @specimens { specimen.fits(@cliff) }
+  prove @beach.is_heaped_on(old @beach)
+  prove every _, specimen in @specimens { specimen.rests_on(@beach) }
+  spec midway = self
 
   // The ebb works on the beach as the falls have left it.
   surf = @beach.surf(weather.waves, reach)
   @beach.shift_sand(surf, weather.waves, reach)
   @beach.sort_debris(surf)
+  prove every _, specimen in @specimens { specimen.is_over(@beach) }
   for _, edit specimen in @specimens { specimen.wash(@beach, surf, reach) }
+  prove every id, earlier in midway.specimens {
+    @specimens[id].is_spared(earlier, @beach, weather.waves, reach)
+  } by {
+    fossil.washing_spares(@specimens[id], earlier, @beach, surf, weather.waves, reach)
+  }
 
   @water = tide.low
   LowTide { finds: @finds(), falls: slumps + collapses }

@@ -1,7 +1,7 @@
 // Runs generated shores through generated weather, and watches them as a caller would. It goes by
 // the profiles and records that the library returns, and calls none of its helpers.
 
-import ../beach { Grade, Slope }
+import ../beach { Grade, Ground, Slope }
 import ../cliff { Course, Layer }
 import ../fossil { Fossil, Record, Spot }
 import ../sea { Tide, Weather }
@@ -48,6 +48,12 @@ fn burial_spot(fossil: Fossil, layers: [Layer]) -> Spot {
   Spot { distance: fossil.depth, height: base + fossil.height }
 }
 
+fn ground_at(shore: Shore, distance: Int) -> Ground {
+  [ground] = shore.ground().filter(ground => 0 <= distance - ground.distance < 1000)
+    else panic("a fossil on the beach is in one strip")
+  ground
+}
+
 // Says whether someone looking at the caller's drawing would see the fossil above the water.
 fn is_in_view(shore: Shore, fossil: Fossil, record: Record, water: Int) -> Bool {
   match record.place {
@@ -62,11 +68,23 @@ fn is_in_view(shore: Shore, fossil: Fossil, record: Record, water: Int) -> Bool 
       })
     }
     :on_beach(spot) => {
-      [ground] = shore.ground().filter(ground => 0 <= spot.distance - ground.distance < 1000)
-        else panic("a fossil on the beach is in one strip")
+      ground = ground_at(shore, spot.distance)
       expect ground.bedrock <= spot.height <= ground.surface
       ground.surface < spot.height + fossil.size and spot.height > water
     }
+  }
+}
+
+// Checks what a tide did to a fossil that was on the beach, against the drawing that's made after.
+fn check_washing(shore: Shore, fossil: Fossil, earlier: Record, record: Record) {
+  :on_beach(was) = earlier.place else return
+  ground = ground_at(shore, was.distance)
+  if ground.surface >= was.height + fossil.size {
+    expect record == earlier
+  } else if ground.surface > was.height {
+    expect record.place == earlier.place or record.wear == 1000
+  } else if record.place is :on_beach(spot) {
+    expect spot.distance <= was.distance and spot.height == ground_at(shore, spot.distance).surface
   }
 }
 
@@ -86,6 +104,7 @@ test "every fossil is accounted for, and is a find exactly when it's in view" (
     tide = Tide { high: 2500 - day.high * 400, low: 2500 - day.high * 400 - day.fall * 900 }
     weather = Weather { waves: day.waves * 450, rain: day.rain * 8, drying: 10 }
     before = shore.courses()
+    records_before = fossils.filter_map(fossil => shore.record(fossil.id))
     low_tide = shore.pass_tide(tide, weather)
 
     // Above the waves, the falls that are reported are all that the cliff lost.
@@ -101,6 +120,7 @@ test "every fossil is accounted for, and is a find exactly when it's in view" (
       expect record.id == fossil.id and record.layer == fossil.layer
       expect (record.place is :collected) == bag.has(fossil.id)
       expect (record.place is :lost(:worn_away)) == (record.wear == 1000)
+      check_washing(shore, fossil, records_before[fossil.id], record)
 
       // Until it's collected, it stays just as it was buried for as long as any rock holds it.
       spot = burial_spot(fossil, layers)
