@@ -3,10 +3,11 @@
 // Every length is in whole millimetres. A height is measured up from the base of the cliff, and a
 // distance inland from where its face began, so the beach starts out at negative distances.
 
-import ./beach { Beach, Ground, Landing, Slope, strip_width }
+import ./beach { Beach, Ground, Landing, Slope, Surf, strip_width }
 import ./cliff { Cliff, Course, Fall, Layer, are_in_order, lost_rock }
 import ./fossil { Fossil, Record, Refusal, Specimen, has_landed }
 import ./sea { BadTide, Tide, Weather }
+import ./units { Length }
 
 // Why a shore couldn't be made. A number is the id of the fossil that's at fault.
 pub type BadShore = no_layers | duplicate_id(Int) | outside_its_layer(Int)
@@ -70,6 +71,32 @@ spec fn Shore.is_listed_by(self, finds: [Record]) -> Bool {
     and (every find in finds { @shows(find.id) and @record(find.id) == find })
     and every id, specimen in @specimens {
       if @shows(id) { finds.has(specimen.record()) }
+    }
+}
+
+// Whether it's `earlier` partway through a tide, when rock has fallen and nothing has been washed.
+// A fossil that has dropped out lies on the beach, with just the wear of its fall.
+spec fn Shore.has_fallen_from(self, earlier: Shore) -> Bool {
+  @beach.is_heaped_on(earlier.beach) and every id, was in earlier.specimens {
+    @specimens.get(id) is some(specimen)
+      and if was.place is :in_cliff(_) and not was.is_held(@cliff.courses) {
+        any landing: Landing {
+          @beach.has_landing(landing) and specimen.fell_onto(landing, was)
+        }
+      } else {
+        specimen == was
+      }
+  }
+}
+
+// Whether it's what `midway` became as `surf` worked on its beach.
+spec fn Shore.has_ebbed_from(self, midway: Shore, surf: Surf, waves: Length, reach: Int) -> Bool {
+  @cliff == midway.cliff
+    and midway.beach.has_surf(surf, waves, reach)
+    and every id, was in midway.specimens {
+      @specimens.get(id) is some(specimen)
+        and specimen.is_washed_from(was, @beach, surf, reach)
+        and specimen.is_spared(was, @beach, waves, reach)
     }
 }
 
@@ -143,6 +170,15 @@ export fn Shore.pass_tide(edit self, tide: Tide, weather: Weather) -> LowTide fa
     }
   }
 
+  // All that happens to a fossil is that it may drop out, and then the ebb washes it.
+  claim if succeeds {
+    any midway: Shore {
+      midway.has_fallen_from(old self) and any surf: Surf {
+        @has_ebbed_from(midway, surf, weather.waves, tide.high + weather.waves / 2)
+      }
+    }
+  }
+
   // Rock falls when it should, and only then, and each fall has the cause that's reported.
   spec ground = (old @beach).foot()
   claim if succeeds {
@@ -181,6 +217,7 @@ export fn Shore.pass_tide(edit self, tide: Tide, weather: Weather) -> LowTide fa
   prove @beach.is_heaped_on(old @beach)
   prove every _, specimen in @specimens { specimen.rests_on(@beach) }
   spec midway = self
+  prove midway.has_fallen_from(old self)
 
   // The ebb works on the beach as the falls have left it.
   surf = @beach.surf(weather.waves, reach)
@@ -195,6 +232,7 @@ export fn Shore.pass_tide(edit self, tide: Tide, weather: Weather) -> LowTide fa
   }
 
   @water = tide.low
+  prove @has_ebbed_from(midway, surf, weather.waves, reach)
   LowTide { finds: @finds(), falls: slumps + collapses }
 }
 
