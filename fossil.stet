@@ -349,6 +349,48 @@ pub proof fn washing_spares(
   claim now.is_spared(earlier, beach, waves, reach)
 }
 
+// Whether, of two that lay loose in one strip, the heavier was dragged no further than the lighter.
+// Each is given as it was and as it is now.
+pub spec fn are_sorted(
+  lighter: (Specimen, Specimen),
+  heavier: (Specimen, Specimen),
+  beach: Beach,
+) -> Bool {
+  opaque
+
+  :on_beach(light) = lighter.0.place else return true
+  :on_beach(heavy) = heavier.0.place else return true
+  strip = beach.strip_at(light.distance) else return false
+
+  if lighter.0.fossil.grams <= heavier.0.fossil.grams
+      and (light.distance - beach.start) / strip_width
+        == (heavy.distance - beach.start) / strip_width
+      and not strip.comes_up_to(light.height + 1) {
+    match (lighter.1.place, heavier.1.place) {
+      (:on_beach(light_now), :on_beach(heavy_now)) =>
+        heavy.distance - heavy_now.distance <= light.distance - light_now.distance
+      (:on_beach(light_now), :lost(:washed_out_to_sea)) =>
+        heavy.distance - beach.start < light.distance - light_now.distance
+      else => true
+    }
+  }
+}
+
+// The rule for washing sorts any two fossils in that way.
+pub proof fn washing_sorts(
+  lighter: (Specimen, Specimen),
+  heavier: (Specimen, Specimen),
+  beach: Beach,
+  surf: Surf,
+  reach: Int,
+) {
+  require every (earlier, now) in [lighter, heavier] {
+    now.fossil == earlier.fossil and now.is_washed_from(earlier, beach, surf, reach)
+  }
+
+  claim are_sorted(lighter, heavier, beach)
+}
+
 // Wears a fossil that's on the beach.
 fn Specimen.abrade(edit self, battering: Size) {
   require @place is :on_beach(_)

@@ -89,9 +89,46 @@ spec fn Shore.has_fallen_from(self, earlier: Shore) -> Bool {
   }
 }
 
+// Whether no fossil has been dragged further than a lighter one that was loose in the same strip.
+spec fn Shore.has_sorted_fossils(self, earlier: Shore) -> Bool {
+  every id, lighter in earlier.specimens {
+    every other, heavier in earlier.specimens {
+      @specimens.get(id) is some(lighter_now)
+        and @specimens.get(other) is some(heavier_now)
+        and fossil.are_sorted((lighter, lighter_now), (heavier, heavier_now), @beach)
+    }
+  }
+}
+
+proof fn ebb_sorts_fossils(now: Shore, midway: Shore, surf: Surf, reach: Int) {
+  require every id, was in midway.specimens {
+    now.specimens.get(id) is some(specimen)
+      and specimen.fossil == was.fossil
+      and specimen.is_washed_from(was, now.beach, surf, reach)
+  }
+
+  claim now.has_sorted_fossils(midway)
+
+  prove every id, lighter in midway.specimens {
+    every other, heavier in midway.specimens {
+      fossil.are_sorted((lighter, now.specimens[id]), (heavier, now.specimens[other]), now.beach)
+    }
+  } by {
+    lighter_now = now.specimens[id]
+    fossil.washing_sorts(
+      (lighter, lighter_now),
+      (heavier, now.specimens[other]),
+      now.beach,
+      surf,
+      reach,
+    )
+  }
+}
+
 // Whether it's what `midway` became as `surf` worked on its beach.
 spec fn Shore.has_ebbed_from(self, midway: Shore, surf: Surf, waves: Length, reach: Int) -> Bool {
   @cliff == midway.cliff
+    and @has_sorted_fossils(midway)
     and midway.beach.has_surf(surf, waves, reach)
     and every id, was in midway.specimens {
       @specimens.get(id) is some(specimen)
@@ -170,6 +207,8 @@ export fn Shore.pass_tide(edit self, tide: Tide, weather: Weather) -> LowTide fa
     }
   }
 
+  claim if succeeds { @has_sorted_fossils(old self) }
+
   // All that happens to a fossil is that it may drop out, and then the ebb washes it.
   claim if succeeds {
     any midway: Shore {
@@ -232,6 +271,7 @@ export fn Shore.pass_tide(edit self, tide: Tide, weather: Weather) -> LowTide fa
   }
 
   @water = tide.low
+  proof ebb_sorts_fossils(self, midway, surf, reach)
   prove @has_ebbed_from(midway, surf, weather.waves, reach)
   LowTide { finds: @finds(), falls: slumps + collapses }
 }

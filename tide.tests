@@ -200,6 +200,26 @@ test "a storm uncovers a fossil, calm weather hides it, and later storms show it
   expect shore.collect(7) fails :lost
 }
 
+test "fossils that drop out together are sorted by weight in the same tide" {
+  fossils = [100, 400, 1600, 20_000].map(grams => Fossil {
+    ..ammonite,
+    id: grams,
+    height: 0,
+    depth: 0,
+    grams,
+  })
+
+  var shore =
+    Shore.new([Layer { ..clay, thickness: 250 }], Slope { ..slope, drop: 0, sand: 0 }, fossils)
+
+  // They land at -1000, in 75 of mud that waves of 2000 then clear away.
+  expect shore.pass_tide(springs, storm).finds.map(find => find.place)
+    == [-7000, -4500, -2500, -1000].map(distance => fossil.Place.on_beach(Spot {
+      distance,
+      height: 0,
+    }))
+}
+
 test "rain can't reach clay that its own debris has buried, so the heap stops growing" {
   var shore = Shore.new([limestone, clay], slope, [])
   for _ in 0..2000 { _ = shore.pass_tide(springs, downpour) }
