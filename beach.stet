@@ -71,6 +71,7 @@ pub type Beach {
 } where not strips.is_empty()
   claim -max_length <= @start < 0
   claim every strip in @strips { -max_length <= strip.bedrock <= 0 }
+  claim every method { @full_sand == old @full_sand }
 
 // Where a load of debris came to rest: the seaward edge of its strip, and its own middle's height.
 pub data Landing { distance: Int, height: Int }
@@ -237,11 +238,34 @@ pub fn Beach.surf(self, waves: Length, reach: Int) -> Surf {
   Surf { at_strip, at_cliff: height }
 }
 
+// Whether it's `earlier` with only its sand moved. A storm takes that, and calm weather brings it
+// back where it reaches, up to its first depth, for as long as there's any offshore.
+pub spec fn Beach.is_shifted_from(
+  self,
+  earlier: Beach,
+  surf: Surf,
+  waves: Int,
+  reach: Int,
+) -> Bool {
+  @strips.size == earlier.strips.size == surf.at_strip.size and every i, was in earlier.strips {
+    sand = @strips[i].sand
+    room = if was.level() < reach { max(earlier.full_sand - was.sand, 0) } else { 0 }
+    most = was.sand + min(surf.at_strip[i] * strip_width / 30, room)
+    @strips[i] == Strip { ..was, sand }
+      and if waves > storm_waves {
+        sand == max(was.sand - surf.at_strip[i] * strip_width / 10, 0)
+      } else {
+        was.sand <= sand <= most and (sand == most or @offshore == 0)
+      }
+  }
+}
+
 // A storm drags sand offshore in a tide or two, and calm weather takes weeks to put it back.
 pub fn Beach.shift_sand(edit self, surf: Surf, waves: Length, reach: Int) {
   require surf.at_strip.size == @strips.size
   claim @sediment() == (old self).sediment()
   claim @extends(old self) and @strips.size == old @strips.size
+  claim @is_shifted_from(old self, surf, waves, reach)
 
   for index, edit strip in @strips {
     if waves > storm_waves {
@@ -257,19 +281,145 @@ pub fn Beach.shift_sand(edit self, surf: Surf, waves: Length, reach: Int) {
   }
 }
 
+// Returns the position of the strip that waves drag a grade to. Below zero, it's out at sea.
+spec fn destination(from: Int, grade: Grade, waves: Length) -> Int {
+  from - sea.carry(grade.grams, waves) / strip_width
+}
+
+// Returns how much of a grade waves drag right off a strip that's bare.
+spec fn Strip.dragged_off(self, grade: Grade, waves: Length) -> Int {
+  if sea.carry(grade.grams, waves) < strip_width {
+    0
+  } else {
+    min(@debris[Int(grade)], waves * strip_width / 10)
+  }
+}
+
+// Returns how much of what they leave they grind to the next grade, or from mud to nothing.
+spec fn Strip.ground_down(self, grade: Grade, waves: Length) -> Int {
+  min(@debris[Int(grade)] - @dragged_off(grade, waves), waves * strip_width / 100)
+}
+
+// Returns how much of a grade the strip at `from` leaves on the one at `to`, in one tide.
+spec fn Strip.share(self, from: Int, to: Int, grade: Grade, waves: Length) -> Int {
+  if @sand >= sheltering_sand {
+    return if to == from { @debris[Int(grade)] } else { 0 }
+  }
+
+  if to != from {
+    return if to == destination(from, grade, waves) { @dragged_off(grade, waves) } else { 0 }
+  }
+
+  from_coarser = if Grade.all.get(Int(grade) + 1) is some(coarser) {
+    @ground_down(coarser, waves)
+  } else {
+    0
+  }
+
+  @debris[Int(grade)] - @dragged_off(grade, waves) - @ground_down(grade, waves) + from_coarser
+}
+
+// Returns how much of a grade the first `count` strips leave on the one at `to`.
+spec fn Beach.gathered(self, count: Int, to: Int, grade: Grade, surf: Surf) -> Int {
+  claim if count <= to { result == 0 }
+
+  from = count - 1
+  strip = @strips.get(from) else return 0
+  waves = surf.at_strip.get(from) else return 0
+  @gathered(from, to, grade, surf) + strip.share(from, to, grade, waves)
+}
+
+// Whether its debris is just what the strips of `earlier` leave on each other, and its sand the
+// same.
+pub spec fn Beach.is_sorted_from(self, earlier: Beach, surf: Surf) -> Bool {
+  @strips.size == earlier.strips.size and every to, strip in @strips {
+    strip.sand == earlier.strips[to].sand and every grade: Grade {
+      strip.debris[Int(grade)] == earlier.gathered(@strips.size, to, grade, surf)
+    }
+  }
+}
+
+// Debris never moves inland, and none leaves a strip that sand shelters.
+pub proof fn debris_moves_seaward(strip: Strip, from: Size, to: Size, grade: Grade, waves: Length) {
+  require to != from and strip.share(from, to, grade, waves) != 0
+  claim to < from and waves > 0 and strip.sand < sheltering_sand
+}
+
+// If some of a grade leaves a strip, so does some of each lighter one that's there, and none of
+// that stops short of it.
+pub proof fn debris_sorts_by_weight(
+  strip: Strip,
+  from: Size,
+  to: Size,
+  lighter: Grade,
+  heavier: Grade,
+  waves: Length,
+) {
+  require lighter.grams <= heavier.grams and strip.debris[Int(lighter)] > 0
+  require to < from and strip.share(from, to, heavier, waves) > 0
+  claim strip.dragged_off(lighter, waves) > 0
+  claim every nearer in to + 1..from { strip.share(from, nearer, lighter, waves) == 0 }
+}
+
 // Drags bare debris down the beach, the lightest furthest, and grinds what stays a little finer.
 pub fn Beach.sort_debris(edit self, surf: Surf) {
   require surf.at_strip.size == @strips.size
   claim @sediment() == (old self).sediment()
   claim @extends(old self) and @strips.size == old @strips.size
+  claim @is_sorted_from(old self, surf)
 
   // It starts from the sea, and from the finest grade, so that nothing moves twice in one tide.
   for index, waves in surf.at_strip {
-    if @strips[index].sand >= sheltering_sand { continue }
-    for grade in Grade.all {
-      @drag(index, grade, waves)
-      @grind(index, grade, waves)
+    invariant @strips.size == old @strips.size
+    invariant every to, strip in @strips {
+      strip.sand == (old @strips)[to].sand and every grade: Grade {
+        strip.debris[Int(grade)]
+          == if to < index {
+            (old self).gathered(index, to, grade, surf)
+          } else {
+            (old @strips)[to].debris[Int(grade)]
+          }
+      }
     }
+
+    @sort_strip(index, waves)
+  }
+}
+
+fn Beach.sort_strip(edit self, index: Size, waves: Length) {
+  claim @sediment() == (old self).sediment()
+    and @extends(old self)
+    and @strips.size == old @strips.size
+  claim every to, was in old @strips {
+    @strips[to].sand == was.sand and every grade: Grade {
+      @strips[to].debris[Int(grade)]
+        == (if to == index { 0 } else { was.debris[Int(grade)] })
+          + (old @strips)[index].share(index, to, grade, waves)
+    }
+  }
+
+  if @strips[index].sand >= sheltering_sand { return }
+  for done, grade in Grade.all {
+    // The last grade that's done is still to get what's ground from this one.
+    invariant @strips.size == old @strips.size and every to, was in old @strips {
+      @strips[to].sand == was.sand and every other: Grade {
+        had = was.debris[Int(other)]
+        share = (old @strips)[index].share(index, to, other, waves)
+        @strips[to].debris[Int(other)]
+          == if Int(other) >= done {
+            had
+          } else if to != index {
+            had + share
+          } else if Int(other) == done - 1 {
+            had - was.dragged_off(other, waves) - was.ground_down(other, waves)
+          } else {
+            share
+          }
+      }
+    }
+
+    @drag(index, grade, waves)
+    @grind(index, grade, waves)
   }
 }
 

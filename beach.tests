@@ -101,6 +101,14 @@ test "what's dragged past the end of the beach goes offshore" {
   expect beach.strips_with(:mud) == [] and beach.offshore == 100_000
 }
 
+test "debris from two strips gathers on a third, and isn't dragged again in that tide" {
+  var beach = Beach.new(Slope { width: 4000, drop: 0, sand: 0 })
+  beach.strips[2].debris[Int(Grade.cobbles)] = 1000
+  beach.strips[3].debris[Int(Grade.cobbles)] = 20
+  beach.sort_debris(Surf { at_strip: [2000, 2000, 2000, 2600], at_cliff: 0 })
+  expect beach.strips.map(strip => strip.debris[Int(Grade.cobbles)]) == [0, 1020, 0, 0]
+}
+
 test "sand shelters the debris beneath it" {
   var beach = Beach.new(Slope { width: 2000, drop: 0, sand: 50 })
   beach.strips[1].debris = [1000; 4]

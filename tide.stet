@@ -130,6 +130,12 @@ spec fn Shore.has_ebbed_from(self, midway: Shore, surf: Surf, waves: Length, rea
   @cliff == midway.cliff
     and @has_sorted_fossils(midway)
     and midway.beach.has_surf(surf, waves, reach)
+    and @beach.extends(midway.beach)
+    and @beach.sediment() == midway.beach.sediment()
+    and (any shifted: Beach {
+      shifted.is_shifted_from(midway.beach, surf, waves, reach)
+        and @beach.is_sorted_from(shifted, surf)
+    })
     and every id, was in midway.specimens {
       @specimens.get(id) is some(specimen)
         and specimen.is_washed_from(was, @beach, surf, reach)
@@ -209,7 +215,8 @@ export fn Shore.pass_tide(edit self, tide: Tide, weather: Weather) -> LowTide fa
 
   claim if succeeds { @has_sorted_fossils(old self) }
 
-  // All that happens to a fossil is that it may drop out, and then the ebb washes it.
+  // All that happens to the beach and its fossils is that things fall, and then the ebb washes
+  // them.
   claim if succeeds {
     any midway: Shore {
       midway.has_fallen_from(old self) and any surf: Surf {
