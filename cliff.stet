@@ -304,6 +304,16 @@ pub spec fn Cliff.shed_unsound_rock(self, earlier: Cliff, weather: Weather, grou
   }
 }
 
+// Each course keeps its layer and its heights, and holds just the rain that the weather left in it.
+pub spec fn Cliff.has_weathered(self, earlier: Cliff, weather: Weather, ground: Int) -> Bool {
+  @courses.size == earlier.courses.size and every i, was in earlier.courses {
+    course = @courses[i]
+    has_slumped = is_soaked(was, earlier.layers[was.layer], weather, ground)
+    course == Course { ..was, face: course.face, wetness: course.wetness }
+      and course.wetness == if has_slumped { 0 } else { wetness_after(was, weather, ground) }
+  }
+}
+
 // The cause that a fall gives is true.
 pub spec fn Cliff.explains(
   self,

@@ -231,6 +231,7 @@ export fn Shore.pass_tide(edit self, tide: Tide, weather: Weather) -> LowTide fa
     @cliff.kept_sound_rock(old @cliff, tide.high + weather.waves / 2, weather, ground)
   }
 
+  claim if succeeds { @cliff.has_weathered(old @cliff, weather, ground) }
   claim if succeeds { @cliff.shed_unsound_rock(old @cliff, weather, ground) }
   claim if succeeds {
     every fall in result.falls { @cliff.explains(fall, old @cliff, weather, ground) }
