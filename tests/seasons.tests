@@ -1,6 +1,7 @@
 // Runs generated shores through generated weather, and watches them as a caller would. It goes by
 // the profiles and records that the library returns, and calls none of its helpers.
 
+import random
 import ../beach { Grade, Ground, Slope }
 import ../cliff { Course, Layer }
 import ../fossil { Fossil, Record, Spot }
@@ -75,30 +76,48 @@ fn is_in_view(shore: Shore, fossil: Fossil, record: Record, water: Int) -> Bool 
   }
 }
 
+// Something that a run has checked, so that a test can tell that it wasn't too quiet.
+type Event =
+  | slump
+  | collapse
+  | covered
+  | partly_buried
+  | dragged
+  | collected
+  | worn_away
+  | washed_out
+
 // Checks what a tide did to a fossil that was on the beach, against the drawing that's made after.
-fn check_washing(shore: Shore, fossil: Fossil, earlier: Record, record: Record) {
+fn check_washing(
+  shore: Shore,
+  fossil: Fossil,
+  earlier: Record,
+  record: Record,
+  edit seen: Set<Event>,
+) {
   :on_beach(was) = earlier.place else return
   ground = ground_at(shore, was.distance)
   if ground.surface >= was.height + fossil.size {
     expect record == earlier
+    seen.add(:covered)
   } else if ground.surface > was.height {
     expect record.place == earlier.place or record.wear == 1000
+    seen.add(:partly_buried)
   } else if record.place is :on_beach(spot) {
     expect spot.distance <= was.distance and spot.height == ground_at(shore, spot.distance).surface
+    if spot.distance < was.distance { seen.add(:dragged) }
   }
+
+  if record.place is :lost(:worn_away) { seen.add(:worn_away) }
+  if record.place is :lost(:washed_out_to_sea) { seen.add(:washed_out) }
 }
 
-test "every fossil is accounted for, and is a find exactly when it's in view" (
-  first: Bed,
-  beds: List<Bed>,
-  shape: (Digit, Digit, Digit),
-  burials: List<Burial>,
-  days: List<Day>,
-) {
-  layers = [to_layer(first)] + beds.map(to_layer)
+// Checks the shore after each day's tide, and returns what there was to check.
+fn watch(beds: [Bed], shape: (Digit, Digit, Digit), burials: [Burial], days: [Day]) -> Set<Event> {
+  layers = beds.map(to_layer)
   fossils = List.filled_by(burials.size, id => to_fossil(id, burials[id], layers))
   slope = Slope { width: 1 + shape.0 * 3000, drop: shape.1 * 300, sand: shape.2 * 60 }
-  var shore = Shore.new(layers, slope, fossils), bag = List<Int>()
+  var shore = Shore.new(layers, slope, fossils), bag = List<Int>(), seen = Set<Event>()
 
   for day in days {
     tide = Tide { high: 2500 - day.high * 400, low: 2500 - day.high * 400 - day.fall * 900 }
@@ -114,13 +133,17 @@ test "every fossil is accounted for, and is a find exactly when it's in view" (
       expect cut == 0 or (cut > 0 and course.base < tide.high + weather.waves / 2)
     }
 
+    for fall in low_tide.falls {
+      seen.add(if fall.cause == :soaked { :slump } else { :collapse })
+    }
+
     var in_view = List<Record>()
     for fossil in fossils {
       record = shore.record(fossil.id) else panic("no fossil is forgotten")
       expect record.id == fossil.id and record.layer == fossil.layer
       expect (record.place is :collected) == bag.has(fossil.id)
       expect (record.place is :lost(:worn_away)) == (record.wear == 1000)
-      check_washing(shore, fossil, records_before[fossil.id], record)
+      check_washing(shore, fossil, records_before[fossil.id], record, edit seen)
 
       // Until it's collected, it stays just as it was buried for as long as any rock holds it.
       spot = burial_spot(fossil, layers)
@@ -141,9 +164,51 @@ test "every fossil is accounted for, and is a find exactly when it's in view" (
       if in_view.first_where(record => record.id == fossil.id) is some(record) {
         expect shore.collect(fossil.id) == record
         bag.push(fossil.id)
+        seen.add(:collected)
       } else {
         expect shore.collect(fossil.id) fails
       }
     }
   }
+
+  seen
+}
+
+test "every fossil is accounted for, and is a find exactly when it's in view" (
+  first: Bed,
+  beds: List<Bed>,
+  shape: (Digit, Digit, Digit),
+  burials: List<Burial>,
+  days: List<Day>,
+) {
+  _ = watch([first] + beds, shape, burials, days)
+}
+
+// Generated runs are short, and it takes many tides to bury a fossil in sand or to wear it away.
+test "the same holds through a long season, in which everything happens" {
+  var rng = random.new(each(1, 2, 3))
+  beds = [
+    Bed { thickness: 4, hardness: 3, overhang: 2, limit: none, grade: :pebbles },
+    Bed { thickness: 6, hardness: 1, overhang: 1, limit: 9, grade: :mud },
+    Bed { thickness: 2, hardness: 7, overhang: 4, limit: none, grade: :boulders },
+  ]
+
+  burials = List.filled_by(60, _ => Burial {
+    layer: rng.below(10),
+    height: rng.below(10),
+    depth: rng.below(10),
+    size: rng.below(10),
+    hardness: rng.below(3),
+  })
+
+  // Only a tenth of the fossils are ever picked, which leaves the rest to the sea.
+  days = List.filled_by(200, number => Day {
+    high: rng.below(6),
+    fall: rng.below(10),
+    waves: rng.below(if number % 20 < 3 { 10 } else { 3 }),
+    rain: rng.below(4),
+    picks: 0,
+  })
+
+  expect watch(beds, (9, 5, 4), burials, days) == Set.of(Event.all)
 }
