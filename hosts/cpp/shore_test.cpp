@@ -69,6 +69,42 @@ void a_fossil_is_followed_from_burial_to_collection() {
   EXPECT(refusal<std::out_of_range>([&] { shore.record(8); }) == "no fossil has the id 8");
 }
 
+void a_fossil_that_is_under_water_or_lost_is_refused() {
+  tide_Fossil in_face = ammonite, fragile = ammonite;
+  in_face.depth = 0;
+  fragile.id = 8;
+  fragile.grams = 50'000;
+  fragile.hardness = 1;
+  tide::Shore shore({clay}, slope, {in_face, fragile});
+  EXPECT(shore.finds().size() == 1 && shore.finds()[0].id == 7);
+
+  EXPECT(shore.pass_tide({.high = 2000, .low = 1500}, {0, 0, 0}).finds.empty());
+  EXPECT(refusal<tide::Refused>([&] { shore.collect(7); }) == "it's under the water");
+
+  for (int number = 0; number < 30; number++) shore.pass_tide(springs, storm);
+  tide_Record washed = shore.record(7), worn = shore.record(8);
+  EXPECT(washed.place.kind == tide_Place_lost && washed.place.lost == tide_Loss_washed_out_to_sea);
+  EXPECT(worn.place.kind == tide_Place_lost && worn.place.lost == tide_Loss_worn_away);
+  EXPECT(washed.wear < tide_full_wear && worn.wear == tide_full_wear);
+  EXPECT(refusal<tide::Refused>([&] { shore.collect(7); }) == "it has been lost");
+}
+
+void a_slump_shows_in_the_falls_and_the_profiles() {
+  tide::Shore shore({clay, limestone}, slope, {});
+  auto falls = shore.pass_tide(springs, {.waves = 0, .rain = 50, .drying = 5}).falls;
+  EXPECT(falls.size() == 8 && falls[7].course == 7 && falls[7].depth == 300);
+  EXPECT(falls[7].cause == tide_Cause_soaked);
+
+  tide_Course slumped = shore.courses()[7], ledge = shore.courses()[8];
+  EXPECT(slumped.layer == 0 && slumped.face == 300 && slumped.wetness == 0);
+  EXPECT(ledge.layer == 1 && ledge.base == 2000 && ledge.top == 2250 && ledge.wetness == 45);
+
+  // Eight courses of 75 have buried the 200 of sand, which now counts as mud.
+  tide_Ground foot = shore.ground().back();
+  EXPECT(foot.distance == -1000 && foot.bedrock == -50 && foot.surface == 750);
+  EXPECT(foot.sand == 0 && foot.mud == 800 && foot.boulders == 0);
+}
+
 void a_bad_shore_is_refused() {
   EXPECT(refusal([] { tide::Shore({}, slope, {}); }) == "the cliff has no layers");
   EXPECT(refusal([] { tide::Shore({clay}, slope, {ammonite, ammonite}); }) ==
@@ -140,6 +176,8 @@ void the_largest_numbers_do_not_overflow() {
 int main() {
   a_storm_undercuts_the_cliff();
   a_fossil_is_followed_from_burial_to_collection();
+  a_fossil_that_is_under_water_or_lost_is_refused();
+  a_slump_shows_in_the_falls_and_the_profiles();
   a_bad_shore_is_refused();
   a_bad_tide_is_refused_and_the_shore_carries_on();
   a_year_passes_over_a_hundred_thousand_fossils();
