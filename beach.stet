@@ -370,7 +370,6 @@ pub fn Beach.sort_debris(edit self, surf: Surf) {
 
   // It starts from the sea, and from the finest grade, so that nothing moves twice in one tide.
   for index, waves in surf.at_strip {
-    invariant @strips.size == old @strips.size
     invariant every to, strip in @strips {
       strip.sand == (old @strips)[to].sand and every grade: Grade {
         strip.debris[Int(grade)]

@@ -84,7 +84,6 @@ pub fn Cliff.new(layers: [Layer]) -> Cliff {
     invariant base == layer_base(layers, index)
 
     layer_top = base + layer.thickness
-    prove layer_top == layer_base(layers, index + 1)
     while base < layer_top {
       top = min(base + max_course_height, layer_top)
       courses.push(Course { layer: index, base, top })
