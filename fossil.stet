@@ -1,5 +1,7 @@
 // The life of one fossil: in the cliff, then on the beach, and at last collected or lost.
 
+part proofs/fossil
+
 import ./beach { Beach, Landing, Surf, strip_width }
 import ./cliff { Cliff, Course, Layer, layer_base }
 import ./sea
@@ -335,20 +337,6 @@ pub fn Specimen.wash(edit self, beach: Beach, surf: Surf, reach: Int) {
   @abrade(waves / 2)
 }
 
-// The rule for washing does no such harm.
-pub proof fn washing_spares(
-  now: Specimen,
-  earlier: Specimen,
-  beach: Beach,
-  surf: Surf,
-  waves: Length,
-  reach: Int,
-) {
-  require now.fossil == earlier.fossil and now.is_washed_from(earlier, beach, surf, reach)
-  require every height in surf.at_strip { height <= waves }
-  claim now.is_spared(earlier, beach, waves, reach)
-}
-
 // Whether, of two that lay loose in one strip, the heavier was dragged no further than the lighter.
 // Each is given as it was and as it is now.
 pub spec fn are_sorted(
@@ -374,21 +362,6 @@ pub spec fn are_sorted(
       else => true
     }
   }
-}
-
-// The rule for washing sorts any two fossils in that way.
-pub proof fn washing_sorts(
-  lighter: (Specimen, Specimen),
-  heavier: (Specimen, Specimen),
-  beach: Beach,
-  surf: Surf,
-  reach: Int,
-) {
-  require every (earlier, now) in [lighter, heavier] {
-    now.fossil == earlier.fossil and now.is_washed_from(earlier, beach, surf, reach)
-  }
-
-  claim are_sorted(lighter, heavier, beach)
 }
 
 // Wears a fossil that's on the beach.

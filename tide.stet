@@ -3,6 +3,8 @@
 // Every length is in whole millimetres. A height is measured up from the base of the cliff, and a
 // distance inland from where its face began, so the beach starts out at negative distances.
 
+part proofs/tide
+
 import ./beach { Beach, Ground, Landing, Slope, Surf, strip_width }
 import ./cliff { Cliff, Course, Fall, Layer, are_in_order, lost_rock }
 import ./fossil { Fossil, Record, Refusal, Specimen, has_landed }
@@ -97,31 +99,6 @@ spec fn Shore.has_sorted_fossils(self, earlier: Shore) -> Bool {
         and @specimens.get(other) is some(heavier_now)
         and fossil.are_sorted((lighter, lighter_now), (heavier, heavier_now), @beach)
     }
-  }
-}
-
-proof fn ebb_sorts_fossils(now: Shore, midway: Shore, surf: Surf, reach: Int) {
-  require every id, was in midway.specimens {
-    now.specimens.get(id) is some(specimen)
-      and specimen.fossil == was.fossil
-      and specimen.is_washed_from(was, now.beach, surf, reach)
-  }
-
-  claim now.has_sorted_fossils(midway)
-
-  prove every id, lighter in midway.specimens {
-    every other, heavier in midway.specimens {
-      fossil.are_sorted((lighter, now.specimens[id]), (heavier, now.specimens[other]), now.beach)
-    }
-  } by {
-    lighter_now = now.specimens[id]
-    fossil.washing_sorts(
-      (lighter, lighter_now),
-      (heavier, now.specimens[other]),
-      now.beach,
-      surf,
-      reach,
-    )
   }
 }
 

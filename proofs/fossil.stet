@@ -1,0 +1,32 @@
+// Lemmas that the proof of a whole tide uses.
+
+part of fossil
+
+// The rule for washing does no such harm.
+pub proof fn washing_spares(
+  now: Specimen,
+  earlier: Specimen,
+  beach: Beach,
+  surf: Surf,
+  waves: Length,
+  reach: Int,
+) {
+  require now.fossil == earlier.fossil and now.is_washed_from(earlier, beach, surf, reach)
+  require every height in surf.at_strip { height <= waves }
+  claim now.is_spared(earlier, beach, waves, reach)
+}
+
+// The rule for washing sorts any two fossils in that way.
+pub proof fn washing_sorts(
+  lighter: (Specimen, Specimen),
+  heavier: (Specimen, Specimen),
+  beach: Beach,
+  surf: Surf,
+  reach: Int,
+) {
+  require every (earlier, now) in [lighter, heavier] {
+    now.fossil == earlier.fossil and now.is_washed_from(earlier, beach, surf, reach)
+  }
+
+  claim are_sorted(lighter, heavier, beach)
+}
