@@ -42,7 +42,9 @@ pub fn reach(tide: Tide, weather: Weather) -> Int { tide.high + weather.waves / 
 
 // Returns how far the backwash of one tide drags a loose fragment toward the sea.
 pub fn carry(grams: Grams, waves: Length) -> Int {
-  claim result >= 0
+  // The claims on why a fossil is lost go by this function, so it needs limits of its own.
+  claim 0 <= result <= 7 * waves
+  claim if waves <= 200 { result == 0 }
 
   // The highest waves that leave it where it is: 0.4 m for 100 g, and 3 m for 20 kg.
   withstood = 200 + 20 * grams.isqrt()
