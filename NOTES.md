@@ -8,12 +8,19 @@ None.
 2. A fossil is always in exactly one place, and one that's collected or lost never comes back.
 3. A fossil can be collected only while it's uncovered and above the water.
 4. The finds at low tide are exactly the fossils that can be collected. One in the cliff is a find
-   exactly when some of it shows in the face and all of it is above the water.
-5. Rock falls only after losing its support or exceeding its wetness limit.
+   exactly when some of it shows in the face and all of it is above the water. Each is listed once,
+   in the order given.
+5. Rock falls only after losing its support or exceeding its wetness limit. Each fall is listed
+   once, with its true depth, and none is left out.
 6. A worn fossil never mends.
 7. Rock and sand move, but never appear from nowhere or vanish.
 8. A fossil is in the cliff exactly as long as standing rock holds some of it, unless it's collected
    first.
+9. A fossil is lost only when its wear reaches 1000, or it's dragged past the seaward end of the
+   beach.
+10. On the beach, a covered fossil neither moves nor wears, and a partly buried one doesn't move.
+11. Waves drag debris and loose fossils only seaward. From one strip, they never drag the heavier
+    further than the lighter.
 
 ## Other rules
 - Each layer is sliced into courses of at most 250 mm, which erode and fall separately.
@@ -25,14 +32,14 @@ None.
   `max_overhang` beyond some course below. It then breaks back to the course beneath it.
 - A course's wetness rises by the rain and falls by the drying, but never below zero. Past the limit,
   300 mm of it slumps and leaves it dry. No rain reaches a course that the beach has buried.
+- A tide lists its slumps and then its collapses, each from the base up. A course can have both.
 - All debris lands at the foot of the cliff, even from behind a ledge, and rolls down any step over
   600 mm. Sand that it buries becomes mud.
 - The beach is in strips of a metre, and gains one for each metre that the whole cliff retreats. The
   last strip's height carries on to the rock, and hides what's lower in the face.
 - Waves over 1000 mm are a storm, which takes sand offshore. Lower waves bring it back, up to its
   first depth, for as long as there's any offshore. Debris that goes out to sea becomes such sand.
-- Waves drag debris and loose fossils only seaward, and grind debris finer. 50 mm of sand shelters
-  the debris under it.
+- Waves grind debris finer. 50 mm of sand shelters the debris under it.
 - A fossil in the cliff is a square of its size. It lies in every course, of any layer, that it
   overlaps by at least a millimetre of height. Touching a course doesn't count.
 - It's uncovered when one of those courses has come back to its seaward edge or further, and the
@@ -49,5 +56,6 @@ None.
   that it lies in. Until then it stays where it was buried, unworn, even if only a higher layer
   holds it. It lands with the debris of the lowest course that still held it when that tide began.
 - A fossil is worn by its fall, which is measured from its underside, and by waves while it's
-  uncovered on the beach. One that's partly buried doesn't move.
-- A fossil is lost when its wear reaches 1000, or it's dragged past the seaward end of the beach.
+  uncovered on the beach. Whether it's covered or loose goes by the beach after that tide has shifted
+  the sand and debris.
+- A fossil that's both covered and under water is refused as covered.

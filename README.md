@@ -80,28 +80,64 @@ overlaps, of any layer. There are two limits to keep in mind when you draw one:
 
 ## What's proved
 
+A new shore:
+
+- It's refused exactly when it has no layers, two fossils share an id, or a fossil is outside its
+  layer, and the reason is true. Otherwise the cliff is sheer and dry, the beach has the slope that
+  you gave, and each fossil is in the cliff, unworn, at the height and depth that you gave.
+
+Fossils:
+
 - Every fossil keeps its id and its original layer, and has exactly one place. It never returns to
   the cliff, and once it's collected or lost its record never changes. Its wear never goes down.
 - A fossil is in the cliff exactly as long as standing rock holds some of it, unless it's collected
   first. All that time it neither moves nor wears, and its underside is at the level of its own
-  layer.
+  layer. Dropping it out never panics, and wears it by the height of its fall.
+- On the beach, it's never in the air, in the bedrock or past either end. If it's covered once a
+  tide has shifted the sand and debris, it neither moves nor wears in that tide. If it's partly
+  buried it doesn't move. Waves drag it only seaward, and wear it by their height where it lay.
+- It's lost only when its wear reaches 1000, or waves drag it past the seaward end.
+- Of two that lie loose in one strip, a tide never drags the heavier further than the lighter.
 - Collecting succeeds exactly when the fossil is uncovered and above the water, and changes nothing
   else. In the cliff, that's when some of it shows in the face, above the beach, and all of it is
-  above the water. A tide never collects anything.
-- The finds include every such fossil and no other, each with its true layer, wear and place.
+  above the water. A refusal gives a true reason. A tide never collects anything.
+- The finds are every such fossil and no other, each once, in the order that you gave, with its true
+  layer, wear and place.
+
+Rock and sand:
+
+- A tide is refused exactly when low water is above high water or a number is out of range, and then
+  changes nothing.
 - Rock that has neither lost its support nor passed its wetness limit loses only what waves cut from
-  it, below their reach and no deeper than they are high. Each reported fall has the cause that it
-  gives. No tide leaves rock unsupported, or standing when it's too wet.
+  it, below their reach and no deeper than they are high. Its wetness follows the rain and the
+  drying. No tide leaves rock unsupported, or standing when it's too wet.
+- Each fall is listed once, with its true cause and depth. With the waves' cut, the falls are all
+  that the cliff lost.
 - In each tide, the beach and the sea gain exactly as much as the cliff loses.
-- The rule for how far waves drag a fragment never takes a heavier one further than a lighter one.
+- Storms take sand away. Calm weather brings it back, up to its first depth, while any is offshore.
+- Waves drag debris only seaward, and not from under sheltering sand. From any one strip, they never
+  drag a heavier grade further than a lighter one.
+- `courses()` and `ground()` show the cliff and the beach that these rules are about. The courses
+  fill the layers exactly, and the beach ends less than a metre short of the nearest rock.
 
 ## What's only tested
 
-How fast the waves cut, how high the beach shelters the cliff from rain, where debris and fossils
-land, how sand and debris move, and how fast fossils wear are only tested. So are which inputs are
-refused, that a fossil starts at the height and depth that you gave, that no find or fall is listed
-twice and no fall left out, the drawing profiles, and all of the C++.
+- Which strip fallen rock comes to rest on, which grade it becomes, and that the sand under it turns
+  to mud. A fossil is proved to land with the lowest course that held it, but its exact spot there
+  is only tested.
+- Just how far waves drag a given weight. It's proved that this is at most seven times their height,
+  and nothing if they're 200 mm or lower.
+- Which reason a refused tide gives, and all of the C++.
 
-The proofs are about calls that return. Indexes and overflow are checked at run time, and a failed
-check would abort the program, as would running out of memory during a tide. The rates are chosen to
-teach, and not measured from a real coast.
+The claims repeat the code's rates of cutting, wear, and the movement of sand and debris, so it's
+the tests' examples that check those numbers. They're chosen to teach, and not measured from a real
+coast.
+
+## What's checked at run time
+
+The ranges of the numbers in layers, slopes and fossils are checked as they come in from C++.
+
+Apart from the one that dropping a fossil never panics, the proofs are about calls that return. The
+other indexes, and overflow, are checked at run time. A failed check would abort the program, as
+would running out of memory during a tide. Nothing limits how far the cliff retreats, so overflow
+isn't ruled out, but three tides with the largest numbers are tested.
