@@ -29,4 +29,11 @@ pub proof fn washing_sorts(
   }
 
   claim are_sorted(lighter, heavier, beach)
+
+  // They're in one strip, so the same waves drag both.
+  if lighter.0.fossil.grams <= heavier.0.fossil.grams
+      and lighter.0.place is :on_beach(light)
+      and surf.at_strip.get((light.distance - beach.start) / strip_width) is some(waves) {
+    sea.sorts_by_weight(lighter.0.fossil.grams, heavier.0.fossil.grams, waves)
+  }
 }
