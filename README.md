@@ -123,8 +123,9 @@ Rock and sand:
 ## What's only tested
 
 - Which strip fallen rock comes to rest on, which grade it becomes, and that the sand under it turns
-  to mud. A fossil is proved to land with the lowest course that held it, but its exact spot there
-  is only tested.
+  to mud.
+- That a fossil lands in the middle of the debris of the lowest course that held it. It's proved to
+  land somewhere on the beach.
 - Just how far waves drag a given weight. It's proved that this is at most seven times their height,
   and nothing if they're 200 mm or lower.
 - Which reason a refused tide gives, and all of the C++.
