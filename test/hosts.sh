@@ -14,6 +14,9 @@ compile() {
 compile shore_test
 dist/shore_test
 
+compile memory_test
+dist/memory_test
+
 # The lesson has to come true: after each of its storms, the beach beats both calm and digging.
 compile lesson
 dist/lesson > dist/lesson.txt
