@@ -3,6 +3,7 @@
 #include <cstdio>
 #include <cstdlib>
 #include <new>
+#include <utility>
 
 #include "shore.hpp"
 
@@ -44,31 +45,61 @@ void pass_downpour(tide::Shore &shore) {
   shore.pass_tide({.high = 1000, .low = -2000}, {.waves = 0, .rain = 50, .drying = 0});
 }
 
+// Runs the action on a new shore with its first `new` failing, then its second, and so on until it
+// gets to its end. However it ends, the library has to hold nothing once the shore is gone.
+bool frees_everything(const char *name, void (*action)(tide::Shore &)) {
+  for (int allowed = 0;; allowed++) {
+    bool ran_out = false;
+    blocks_held = 0;
+    try {
+      tide::Shore shore({clay}, slope, {in_face});
+      if (blocks_held == 0) std::abort();  // The blocks aren't being counted.
+      news_left = allowed;
+      action(shore);
+    } catch (const std::bad_alloc &) {
+      ran_out = true;
+    } catch (const std::exception &) {
+      // A refusal is one of the ways to end.
+    }
+
+    news_left = -1;
+    if (blocks_held != 0) {
+      std::printf("%s leaked %d blocks, with %d allocations allowed\n", name, blocks_held, allowed);
+      return false;
+    }
+    if (!ran_out) return true;
+  }
+}
+
 }  // namespace
 
-void *operator new(size_t size) {
+// If g++ inlines these, it takes the `free` for a mismatch with `new`.
+[[gnu::noinline]] void *operator new(size_t size) {
   if (news_left >= 0 && news_left-- == 0) throw std::bad_alloc();
   void *block = std::malloc(size);
   if (!block) throw std::bad_alloc();
   return block;
 }
 
-void operator delete(void *block) noexcept { std::free(block); }
-void operator delete(void *block, size_t) noexcept { std::free(block); }
+[[gnu::noinline]] void operator delete(void *block) noexcept { std::free(block); }
+[[gnu::noinline]] void operator delete(void *block, size_t) noexcept { std::free(block); }
 
 int main() {
   tide_use_allocator(&counting_allocator);
 
-  try {
-    tide::Shore shore({clay}, slope, {in_face});
-    news_left = 0;
-    pass_downpour(shore);
-  } catch (const std::bad_alloc &) {
-  }
+  const std::pair<const char *, void (*)(tide::Shore &)> actions[] = {
+      {"a bad shore", [](auto &) { tide::Shore({clay}, slope, {in_face, in_face}); }},
+      {"pass_tide", pass_downpour},
+      {"a bad tide", [](auto &shore) { shore.pass_tide({.high = 0, .low = 1}, {}); }},
+      {"finds", [](auto &shore) { shore.finds(); }},
+      {"collect", [](auto &shore) { shore.collect(7), shore.collect(7); }},
+      {"record", [](auto &shore) { shore.record(7), shore.record(8); }},
+      {"courses", [](auto &shore) { shore.courses(); }},
+      {"ground", [](auto &shore) { shore.ground(); }},
+  };
 
-  if (blocks_held != 0) {
-    std::printf("pass_tide leaked %d blocks\n", blocks_held);
-    return 1;
-  }
+  int leaks = 0;
+  for (auto [name, action] : actions) leaks += !frees_everything(name, action);
+  if (leaks > 0) return 1;
   std::puts("Nothing leaked.");
 }
