@@ -55,18 +55,19 @@ class Shore {
   ~Shore() { tide_drop_Shore(&shore_); }
 
   // Throws std::invalid_argument, and changes nothing, if the tide or the weather is impossible.
+  // If it throws std::bad_alloc, the tide has still passed.
   LowTide pass_tide(const tide_Tide &tide, const tide_Weather &weather) {
     tide_LowTideOrBadTide passed = tide_Shore_pass_tide(&shore_, &tide, &weather);
     if (passed.kind != tide_LowTideOrBadTide_ok) {
       throw std::invalid_argument(describe(passed.failed));
     }
 
-    return {to_vector(passed.ok.finds, tide_drop_RecordList),
-            to_vector(passed.ok.falls, tide_drop_FallList)};
+    Owned low_tide(passed.ok, tide_drop_LowTide);
+    return {to_vector(low_tide.value.finds), to_vector(low_tide.value.falls)};
   }
 
   std::vector<tide_Record> finds() const {
-    return to_vector(tide_Shore_finds(&shore_), tide_drop_RecordList);
+    return to_vector(Owned(tide_Shore_finds(&shore_), tide_drop_RecordList).value);
   }
 
   // Throws Refused, and changes nothing, unless the fossil is one of the finds.
@@ -84,19 +85,28 @@ class Shore {
   }
 
   std::vector<tide_Course> courses() const {
-    return to_vector(tide_Shore_courses(&shore_), tide_drop_CourseList);
+    return to_vector(Owned(tide_Shore_courses(&shore_), tide_drop_CourseList).value);
   }
 
   std::vector<tide_Ground> ground() const {
-    return to_vector(tide_Shore_ground(&shore_), tide_drop_GroundList);
+    return to_vector(Owned(tide_Shore_ground(&shore_), tide_drop_GroundList).value);
   }
 
  private:
+  // Frees what the library returned, even if copying it throws.
+  template <class Value>
+  struct Owned {
+    Owned(Value value, void (*drop)(Value *)) : value(value), drop(drop) {}
+    Owned(const Owned &) = delete;
+    ~Owned() { drop(&value); }
+
+    Value value;
+    void (*drop)(Value *);
+  };
+
   template <class List, class Item = std::remove_pointer_t<decltype(List::data)>>
-  static std::vector<Item> to_vector(List list, void (*drop)(List *)) {
-    std::vector<Item> items(list.data, list.data + list.size);
-    drop(&list);
-    return items;
+  static std::vector<Item> to_vector(const List &list) {
+    return std::vector<Item>(list.data, list.data + list.size);
   }
 
   static std::string describe(const tide_BadShore &problem) {
