@@ -145,9 +145,11 @@ pub spec fn Beach.bears(self, distance: Int, height: Int) -> Bool {
   @strip_at(distance) is some(strip) and strip.bedrock <= height <= strip.level()
 }
 
-// Whether it has all the strips of `earlier`, in the same places and on the same bedrock.
+// Whether it has all the strips of `earlier`, in the same places and on the same bedrock, and the
+// same limit on its sand.
 pub spec fn Beach.extends(self, earlier: Beach) -> Bool {
   @start == earlier.start
+    and @full_sand == earlier.full_sand
     and @strips.size >= earlier.strips.size
     and every i, was in earlier.strips { @strips[i].bedrock == was.bedrock }
 }
@@ -247,6 +249,9 @@ pub spec fn Beach.is_shifted_from(
   waves: Int,
   reach: Int,
 ) -> Bool {
+  // Without this, a beach could be excused from gaining sand by having none offshore any more.
+  if @sediment() != earlier.sediment() { return false }
+
   @strips.size == earlier.strips.size == surf.at_strip.size and every i, was in earlier.strips {
     sand = @strips[i].sand
     room = if was.level() < reach { max(earlier.full_sand - was.sand, 0) } else { 0 }
