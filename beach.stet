@@ -178,19 +178,64 @@ pub fn Beach.index_at(self, distance: Int) -> Size {
 
 pub fn Beach.surface_at(self, distance: Int) -> Int { @strips[@index_at(distance)].surface() }
 
+// Whether it's `earlier`, with nothing but bare strips added at the landward end.
+pub spec fn Beach.is_widened_from(self, earlier: Beach) -> Bool {
+  @is_heaped_on(earlier)
+    and every i, strip in @strips { strip == (earlier.strips.get(i) else Strip { bedrock: 0 }) }
+}
+
 // Follows a cliff that has retreated to `front`, over the level platform that it leaves.
 pub fn Beach.widen(edit self, front: Int) {
   claim @sediment() == (old self).sediment()
-  claim @is_heaped_on(old self) and front < @landward_end() + strip_width
+  claim @is_widened_from(old self) and front < @landward_end() + strip_width
   claim (old self).landward_end() <= @landward_end() <= max((old self).landward_end(), front)
 
   while @end() + strip_width <= front { @strips.push(Strip { bedrock: 0 }) }
+}
+
+// Whether the step from a strip down to the next one seaward is too steep for debris to rest on.
+spec fn Beach.is_steep_at(self, index: Int) -> Bool {
+  0 < index < @strips.size and @strips[index].level() - @strips[index - 1].level() > steepest_step
+}
+
+// Whether it's `earlier` with one load of debris on it, whose middle is at `landing`. That has
+// rolled down steep steps only, as far as they go, and has turned the sand under it to mud.
+pub spec fn Beach.has_received(
+  self,
+  earlier: Beach,
+  grade: Grade,
+  amount: Int,
+  landing: Landing,
+) -> Bool {
+  opaque
+
+  rest = (landing.distance - @start) / strip_width
+  @is_heaped_on(earlier)
+    and @has_landing(landing)
+    and @strips.size == earlier.strips.size
+    and not earlier.is_steep_at(rest)
+    and (every passed in rest + 1..@strips.size { earlier.is_steep_at(passed) })
+    and every i, was in earlier.strips {
+      strip = @strips[i]
+      if i != rest {
+        strip == was
+      } else {
+        landing.height == was.level() + amount / strip_width / 2
+          and strip.sand == 0
+          and every other: Grade {
+            strip.debris[Int(other)] - was.debris[Int(other)]
+              == (if other == grade { amount } else { 0 })
+                + if other == :mud { was.sand } else { 0 }
+          }
+      }
+    }
 }
 
 // Drops debris at the foot of the cliff, from where it rolls down any heap that's too steep.
 pub fn Beach.receive(edit self, grade: Grade, amount: Area) -> Landing {
   claim @sediment() == (old self).sediment() + amount
   claim @is_heaped_on(old self) and @has_landing(result)
+  claim @has_received(old self, grade, amount, result)
 
   var index = @strips.size - 1
   while index > 0 and @strips[index].surface() - @strips[index - 1].surface() > steepest_step {

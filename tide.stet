@@ -76,19 +76,50 @@ spec fn Shore.is_listed_by(self, finds: [Record]) -> Bool {
     }
 }
 
+// Whether `beach` is `earlier` with the rock that `cliff` has lost since its courses were `before`.
+// That comes down a course at a time, from the base up, as its own layer's grade, at `landings`.
+spec fn has_debris(
+  beach: Beach,
+  earlier: Beach,
+  cliff: Cliff,
+  before: [Course],
+  landings: [Landing?],
+) -> Bool {
+  if landings.is_empty() { return beach == earlier }
+
+  last = landings.size - 1
+  was = before.get(last) else return false
+  course = cliff.courses.get(last) else return false
+  layer = cliff.layers.get(course.layer) else return false
+  lost = (course.face - was.face) * (was.top - was.base)
+  match landings[last] {
+    none => lost == 0 and has_debris(beach, earlier, cliff, before, landings[..last])
+    some(landing) => lost > 0 and any lower: Beach {
+      has_debris(lower, earlier, cliff, before, landings[..last])
+        and beach.has_received(lower, layer.breaks_into, lost, landing)
+    }
+  }
+}
+
 // Whether it's `earlier` partway through a tide, when rock has fallen and nothing has been washed.
 // A fossil that has dropped out lies on the beach, with just the wear of its fall.
-spec fn Shore.has_fallen_from(self, earlier: Shore) -> Bool {
-  @beach.is_heaped_on(earlier.beach) and every id, was in earlier.specimens {
-    @specimens.get(id) is some(specimen)
-      and if was.place is :in_cliff(_) and not was.is_held(@cliff.courses) {
-        any landing: Landing {
-          @beach.has_landing(landing) and specimen.fell_onto(landing, was)
+spec fn Shore.has_fallen_from(self, earlier: Shore, landings: [Landing?]) -> Bool {
+  @beach.is_heaped_on(earlier.beach)
+    and landings.size == @cliff.courses.size
+    and (any widened: Beach {
+      widened.is_widened_from(earlier.beach)
+        and has_debris(@beach, widened, @cliff, earlier.cliff.courses, landings)
+    })
+    and every id, was in earlier.specimens {
+      @specimens.get(id) is some(specimen)
+        and if was.place is :in_cliff(_) and not was.is_held(@cliff.courses) {
+          any landing: Landing {
+            @beach.has_landing(landing) and specimen.fell_onto(landing, was)
+          }
+        } else {
+          specimen == was
         }
-      } else {
-        specimen == was
-      }
-  }
+    }
 }
 
 // Whether no fossil has been dragged further than a lighter one that was loose in the same strip.
@@ -196,9 +227,10 @@ export fn Shore.pass_tide(edit self, tide: Tide, weather: Weather) -> LowTide fa
   // them.
   claim if succeeds {
     any midway: Shore {
-      midway.has_fallen_from(old self) and any surf: Surf {
-        @has_ebbed_from(midway, surf, weather.waves, tide.high + weather.waves / 2)
-      }
+      (any landings: List<Landing?> { midway.has_fallen_from(old self, landings) })
+        and any surf: Surf {
+          @has_ebbed_from(midway, surf, weather.waves, tide.high + weather.waves / 2)
+        }
     }
   }
 
@@ -241,7 +273,7 @@ export fn Shore.pass_tide(edit self, tide: Tide, weather: Weather) -> LowTide fa
   prove @beach.is_heaped_on(old @beach)
   prove every _, specimen in @specimens { specimen.rests_on(@beach) }
   spec midway = self
-  prove midway.has_fallen_from(old self)
+  prove midway.has_fallen_from(old self, landings)
 
   // The ebb works on the beach as the falls have left it.
   surf = @beach.surf(weather.waves, reach)
@@ -273,6 +305,7 @@ fn drop_debris(edit beach: Beach, cliff: Cliff, before: [Course]) -> List<Landin
 
   claim beach.sediment() - (old beach).sediment() == lost_rock(cliff.courses) - lost_rock(before)
   claim beach.is_heaped_on(old beach) and has_landed(cliff, before, result)
+  claim has_debris(beach, old beach, cliff, before, result)
   claim every landed in result {
     if landed is some(landing) { beach.has_landing(landing) }
   }
@@ -282,6 +315,7 @@ fn drop_debris(edit beach: Beach, cliff: Cliff, before: [Course]) -> List<Landin
     invariant beach.sediment() - (old beach).sediment()
       == lost_rock(cliff.courses[..index]) - lost_rock(before[..index])
     invariant beach.is_heaped_on(old beach) and landings.size == index
+    invariant has_debris(beach, old beach, cliff, before, landings)
     invariant every i, landed in landings {
       match landed {
         none => cliff.courses[i].face == before[i].face
