@@ -190,7 +190,7 @@ pub spec fn has_landed(cliff: Cliff, before: [Course], landings: [Landing?]) -> 
 }
 
 // Whether it's what `earlier` became by dropping out of the cliff onto `landing`.
-pub spec fn Specimen.fell_onto(self, landing: Landing, earlier: Specimen) -> Bool {
+spec fn Specimen.fell_onto(self, landing: Landing, earlier: Specimen) -> Bool {
   earlier.place is :in_cliff(was)
     and @wear == min(max(was.height - landing.height, 0) / 10 / @fossil.hardness, full_wear)
     and if @wear == full_wear {
@@ -200,6 +200,22 @@ pub spec fn Specimen.fell_onto(self, landing: Landing, earlier: Specimen) -> Boo
         and spot.height == landing.height
         and 0 <= spot.distance - landing.distance < strip_width
     }
+}
+
+// Whether it's what `earlier` became by landing with the debris of the lowest course that held it,
+// when the courses were `before`.
+pub spec fn Specimen.fell_with_its_rock(
+  self,
+  earlier: Specimen,
+  before: [Course],
+  landings: [Landing?],
+) -> Bool {
+  any i, course in before {
+    earlier.is_held_by(course)
+      and not earlier.is_held(before[..i])
+      and landings.get(i) is some(some(landing))
+      and @fell_onto(landing, earlier)
+  }
 }
 
 // Drops it once no course holds it, in among the debris of the lowest that did when the tide began.
@@ -213,12 +229,7 @@ pub fn Specimen.fall(edit self, cliff: Cliff, before: [Course], landings: [Landi
 
   spec earlier = old self
   claim if earlier.place is :in_cliff(_) and not earlier.is_held(cliff.courses) {
-    any i, course in before {
-      earlier.is_held_by(course)
-        and not earlier.is_held(before[..i])
-        and landings[i] is some(landing)
-        and @fell_onto(landing, earlier)
-    }
+    @fell_with_its_rock(earlier, before, landings)
   } else {
     self == earlier
   }

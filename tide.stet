@@ -102,7 +102,7 @@ spec fn has_debris(
 }
 
 // Whether it's `earlier` partway through a tide, when rock has fallen and nothing has been washed.
-// A fossil that has dropped out lies on the beach, with just the wear of its fall.
+// A fossil that has dropped out lies in the debris of its own rock, with just the wear of its fall.
 spec fn Shore.has_fallen_from(self, earlier: Shore, landings: [Landing?]) -> Bool {
   @beach.is_heaped_on(earlier.beach)
     and landings.size == @cliff.courses.size
@@ -113,9 +113,7 @@ spec fn Shore.has_fallen_from(self, earlier: Shore, landings: [Landing?]) -> Boo
     and every id, was in earlier.specimens {
       @specimens.get(id) is some(specimen)
         and if was.place is :in_cliff(_) and not was.is_held(@cliff.courses) {
-          any landing: Landing {
-            @beach.has_landing(landing) and specimen.fell_onto(landing, was)
-          }
+          specimen.fell_with_its_rock(was, earlier.cliff.courses, landings)
         } else {
           specimen == was
         }
