@@ -45,6 +45,7 @@ pub fn carry(grams: Grams, waves: Length) -> Int {
   // The claims on why a fossil is lost go by this function, so it needs limits of its own.
   claim 0 <= result <= 7 * waves
   claim if waves <= 200 { result == 0 }
+  claim if waves >= 1000 and grams <= 1000 { result > 0 }
 
   // The highest waves that leave it where it is: 0.4 m for 100 g, and 3 m for 20 kg.
   withstood = 200 + 20 * grams.isqrt()
@@ -55,4 +56,11 @@ pub fn carry(grams: Grams, waves: Length) -> Int {
 pub proof fn sorts_by_weight(lighter: Grams, heavier: Grams, waves: Length) {
   require lighter <= heavier
   claim carry(heavier, waves) <= carry(lighter, waves)
+}
+
+// Nor do they drag everything alike. If they move a fragment at all, they leave behind one that's
+// four times its weight.
+pub proof fn parts_by_weight(lighter: Grams, heavier: Grams, waves: Length) {
+  require 4 * lighter <= heavier and carry(lighter, waves) > 0
+  claim carry(heavier, waves) < carry(lighter, waves)
 }
