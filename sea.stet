@@ -27,6 +27,19 @@ pub fn refusal(tide: Tide, weather: Weather) -> BadTide? {
       and 0 <= weather.rain <= max_length
       and 0 <= weather.drying <= max_length)
 
+  // The reason that's given is true.
+  claim if result is some(reason) {
+    match reason {
+      :low_above_high => tide.low > tide.high
+      :level_out_of_range => any level in [tide.low, tide.high] {
+        level < -max_length or level > max_length
+      }
+      :weather_out_of_range => any amount in [weather.waves, weather.rain, weather.drying] {
+        amount < 0 or amount > max_length
+      }
+    }
+  }
+
   if tide.low > tide.high { return :low_above_high }
   if tide.low < -max_length or tide.high > max_length { return :level_out_of_range }
 

@@ -205,6 +205,7 @@ export fn Shore.new(layers: [Layer], slope: Slope, fossils: [Fossil]) -> Shore f
 // Brings the sea in and takes it out again.
 export fn Shore.pass_tide(edit self, tide: Tide, weather: Weather) -> LowTide fails BadTide {
   claim fails == (sea.refusal(tide, weather) is not none)
+  claim if fails reason { sea.refusal(tide, weather) == reason }
   claim if fails { identical(self, old self) }
   claim if succeeds { @water == tide.low and @is_listed_by(result.finds) }
 
