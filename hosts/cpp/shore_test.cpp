@@ -118,6 +118,40 @@ void a_bad_shore_is_refused() {
       "isn't a valid Extent (where 1 <= it <= max_length)"));
 }
 
+// Checks that `build` takes both ends of a field's range, and refuses the numbers just outside.
+template <class Struct, class Build>
+void expect_range(Struct given, int64_t Struct::*field, int64_t least, int64_t most, Build build) {
+  for (int64_t number : {INT64_MIN, least - 1, least, most, most + (most < INT64_MAX)}) {
+    given.*field = number;
+    EXPECT(refusal([&] { build(given); }).empty() == (least <= number && number <= most));
+  }
+}
+
+void every_number_of_a_shore_is_checked() {
+  const int64_t most = tide_max_length;
+  auto with_layer = [](tide_Layer layer) { tide::Shore({clay, layer}, slope, {}); };
+  expect_range(clay, &tide_Layer::thickness, 1, most, with_layer);
+  expect_range(clay, &tide_Layer::hardness, 1, 100, with_layer);
+  expect_range(clay, &tide_Layer::max_overhang, 0, most, with_layer);
+  expect_range(clay.wetness_limit, &tide_IntOrNone::value, 0, most, [&](tide_IntOrNone limit) {
+    with_layer({500, 5, 200, limit, tide_Grade_mud});
+  });
+  EXPECT(!refusal([&] { with_layer({500, 5, 200, {}, tide_Grade_boulders + 1}); }).empty());
+
+  auto with_slope = [](tide_Slope given) { tide::Shore({clay}, given, {}); };
+  expect_range(slope, &tide_Slope::width, 1, most, with_slope);
+  expect_range(slope, &tide_Slope::drop, 0, most, with_slope);
+  expect_range(slope, &tide_Slope::sand, 0, most, with_slope);
+
+  auto with_fossil = [](tide_Fossil fossil) { tide::Shore({clay, clay}, slope, {fossil}); };
+  expect_range(ammonite, &tide_Fossil::layer, 0, 1, with_fossil);
+  expect_range(ammonite, &tide_Fossil::height, 0, clay.thickness - 1, with_fossil);
+  expect_range(ammonite, &tide_Fossil::depth, 0, most, with_fossil);
+  expect_range(ammonite, &tide_Fossil::size, 1, most, with_fossil);
+  expect_range(ammonite, &tide_Fossil::grams, 1, INT64_MAX, with_fossil);
+  expect_range(ammonite, &tide_Fossil::hardness, 1, 100, with_fossil);
+}
+
 void a_bad_tide_is_refused_and_the_shore_carries_on() {
   tide::Shore shore({clay}, slope, {});
   EXPECT(refusal([&] { shore.pass_tide({.high = 0, .low = 1}, storm); }) ==
@@ -179,6 +213,7 @@ int main() {
   a_fossil_that_is_under_water_or_lost_is_refused();
   a_slump_shows_in_the_falls_and_the_profiles();
   a_bad_shore_is_refused();
+  every_number_of_a_shore_is_checked();
   a_bad_tide_is_refused_and_the_shore_carries_on();
   a_year_passes_over_a_hundred_thousand_fossils();
   the_largest_numbers_do_not_overflow();
