@@ -26,6 +26,12 @@ test "a large fall spreads into a heap that slopes toward the sea" {
   expect beach.surfaces() == [0, 0, 600, 1400, 2000]
 }
 
+test "debris never rolls off the seaward end, however high it's heaped" {
+  var beach = Beach.new(Slope { width: 1000, drop: 0, sand: 0 })
+  for _ in 0..20 { _ = beach.receive(:boulders, 200_000) }
+  expect beach.surfaces() == [4000]
+}
+
 test "waves shrink in the shallows, and a heap shelters the cliff" {
   var beach = Beach.new(Slope { width: 3000, drop: 1500, sand: 0 })
   expect beach.surf(2000, 800) == Surf { at_strip: [2000, 1800, 1300], at_cliff: 1300 }
@@ -64,6 +70,12 @@ test "sand stays put where the waves don't come" {
   var beach = Beach.new(Slope { width: 2000, drop: 8000, sand: 300 })
   beach.wash_sand(3000, -5000)
   expect beach.sand_depths() == [0, 300]
+}
+
+test "a storm eats into a bank that's higher than its reach, from the seaward side" {
+  var beach = Beach.new(Slope { width: 2000, drop: 0, sand: 3000 })
+  beach.wash_sand(2000, 1000)
+  expect beach.sand_depths() == [2900, 3000]
 }
 
 test "calm weather has no sand to bring until some has gone offshore" {

@@ -65,6 +65,16 @@ test "a strong ledge holds up the weak rock on it, until it falls itself" {
   expect dropped.collapse().map(fall => fall.course) == [1, 2]
 }
 
+// NOTES.md asks the owner about this.
+test "a notch counts against an overhang even from under a ledge that stands" {
+  sandstone = Layer { ..limestone, max_overhang: 500 }
+  var shallow = carved([(clay, 500), (limestone, 0), (clay, 300), (sandstone, 0)])
+  expect shallow.collapse() == []
+
+  var deep = carved([(clay, 501), (limestone, 0), (clay, 300), (sandstone, 0)])
+  expect deep.collapse() == [Fall { course: 3, depth: 300, cause: :unsupported }]
+}
+
 test "strong rock is left jutting over weak rock that falls" {
   var cliff = carved([(clay, 300), (clay, 0), (limestone, 0)])
   _ = cliff.collapse()

@@ -82,6 +82,12 @@ test "a course that's cut, slumps and collapses in one tide has two falls, witho
   expect shore.faces() == [1650, 1650]
 }
 
+test "rock that's bared by a collapse is as wet as the rock that fell" {
+  var shore = Shore.new([Layer { ..clay, thickness: 250, hardness: 1 }, clay], slope, [])
+  _ = shore.pass_tide(springs, Weather { ..storm, rain: 30 })
+  expect shore.courses().all(course => course.face == 1350 and course.wetness == 30)
+}
+
 const ammonite = Fossil {
   id: 7,
   layer: 0,
@@ -174,6 +180,19 @@ test "the beach hides the foot of the cliff" {
   var shore = Shore.new([clay], slope, [low, Fossil { ..low, id: 8, height: 71 }])
   expect ids(shore.finds()) == [8]
   expect shore.collect(7) fails :covered
+}
+
+// NOTES.md asks the owner about this.
+test "a fossil that's cut out from behind the beach comes up to the top of it" {
+  var shore = Shore.new(
+    [Layer { ..clay, thickness: 1000 }],
+    Slope { width: 1000, drop: 0, sand: 1000 },
+    [Fossil { ..ammonite, height: 0, depth: 0, size: 200, grams: 20_000 }],
+  )
+  expect shore.collect(7) fails :covered
+
+  [find] = shore.pass_tide(Tide { high: 2000, low: -2000 }, storm).finds else panic("one find")
+  expect find.place == :on_beach(Spot { distance: -1000, height: 1037 })
 }
 
 test "a fossil at the waterline has to wait for a lower tide" {
