@@ -1,7 +1,17 @@
 # Notes
 
 ## Open questions
-None.
+- **Should a notch bring down rock that's over a ledge, while the ledge stands?** Today it can, since
+  an overhang is measured to the deepest cut anywhere below. Say that sandstone, which may jut 500 mm,
+  juts 300 mm over clay, and both are over a sound limestone ledge. It falls as unsupported once a
+  notch under the ledge is 501 mm deep. The alternative is to look down only as far as the first
+  course that juts as far as the rock does. That would change what `max_overhang` means, and fewer
+  falls would happen.
+- **Should a fossil that's cut out from behind the beach come up to the top of it?** Today it does,
+  since waves cut courses that the beach has buried, and a fossil lands with its rock's debris. So one
+  that's under a metre of sand can be a find, a metre higher, after one tide. On the lesson's cliff,
+  about one in twenty of those that drop out goes up. The alternatives are to leave it buried at its
+  own height, or to let the beach protect the rock behind it, which would slow the cliff's retreat.
 
 ## Rules that must always hold
 1. A fossil keeps its identity and its original layer.
@@ -26,15 +36,19 @@ None.
 - Each layer is sliced into courses of at most 250 mm, which erode and fall separately.
 - Waves run up to high water plus half their height, and shrink to the gap between that reach and
   the beach. So a heap of debris shelters the cliff until it's washed away.
-- Waves over 500 mm at the foot cut every course that they reach, including any behind the beach. They
-  cut less at the back of a notch. Cutting isn't reported as a fall.
+- A strip takes the waves as they arrive, before its own sand and debris have shrunk them. So they
+  eat into a bank that's higher than their reach, from its seaward side.
+- Waves over 500 mm at the foot cut the whole height of every course whose base they reach, including
+  any behind the beach. They cut less at the back of a notch. Cutting isn't reported as a fall.
 - A course has lost its support when nothing is directly under it, and it juts more than its layer's
   `max_overhang` beyond some course below. It then breaks back to the course beneath it.
 - A course's wetness rises by the rain and falls by the drying, but never below zero. Past the limit,
   300 mm of it slumps and leaves it dry. No rain reaches a course that the beach has buried.
+  Cutting and collapses leave a course as wet as it was.
 - A tide lists its slumps and then its collapses, each from the base up. A course can have both.
 - All debris lands at the foot of the cliff, even from behind a ledge, and rolls down any step over
-  600 mm. Sand that it buries becomes mud.
+  600 mm. Sand that it buries becomes mud. It never rolls off the seaward end, so on a very narrow
+  beach it can heap up higher than the cliff.
 - The beach is in strips of a metre, and gains one for each metre that the whole cliff retreats. The
   last strip's height carries on to the rock, and hides what's lower in the face.
 - Waves over 1000 mm are a storm, which takes sand offshore. Lower waves bring it back, up to its

@@ -76,7 +76,7 @@ overlaps, of any layer. There are two limits to keep in mind when you draw one:
 
 - Any part that's higher than the top of the cliff neither shows nor holds it.
 - On the beach, the one strip under its seaward edge decides whether it's covered, even if it reaches
-  into the next.
+  into the next, or into the rock at the foot of the cliff.
 
 ## What's proved
 
@@ -92,12 +92,17 @@ Fossils:
   the cliff, and once it's collected or lost its record never changes. Its wear never goes down.
 - A fossil is in the cliff exactly as long as standing rock holds some of it, unless it's collected
   first. All that time it neither moves nor wears, and its underside is at the level of its own
-  layer. Dropping it out never panics, and wears it by the height of its fall.
-- On the beach, it's never in the air, in the bedrock or past either end. If it's covered once a
-  tide has shifted the sand and debris, it neither moves nor wears in that tide. If it's partly
-  buried it doesn't move. Waves drag it only seaward, and wear it by their height where it lay.
+  layer. Dropping it out never panics. It lands in the middle of the debris of the lowest course
+  that held it, and is worn by the height of that fall.
+- On the beach, its lower, seaward corner is never in the air, in the bedrock or past either end. If
+  it's covered once a tide has shifted the sand and debris, it neither moves nor wears in that tide.
+  If it's partly buried it doesn't move. Waves drag it only seaward, and wear it by their height
+  where it lay.
 - It's lost only when its wear reaches 1000, or waves drag it past the seaward end.
 - Of two that lie loose in one strip, a tide never drags the heavier further than the lighter.
+- Waves of a metre drag a loose fossil of up to a kilogram, and waves that drag one at all drag it
+  further than one of four times its weight. They drag nothing more than seven times their height,
+  and nothing at all if they're 200 mm or lower.
 - Collecting succeeds exactly when the fossil is uncovered and above the water, and changes nothing
   else. In the cliff, that's when some of it shows in the face, above the beach, and all of it is
   above the water. A refusal gives a true reason. A tide never collects anything.
@@ -107,13 +112,16 @@ Fossils:
 Rock and sand:
 
 - A tide is refused exactly when low water is above high water or a number is out of range, and then
-  changes nothing.
+  gives a true reason and changes nothing.
 - Rock that has neither lost its support nor passed its wetness limit loses only what waves cut from
-  it, below their reach and no deeper than they are high. Its wetness follows the rain and the
-  drying. No tide leaves rock unsupported, or standing when it's too wet.
+  it, in courses whose base is below their reach, and no deeper than they are high. Its wetness
+  follows the rain and the drying. No tide leaves rock unsupported, or standing when it's too wet.
+  Support here is as NOTES.md defines it, and that has an open question about ledges.
 - Each fall is listed once, with its true cause and depth. With the waves' cut, the falls are all
   that the cliff lost.
 - In each tide, the beach and the sea gain exactly as much as the cliff loses.
+- Each course's rock lands at the foot as its layer's grade, rolls down steep steps and no others,
+  and turns the sand where it stops to mud. A fall changes nothing else on the beach.
 - Storms take sand away. Calm weather brings it back, up to its first depth, while any is offshore.
 - Waves drag debris only seaward, and not from under sheltering sand. From any one strip, they never
   drag a heavier grade further than a lighter one.
@@ -122,13 +130,9 @@ Rock and sand:
 
 ## What's only tested
 
-- Which strip fallen rock comes to rest on, which grade it becomes, and that the sand under it turns
-  to mud.
-- That a fossil lands in the middle of the debris of the lowest course that held it. It's proved to
-  land somewhere on the beach.
-- Just how far waves drag a given weight. It's proved that this is at most seven times their height,
-  and nothing if they're 200 mm or lower.
-- Which reason a refused tide gives, and all of the C++.
+- Just how far waves drag a given weight, within the limits above.
+- Where a fossil lands within the metre of its debris's strip.
+- All of the C++, including that it frees what the library returns.
 
 The claims repeat the code's rates of cutting, wear, and the movement of sand and debris, so it's
 the tests' examples that check those numbers. They're chosen to teach, and not measured from a real
@@ -140,5 +144,5 @@ The ranges of the numbers in layers, slopes and fossils are checked as they come
 
 Apart from the one that dropping a fossil never panics, the proofs are about calls that return. The
 other indexes, and overflow, are checked at run time. A failed check would abort the program, as
-would running out of memory during a tide. Nothing limits how far the cliff retreats, so overflow
-isn't ruled out, but three tides with the largest numbers are tested.
+would the library's running out of memory once a shore is made. Nothing limits how far the cliff
+retreats, so overflow isn't ruled out, but three tides with the largest numbers are tested.
