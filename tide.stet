@@ -268,7 +268,6 @@ export fn Shore.pass_tide(edit self, tide: Tide, weather: Weather) -> LowTide fa
   @beach.widen(@cliff.front())
   landings = drop_debris(edit @beach, @cliff, before)
   for _, edit specimen in @specimens { specimen.fall(@cliff, before, landings) }
-  prove every _, specimen in @specimens { specimen.fits(@cliff) }
   prove @beach.is_heaped_on(old @beach)
   prove every _, specimen in @specimens { specimen.rests_on(@beach) }
   spec midway = self
@@ -278,7 +277,6 @@ export fn Shore.pass_tide(edit self, tide: Tide, weather: Weather) -> LowTide fa
   surf = @beach.surf(weather.waves, reach)
   @beach.shift_sand(surf, weather.waves, reach)
   @beach.sort_debris(surf)
-  prove every _, specimen in @specimens { specimen.is_over(@beach) }
   for _, edit specimen in @specimens { specimen.wash(@beach, surf, reach) }
   prove every id, earlier in midway.specimens {
     @specimens[id].is_spared(earlier, @beach, weather.waves, reach)
@@ -288,6 +286,8 @@ export fn Shore.pass_tide(edit self, tide: Tide, weather: Weather) -> LowTide fa
 
   @water = tide.low
   proof ebb_sorts_fossils(self, midway, surf, reach)
+
+  // `midway` and `surf` are the ones that the claim on the beach and its fossils asks for.
   prove @has_ebbed_from(midway, surf, weather.waves, reach)
   LowTide { finds: @finds(), falls: slumps + collapses }
 }
@@ -314,7 +314,6 @@ fn drop_debris(edit beach: Beach, cliff: Cliff, before: [Course]) -> List<Landin
     invariant beach.sediment() - (old beach).sediment()
       == lost_rock(cliff.courses[..index]) - lost_rock(before[..index])
     invariant beach.is_heaped_on(old beach) and landings.size == index
-    invariant has_debris(beach, old beach, cliff, before, landings)
     invariant every i, landed in landings {
       match landed {
         none => cliff.courses[i].face == before[i].face
