@@ -227,6 +227,20 @@ spec fn Cliff.had_lost_support(self, fall: Fall) -> Bool {
     )
 }
 
+// Whether a collapse owes nothing to what's under a ledge. Above any course that's left jutting as
+// far as the fallen piece did, there's a cut that was deep enough by itself to bring it down.
+pub spec fn Cliff.respects_ledges(self, fall: Fall) -> Bool {
+  course = @courses.get(fall.course) else return false
+  face = course.face - fall.depth
+  every ledge in 0..fall.course {
+    if fall.cause == :unsupported and @courses[ledge].face <= face {
+      any cut in ledge + 1..fall.course {
+        @courses[cut].face - face > @layers[course.layer].max_overhang
+      }
+    }
+  }
+}
+
 // Breaks each course that has lost its support back to the one beneath it. It works upward, so one
 // fall can bring down all that's above.
 pub fn Cliff.collapse(edit self) -> List<Fall> {

@@ -87,6 +87,30 @@ test "small steps can't add up to an overhang that's past the limit" {
   expect cliff.faces() == [450, 300, 300, 300]
 }
 
+// Returns the faces that are left standing. It's the slow way, which looks down from each course.
+fn faces_left(courses: [(Layer, Int)]) -> List<Int> {
+  var faces = List<Int>()
+  for (layer, face) in courses {
+    above_ledge = (faces.find_last_where(below => below <= face) else -1) + 1
+    has_fallen = faces[above_ledge..].max() is some(cut) and cut - face > layer.max_overhang
+    faces.push(if has_fallen { faces[faces.size - 1] } else { face })
+  }
+
+  faces
+}
+
+// With so few lengths, faces are often level, and overhangs are often right at their limits.
+type Short = Int where 0 <= it <= 6
+
+test "on any cliff, an overhang is measured down to the first ledge and no further" (
+  shape: List<(Short, Short)>,
+) {
+  courses = shape.map(((max_overhang, face)) => (Layer { ..limestone, max_overhang }, Int(face)))
+  var cliff = carved(courses)
+  _ = cliff.collapse()
+  expect cliff.faces() == faces_left(courses)
+}
+
 fn Cliff.rain_on(edit self, rain: Int, drying: Int) -> List<Fall> {
   @soak(Weather { waves: 0, rain, drying }, 0)
 }

@@ -245,6 +245,11 @@ export fn Shore.pass_tide(edit self, tide: Tide, weather: Weather) -> LowTide fa
     every fall in result.falls { @cliff.explains(fall, old @cliff, weather, ground) }
   }
 
+  // Rock never falls because of a cut under a standing ledge that juts at least as far as it does.
+  claim if succeeds {
+    every fall in result.falls { @cliff.respects_ledges(fall) }
+  }
+
   // Each fall is listed once, with its true depth, and none is left out.
   claim if succeeds { are_in_order(result.falls) }
   claim if succeeds {
