@@ -1,12 +1,6 @@
 # Notes
 
 ## Open questions
-- **Should a notch bring down rock that's over a ledge, while the ledge stands?** Today it can, since
-  an overhang is measured to the deepest cut anywhere below. Say that sandstone, which may jut 500 mm,
-  juts 300 mm over clay, and both are over a sound limestone ledge. It falls as unsupported once a
-  notch under the ledge is 501 mm deep. The alternative is to look down only as far as the first
-  course that juts as far as the rock does. That would change what `max_overhang` means, and fewer
-  falls would happen.
 - **Should a fossil that's cut out from behind the beach come up to the top of it?** Today it does,
   since waves cut courses that the beach has buried, and a fossil lands with its rock's debris. So one
   that's under a metre of sand can be a find, a metre higher, after one tide. On the lesson's cliff,
@@ -31,6 +25,7 @@
 10. On the beach, a covered fossil neither moves nor wears, and a partly buried one doesn't move.
 11. Waves drag debris and loose fossils only seaward. From one strip, they never drag the heavier
     further than the lighter.
+12. Rock never falls because of a cut under a standing ledge that juts at least as far as it does.
 
 ## Other rules
 - Each layer is sliced into courses of at most 250 mm, which erode and fall separately.
@@ -40,8 +35,11 @@
   eat into a bank that's higher than their reach, from its seaward side.
 - Waves over 500 mm at the foot cut the whole height of every course whose base they reach, including
   any behind the beach. They cut less at the back of a notch. Cutting isn't reported as a fall.
-- A course has lost its support when nothing is directly under it, and it juts more than its layer's
-  `max_overhang` beyond some course below. It then breaks back to the course beneath it.
+- A course's overhang is how far it juts beyond the deepest cut below it, looking down only as far as
+  the first course that juts as far as it does, or further. That ledge and all below it don't count.
+- A course has lost its support when its overhang is more than its layer's `max_overhang`. It then
+  breaks back to the course beneath it. Falls work upward within one tide, so a ledge that falls
+  shields nothing.
 - A course's wetness rises by the rain and falls by the drying, but never below zero. Past the limit,
   300 mm of it slumps and leaves it dry. No rain reaches a course that the beach has buried.
   Cutting and collapses leave a course as wet as it was.

@@ -116,7 +116,8 @@ Rock and sand:
 - Rock that has neither lost its support nor passed its wetness limit loses only what waves cut from
   it, in courses whose base is below their reach, and no deeper than they are high. Its wetness
   follows the rain and the drying. No tide leaves rock unsupported, or standing when it's too wet.
-  Support here is as NOTES.md defines it, and that has an open question about ledges.
+  Support here is as NOTES.md defines it.
+- Rock never falls because of a cut under a standing ledge that juts at least as far as it does.
 - Each fall is listed once, with its true cause and depth. With the waves' cut, the falls are all
   that the cliff lost.
 - In each tide, the beach and the sea gain exactly as much as the cliff loses.

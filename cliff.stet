@@ -9,7 +9,8 @@ import ./units { Extent, Hardness, Length }
 pub data Layer {
   thickness: Extent,
   hardness: Hardness,
-  // How far it can jut out beyond the deepest cut beneath it.
+  // How far it can jut out beyond the deepest cut beneath it, down to the first course that juts
+  // at least as far.
   max_overhang: Length,
   // How many millimetres of rain it can hold without slumping. Rock that never slumps has none.
   wetness_limit: Length?,
@@ -208,12 +209,13 @@ pub fn Cliff.soak(edit self, weather: Weather, ground: Int) -> List<Fall> {
   falls
 }
 
-// Whether the rock at `face` in course `index` has nothing directly under it, and juts out further
-// than `max_overhang` beyond one of the courses beneath.
+// Whether the rock at `face` in course `index` juts out further than `max_overhang` beyond one of
+// the courses beneath, with no ledge in between that juts as far as it does.
 spec fn lacks_support(courses: [Course], index: Int, face: Int, max_overhang: Int) -> Bool {
-  0 < index <= courses.size
-    and face < courses[index - 1].face
-    and any below in 0..index { courses[below].face - face > max_overhang }
+  0 < index <= courses.size and any cut in 0..index {
+    courses[cut].face - face > max_overhang
+      and every between in cut..index { courses[between].face > face }
+  }
 }
 
 // Whether the piece that fell would be hanging without support, if it were put back.
@@ -241,6 +243,78 @@ pub spec fn Cliff.respects_ledges(self, fall: Fall) -> Bool {
   }
 }
 
+// A ledge, and the run of courses under it that jut no further than it does. Looking down a band at
+// a time saves a tall cliff from being searched to its base for every course.
+data Band {
+  // The positions of its lowest course, and of the one just above the ledge.
+  start: Size,
+  end: Size,
+  // The face of the ledge, and the one that has gone back furthest.
+  front: Int,
+  back: Int,
+}
+
+spec fn Band.describes(self, courses: [Course]) -> Bool {
+  @start < @end <= courses.size
+    and courses[@end - 1].face == @front
+    and (every i in @start..@end { @front <= courses[i].face <= @back })
+    and any i in @start..@end { courses[i].face == @back }
+}
+
+// Whether `bands` describe the first `count` courses, from the base up.
+spec fn are_banded(courses: [Course], count: Int, bands: [Band]) -> Bool {
+  count == (bands.last()?.end else 0) and every i, band in bands {
+    band.describes(courses)
+      and band.end <= count
+      and band.start == if i == 0 { 0 } else { bands[i - 1].end }
+  }
+}
+
+// Adds course `index` to the bands beneath it. It takes over those that jut no further.
+fn add_course(edit bands: List<Band>, courses: [Course], index: Size) {
+  proved require index < courses.size and are_banded(courses, index, bands)
+  claim are_banded(courses, index + 1, bands)
+
+  face = courses[index].face
+  var band = Band { start: index, end: index + 1, front: face, back: face }
+  while bands.last() is some(lower) and lower.front >= face {
+    invariant are_banded(courses, band.start, bands) and band.describes(courses)
+    invariant band.end == index + 1 and band.front == face
+
+    band.start = lower.start
+    band.back = max(band.back, lower.back)
+    _ = bands.pop()
+  }
+
+  bands.push(band)
+}
+
+// Returns how far course `index` juts beyond the deepest cut in the bands beneath it, looking down
+// only as far as the first ledge that juts as far as it does.
+fn overhang(bands: [Band], courses: [Course], index: Size) -> Int {
+  proved require index < courses.size and are_banded(courses, index, bands)
+  claim every limit: Length {
+    (result > limit) == lacks_support(courses, index, courses[index].face, limit)
+  }
+
+  face = courses[index].face
+  var deepest = face
+  for at, band in reverse bands {
+    invariant every i in (if at == 0 { 0 } else { bands[at - 1].end })..index {
+      face < courses[i].face <= deepest
+    }
+
+    invariant deepest == face or any i in (if at == 0 { 0 } else { bands[at - 1].end })..index {
+      courses[i].face == deepest
+    }
+
+    if band.front <= face { break }
+    deepest = max(deepest, band.back)
+  }
+
+  deepest - face
+}
+
 // Breaks each course that has lost its support back to the one beneath it. It works upward, so one
 // fall can bring down all that's above.
 pub fn Cliff.collapse(edit self) -> List<Fall> {
@@ -264,22 +338,33 @@ pub fn Cliff.collapse(edit self) -> List<Fall> {
     if @courses[i].face != was.face { lists(result, i, :unsupported) }
   }
 
-  var falls = List<Fall>()
-  if @courses.is_empty() { return falls }
+  var falls = List<Fall>(), bands = List<Band>()
+  for index in 0..@courses.size {
+    invariant are_banded(@courses, index, bands)
+    invariant @layers == old @layers and @courses.size == old @courses.size
+    invariant every i, was in old @courses {
+      if i < index and lacks_support(@courses, i, was.face, @layers[was.layer].max_overhang) {
+        @courses[i] == Course { ..was, face: @courses[i - 1].face }
+      } else {
+        @courses[i] == was
+      }
+    }
 
-  var deepest = @courses[0].face
-  for index in 1..@courses.size {
-    invariant every i in 0..index { @courses[i].face <= deepest }
-    invariant any i in 0..index { @courses[i].face == deepest }
+    invariant every fall in falls {
+      fall.course < index
+        and fall.cause == :unsupported
+        and @courses[fall.course].face - fall.depth == (old @courses)[fall.course].face
+        and fall.depth > 0
+    }
 
-    beneath = @courses[index - 1].face
-    edit course = @courses[index]
-    if course.face < beneath and deepest - course.face > @layers[course.layer].max_overhang {
+    if overhang(bands, @courses, index) > @layers[@courses[index].layer].max_overhang {
+      beneath = @courses[index - 1].face
+      edit course = @courses[index]
       falls.push(Fall { course: index, depth: beneath - course.face, cause: :unsupported })
       course.face = beneath
     }
 
-    deepest = max(deepest, course.face)
+    add_course(edit bands, @courses, index)
   }
 
   falls

@@ -65,14 +65,13 @@ test "a strong ledge holds up the weak rock on it, until it falls itself" {
   expect dropped.collapse().map(fall => fall.course) == [1, 2]
 }
 
-// NOTES.md asks the owner about this.
-test "a notch counts against an overhang even from under a ledge that stands" {
+test "a notch counts against an overhang unless it's under a ledge that juts as far" {
   sandstone = Layer { ..limestone, max_overhang: 500 }
-  var shallow = carved([(clay, 500), (limestone, 0), (clay, 300), (sandstone, 0)])
-  expect shallow.collapse() == []
+  var shielded = carved([(clay, 501), (limestone, 0), (clay, 300), (sandstone, 0)])
+  expect shielded.collapse() == []
 
-  var deep = carved([(clay, 501), (limestone, 0), (clay, 300), (sandstone, 0)])
-  expect deep.collapse() == [Fall { course: 3, depth: 300, cause: :unsupported }]
+  var unshielded = carved([(clay, 501), (limestone, 1), (clay, 300), (sandstone, 0)])
+  expect unshielded.collapse() == [Fall { course: 3, depth: 300, cause: :unsupported }]
 }
 
 test "strong rock is left jutting over weak rock that falls" {
@@ -85,6 +84,16 @@ test "small steps can't add up to an overhang that's past the limit" {
   var cliff = carved([(clay, 450), (clay, 300), (clay, 150), (clay, 0)])
   _ = cliff.collapse()
   expect cliff.faces() == [450, 300, 300, 300]
+}
+
+// Searching down from every course would take billions of steps for either of these.
+test "a very tall cliff is measured right to its base, whether it's stepped or sheer" {
+  strong = Layer { ..limestone, max_overhang: 99_998 }
+  var stepped = carved(List.filled_by(100_000, index => (strong, 99_999 - index)))
+  expect stepped.collapse() == [Fall { course: 99_999, depth: 1, cause: :unsupported }]
+
+  var sheer = carved([(strong, 99_999), (strong, 1)] + List.filled(100_000, (strong, 0)))
+  expect sheer.collapse().size == 100_000
 }
 
 // Returns the faces that are left standing. It's the slow way, which looks down from each course.
