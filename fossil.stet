@@ -50,6 +50,10 @@ pub type Specimen {
   pub readonly wear: Wear = 0,
 }
   claim every method { @follows(old self) }
+  // Dropping out of the cliff never lifts it.
+  claim every method {
+    if (old @place) is :in_cliff(was) and @place is :on_beach(spot) { spot.height <= was.height }
+  }
   claim if @place is :in_cliff(spot) { spot.distance == @fossil.depth and @wear == 0 }
   claim (@place is :lost(:worn_away)) == (@wear == full_wear)
 
@@ -246,6 +250,25 @@ pub fn Specimen.fall(edit self, cliff: Cliff, before: [Course], landings: [Landi
   distance = landing.distance + spot.distance % strip_width
   @place = :on_beach(Spot { distance, height: landing.height })
   @abrade(max(spot.height - landing.height, 0) / 10)
+}
+
+// Whether one that was in the cliff behind the beach `before` a tide has stayed buried, unworn and
+// at its own height, if the strip that was at the foot is still high enough to cover it.
+pub spec fn Specimen.stays_buried(self, earlier: Specimen, before: Beach, beach: Beach) -> Bool {
+  opaque
+
+  :in_cliff(was) = earlier.place else return true
+  foot = before.strips.size - 1
+  strip = beach.strips.get(foot) else return false
+
+  if before.strips[foot].comes_up_to(was.height + 1)
+      and strip.comes_up_to(was.height + @fossil.size) {
+    self == earlier
+      or (@wear == 0
+        and @place is :on_beach(spot)
+        and spot.height == was.height
+        and 0 < before.landward_end() - spot.distance <= strip_width)
+  }
 }
 
 // Whether it's resting on the beach or buried in that, if it's said to be on the beach at all.

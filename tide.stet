@@ -222,6 +222,11 @@ export fn Shore.pass_tide(edit self, tide: Tide, weather: Weather) -> LowTide fa
 
   claim if succeeds { @has_sorted_fossils(old self) }
 
+  // A fossil that's cut out from behind the beach stays hidden, until waves scour down to it.
+  claim if succeeds {
+    every id, earlier in old @specimens { @specimens[id].stays_buried(earlier, old @beach, @beach) }
+  }
+
   // All that happens to the beach and its fossils is that things fall, and then the ebb washes
   // them.
   claim if succeeds {

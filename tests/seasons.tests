@@ -80,6 +80,7 @@ fn is_in_view(shore: Shore, fossil: Fossil, record: Record, water: Int) -> Bool 
 type Event =
   | slump
   | collapse
+  | left_behind_beach
   | covered
   | partly_buried
   | dragged
@@ -112,6 +113,31 @@ fn check_washing(
   if record.place is :lost(:washed_out_to_sea) { seen.add(:washed_out) }
 }
 
+// Checks what a tide did to a fossil that dropped out of the cliff in it. `foot` is the beach's
+// last strip as it was before.
+fn check_dropping(
+  shore: Shore,
+  fossil: Fossil,
+  earlier: Record,
+  record: Record,
+  foot: Ground,
+  edit seen: Set<Event>,
+) {
+  :in_cliff(was) = earlier.place else return
+  if record == earlier { return }
+
+  if was.height < foot.surface {
+    // It has nowhere to fall, and is washed like one that was already lying there.
+    left = Spot { distance: foot.distance + was.distance % 1000, height: was.height }
+    check_washing(shore, fossil, Record { ..earlier, place: :on_beach(left) }, record, edit seen)
+    seen.add(:left_behind_beach)
+  } else if record.place is :on_beach(spot) and spot.height > was.height {
+    // Only waves can take it higher, by dragging it out of the last strip and onto another.
+    expect spot.height == ground_at(shore, spot.distance).surface
+    expect shore.ground().last()?.distance != ground_at(shore, spot.distance).distance
+  }
+}
+
 // Checks the shore after each day's tide, and returns what there was to check.
 fn watch(beds: [Bed], shape: (Digit, Digit, Digit), burials: [Burial], days: [Day]) -> Set<Event> {
   layers = beds.map(to_layer)
@@ -123,6 +149,7 @@ fn watch(beds: [Bed], shape: (Digit, Digit, Digit), burials: [Burial], days: [Da
     tide = Tide { high: 2500 - day.high * 400, low: 2500 - day.high * 400 - day.fall * 900 }
     weather = Weather { waves: day.waves * 450, rain: day.rain * 8, drying: 10 }
     before = shore.courses()
+    foot = shore.ground().last() else panic("there's always a beach")
     records_before = fossils.filter_map(fossil => shore.record(fossil.id))
     low_tide = shore.pass_tide(tide, weather)
 
@@ -143,6 +170,7 @@ fn watch(beds: [Bed], shape: (Digit, Digit, Digit), burials: [Burial], days: [Da
       expect record.id == fossil.id and record.layer == fossil.layer
       expect (record.place is :collected) == bag.has(fossil.id)
       expect (record.place is :lost(:worn_away)) == (record.wear == 1000)
+      check_dropping(shore, fossil, records_before[fossil.id], record, foot, edit seen)
       check_washing(shore, fossil, records_before[fossil.id], record, edit seen)
 
       // Until it's collected, it stays just as it was buried for as long as any rock holds it.
