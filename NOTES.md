@@ -1,12 +1,5 @@
 # Notes
 
-## Open questions
-- **Should a fossil that's cut out from behind the beach come up to the top of it?** Today it does,
-  since waves cut courses that the beach has buried, and a fossil lands with its rock's debris. So one
-  that's under a metre of sand can be a find, a metre higher, after one tide. On the lesson's cliff,
-  about one in twenty of those that drop out goes up. The alternatives are to leave it buried at its
-  own height, or to let the beach protect the rock behind it, which would slow the cliff's retreat.
-
 ## Rules that must always hold
 1. A fossil keeps its identity and its original layer.
 2. A fossil is always in exactly one place, and one that's collected or lost never comes back.
@@ -26,6 +19,7 @@
 11. Waves drag debris and loose fossils only seaward. From one strip, they never drag the heavier
     further than the lighter.
 12. Rock never falls because of a cut under a standing ledge that juts at least as far as it does.
+13. Dropping out of the cliff never lifts a fossil.
 
 ## Other rules
 - Each layer is sliced into courses of at most 250 mm, which erode and fall separately.
@@ -66,7 +60,14 @@
   seaward end of the beach.
 - A fossil drops out of the cliff in the tide when the face has passed all of it in every course
   that it lies in. Until then it stays where it was buried, unworn, even if only a higher layer
-  holds it. It lands with the debris of the lowest course that still held it when that tide began.
+  holds it.
+- If its underside is lower than the beach at the foot was when that tide began, it has nowhere to
+  fall. It's left at its own height, unworn, in the strip that was at the foot then, even if its
+  rock's debris rolls away or the beach gains a strip.
+- Any other lands with the debris of the lowest course that still held it when that tide began, but
+  never higher than it was buried.
+- Either way it's then on the beach, and the rest of that tide covers, scours, drags and wears it like
+  any other. Waves can drag it onto a strip that's higher than it was buried.
 - A fossil is worn by its fall, which is measured from its underside, and by waves while it's
   uncovered on the beach. Whether it's covered or loose goes by the beach after that tide has shifted
   the sand and debris.

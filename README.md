@@ -92,8 +92,12 @@ Fossils:
   the cliff, and once it's collected or lost its record never changes. Its wear never goes down.
 - A fossil is in the cliff exactly as long as standing rock holds some of it, unless it's collected
   first. All that time it neither moves nor wears, and its underside is at the level of its own
-  layer. Dropping it out never panics. It lands in the middle of the debris of the lowest course
-  that held it, and is worn by the height of that fall.
+  layer.
+- Dropping out of the cliff never lifts a fossil, and never panics. One whose underside was lower
+  than the beach at the foot is left at its own height, unworn, in the strip that was at the foot
+  when the tide began. Any other lands in the middle of the debris of the lowest course that held
+  it, or at its own height if that's lower, and is worn by the height of that fall. The rest of the
+  tide then washes it like any other.
 - On the beach, its lower, seaward corner is never in the air, in the bedrock or past either end. If
   it's covered once a tide has shifted the sand and debris, it neither moves nor wears in that tide.
   If it's partly buried it doesn't move. Waves drag it only seaward, and wear it by their height
@@ -132,7 +136,7 @@ Rock and sand:
 ## What's only tested
 
 - Just how far waves drag a given weight, within the limits above.
-- Where a fossil lands within the metre of its debris's strip.
+- Where a fossil lands within the metre of its strip.
 - All of the C++, including that it frees what the library returns.
 
 The claims repeat the code's rates of cutting, wear, and the movement of sand and debris, so it's

@@ -73,7 +73,8 @@ pub type Beach {
   claim every strip in @strips { -max_length <= strip.bedrock <= 0 }
   claim every method { @full_sand == old @full_sand }
 
-// Where a load of debris came to rest: the seaward edge of its strip, and its own middle's height.
+// A place to come to rest: the seaward edge of a strip, and a height. For a load of debris, that's
+// the height of its middle.
 pub data Landing { distance: Int, height: Int }
 
 // The height of the waves that arrive at each strip, and of those that get past them all.
@@ -133,6 +134,12 @@ pub fn Beach.foot(self) -> Int {
   claim last.comes_up_to(result) and not last.comes_up_to(result + 1)
 
   @strips[@strips.size - 1].surface()
+}
+
+// Whether a landing is on the surface of the strip that's at the foot of the cliff.
+pub spec fn Beach.has_foot(self, landing: Landing) -> Bool {
+  landing.distance == @landward_end() - strip_width
+    and landing.height == @strips[@strips.size - 1].level()
 }
 
 // Returns the strip that's at a distance, or none if that's past either end.

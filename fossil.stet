@@ -193,7 +193,8 @@ pub spec fn has_landed(cliff: Cliff, before: [Course], landings: [Landing?]) -> 
   }
 }
 
-// Whether it's what `earlier` became by dropping out of the cliff onto `landing`.
+// Whether it's what `earlier` became by dropping out of the cliff onto `landing`. If that's
+// higher than it was, it keeps its own height.
 spec fn Specimen.fell_onto(self, landing: Landing, earlier: Specimen) -> Bool {
   earlier.place is :in_cliff(was)
     and @wear == min(max(was.height - landing.height, 0) / 10 / @fossil.hardness, full_wear)
@@ -201,14 +202,14 @@ spec fn Specimen.fell_onto(self, landing: Landing, earlier: Specimen) -> Bool {
       @place is :lost(:worn_away)
     } else {
       @place is :on_beach(spot)
-        and spot.height == landing.height
+        and spot.height == min(was.height, landing.height)
         and 0 <= spot.distance - landing.distance < strip_width
     }
 }
 
 // Whether it's what `earlier` became by landing with the debris of the lowest course that held it,
 // when the courses were `before`.
-pub spec fn Specimen.fell_with_its_rock(
+spec fn Specimen.fell_with_its_rock(
   self,
   earlier: Specimen,
   before: [Course],
@@ -222,18 +223,39 @@ pub spec fn Specimen.fell_with_its_rock(
   }
 }
 
+// Whether it's what `earlier` became by dropping out of the cliff, with the beach up to `foot`.
+pub spec fn Specimen.has_dropped_from(
+  self,
+  earlier: Specimen,
+  before: [Course],
+  foot: Landing,
+  landings: [Landing?],
+) -> Bool {
+  if earlier.place is :in_cliff(was) and was.height < foot.height {
+    @fell_onto(foot, earlier)
+  } else {
+    @fell_with_its_rock(earlier, before, landings)
+  }
+}
+
 // Drops it once no course holds it, in among the debris of the lowest that did when the tide began.
-// `before` is the courses as they were then, and `landings` is where each one's debris came to
-// rest.
-pub fn Specimen.fall(edit self, cliff: Cliff, before: [Course], landings: [Landing?]) {
-  proved require @fits(cliff) and has_landed(cliff, before, landings)
+// `before` and `foot` are the courses and the top of the beach as they were then, and `landings` is
+// where each course's debris came to rest.
+pub fn Specimen.fall(
+  edit self,
+  cliff: Cliff,
+  before: [Course],
+  foot: Landing,
+  landings: [Landing?],
+) {
+  proved require @fits(cliff) and has_landed(cliff, before, landings) and foot.distance < 1 << 62
   proved require if @place is :in_cliff(_) { @is_held(before) }
 
   claim never panics
 
   spec earlier = old self
   claim if earlier.place is :in_cliff(_) and not earlier.is_held(cliff.courses) {
-    @fell_with_its_rock(earlier, before, landings)
+    @has_dropped_from(earlier, before, foot, landings)
   } else {
     self == earlier
   }
@@ -244,12 +266,15 @@ pub fn Specimen.fall(edit self, cliff: Cliff, before: [Course], landings: [Landi
 
   holder = @lowest_holder(spot, before) else panic("a fossil in the cliff was held until this tide")
   prove @is_held_by(before[holder]) and not @is_held(before[..holder])
-  landing = landings[holder] else panic("a face that passes a fossil has dropped debris")
+  debris = landings[holder] else panic("a face that passes a fossil has dropped debris")
+
+  // One that's behind the beach has nowhere to fall, wherever its rock's debris goes.
+  landing = if spot.height < foot.height { foot } else { debris }
+  height = min(spot.height, landing.height)
 
   // Fossils that fall together are scattered across the strip.
-  distance = landing.distance + spot.distance % strip_width
-  @place = :on_beach(Spot { distance, height: landing.height })
-  @abrade(max(spot.height - landing.height, 0) / 10)
+  @place = :on_beach(Spot { distance: landing.distance + spot.distance % strip_width, height })
+  @abrade((spot.height - height) / 10)
 }
 
 // Whether one that was in the cliff behind the beach `before` a tide has stayed buried, unworn and

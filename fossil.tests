@@ -54,9 +54,10 @@ test "a longer fall does more damage" {
   before = copy cliff.courses
   _ = cliff.soak(sea.Weather { waves: 0, rain: 1, drying: 0 }, 0)
   landings = cliff.courses.map(_ => some(Landing { distance: -1000, height: 200 }))
-  for (height, wear) in [(0, 0), (2200, 10), (8200, 40)] {
+  foot = Landing { distance: -1000, height: 0 }
+  for (height, landed, wear) in [(0, 0, 0), (2200, 200, 10), (8200, 200, 40)] {
     var specimen = bury(Fossil { ..ammonite, height }, cliff) else panic("it's inside the layer")
-    specimen.fall(cliff, before, landings)
-    expect specimen.place == on_beach(-1000, 200) and specimen.wear == wear
+    specimen.fall(cliff, before, foot, landings)
+    expect specimen.place == on_beach(-1000, landed) and specimen.wear == wear
   }
 }

@@ -102,9 +102,11 @@ spec fn has_debris(
 }
 
 // Whether it's `earlier` partway through a tide, when rock has fallen and nothing has been washed.
-// A fossil that has dropped out lies in the debris of its own rock, with just the wear of its fall.
-spec fn Shore.has_fallen_from(self, earlier: Shore, landings: [Landing?]) -> Bool {
+// A fossil that has dropped out lies in the debris of its own rock, with just the wear of its fall,
+// unless it was behind the beach and so is left at the `foot`.
+spec fn Shore.has_fallen_from(self, earlier: Shore, foot: Landing, landings: [Landing?]) -> Bool {
   @beach.is_heaped_on(earlier.beach)
+    and earlier.beach.has_foot(foot)
     and landings.size == @cliff.courses.size
     and (any widened: Beach {
       widened.is_widened_from(earlier.beach)
@@ -113,7 +115,7 @@ spec fn Shore.has_fallen_from(self, earlier: Shore, landings: [Landing?]) -> Boo
     and every id, was in earlier.specimens {
       @specimens.get(id) is some(specimen)
         and if was.place is :in_cliff(_) and not was.is_held(@cliff.courses) {
-          specimen.fell_with_its_rock(was, earlier.cliff.courses, landings)
+          specimen.has_dropped_from(was, earlier.cliff.courses, foot, landings)
         } else {
           specimen == was
         }
@@ -231,7 +233,9 @@ export fn Shore.pass_tide(edit self, tide: Tide, weather: Weather) -> LowTide fa
   // them.
   claim if succeeds {
     any midway: Shore {
-      (any landings: List<Landing?> { midway.has_fallen_from(old self, landings) })
+      (any foot: Landing {
+        any landings: List<Landing?> { midway.has_fallen_from(old self, foot, landings) }
+      })
         and any surf: Surf {
           @has_ebbed_from(midway, surf, weather.waves, tide.high + weather.waves / 2)
         }
@@ -271,17 +275,19 @@ export fn Shore.pass_tide(edit self, tide: Tide, weather: Weather) -> LowTide fa
 
   reach = sea.reach(tide, weather)
   before = copy @cliff.courses
+  foot = Landing { distance: @beach.end() - strip_width, height: @beach.foot() }
   @cliff.undercut(@beach.surf(weather.waves, reach).at_cliff, reach)
-  slumps = @cliff.soak(weather, @beach.foot())
+  slumps = @cliff.soak(weather, foot.height)
   collapses = @cliff.collapse()
 
   @beach.widen(@cliff.front())
   landings = drop_debris(edit @beach, @cliff, before)
-  for _, edit specimen in @specimens { specimen.fall(@cliff, before, landings) }
   prove @beach.is_heaped_on(old @beach)
+  prove @beach.has_landing(foot)
+  for _, edit specimen in @specimens { specimen.fall(@cliff, before, foot, landings) }
   prove every _, specimen in @specimens { specimen.rests_on(@beach) }
   spec midway = self
-  prove midway.has_fallen_from(old self, landings)
+  prove midway.has_fallen_from(old self, foot, landings)
 
   // The ebb works on the beach as the falls have left it.
   surf = @beach.surf(weather.waves, reach)

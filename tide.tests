@@ -182,19 +182,6 @@ test "the beach hides the foot of the cliff" {
   expect shore.collect(7) fails :covered
 }
 
-// NOTES.md asks the owner about this.
-test "a fossil that's cut out from behind the beach comes up to the top of it" {
-  var shore = Shore.new(
-    [Layer { ..clay, thickness: 1000 }],
-    Slope { width: 1000, drop: 0, sand: 1000 },
-    [Fossil { ..ammonite, height: 0, depth: 0, size: 200, grams: 20_000 }],
-  )
-  expect shore.collect(7) fails :covered
-
-  [find] = shore.pass_tide(Tide { high: 2000, low: -2000 }, storm).finds else panic("one find")
-  expect find.place == :on_beach(Spot { distance: -1000, height: 1037 })
-}
-
 test "a fossil at the waterline has to wait for a lower tide" {
   var shore = Shore.new([clay], slope, [Fossil { ..ammonite, depth: 0 }])
   expect shore.pass_tide(Tide { high: 2000, low: 1500 }, still).finds == []

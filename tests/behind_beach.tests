@@ -83,3 +83,13 @@ test "a buried fossil is left in the strip that was at the foot, though the beac
   expect shore.record(1) == on_beach(-800, 100)
   expect shore.collect(1) fails :covered
 }
+
+test "a storm that cuts a fossil out can also scour down to it, and then drag and wear it" {
+  var shore = Shore.new(
+    [Layer { ..shale, thickness: 100 }],
+    Slope { width: 20_000, drop: 0, sand: 100 },
+    [Fossil { ..ammonite, height: 40, grams: 1600 }],
+  )
+  expect shore.collect(1) fails :covered
+  expect finds_after_storm(edit shore) == [on_beach(-2500, 0, wear: 33)]
+}
