@@ -111,11 +111,35 @@ void a_bad_shore_is_refused() {
          "two fossils have the id 7");
   EXPECT(refusal([] { tide::Shore({limestone}, slope, {ammonite}); }) ==
          "fossil 7 is outside its layer");
+}
 
-  tide_Layer flat = clay;
-  flat.thickness = 0;
-  EXPECT(refusal([&] { tide::Shore({flat}, slope, {}); }).ends_with(
-      "isn't a valid Extent (where 1 <= it <= max_length)"));
+void a_bad_number_is_traced() {
+  std::vector<tide_Layer> layers = {clay, limestone};
+  tide_Slope beach = slope;
+  std::vector<tide_Fossil> fossils = {ammonite, ammonite};
+  auto build = [&] { tide::Shore(layers, beach, fossils); };
+
+  layers[1].breaks_into = 7;
+  beach.width = 0;
+  fossils[0].id = 6;
+  fossils[1].grams = 0;
+  fossils[1].hardness = 101;
+  EXPECT(refusal(build) == "layer 1: breaks_into 7 is out of range");
+  layers[1] = limestone;
+  EXPECT(refusal(build) == "slope: width 0 is out of range");
+  beach = slope;
+  EXPECT(refusal(build) == "fossil 7: grams 0 is out of range");
+
+  fossils[1] = ammonite;
+  fossils[1].layer = -1;
+  EXPECT(refusal(build) == "fossil 7: layer -1 is out of range");
+  fossils[1].layer = 5;
+  EXPECT(refusal(build) == "fossil 7 is outside its layer");
+
+  layers[0].wetness_limit.value = -1;
+  EXPECT(refusal(build) == "layer 0: wetness_limit -1 is out of range");
+  layers[0].thickness = 0;
+  EXPECT(refusal(build) == "layer 0: thickness 0 is out of range");
 }
 
 // Checks that `build` takes both ends of a field's range, and refuses the numbers just outside.
@@ -213,6 +237,7 @@ int main() {
   a_fossil_that_is_under_water_or_lost_is_refused();
   a_slump_shows_in_the_falls_and_the_profiles();
   a_bad_shore_is_refused();
+  a_bad_number_is_traced();
   every_number_of_a_shore_is_checked();
   a_bad_tide_is_refused_and_the_shore_carries_on();
   a_year_passes_over_a_hundred_thousand_fossils();
