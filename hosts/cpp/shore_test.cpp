@@ -3,6 +3,7 @@
 
 #include <cstdio>
 #include <cstdlib>
+#include <functional>
 
 #define EXPECT(condition) expect(condition, #condition, __LINE__)
 
@@ -142,38 +143,137 @@ void a_bad_number_is_traced() {
   EXPECT(refusal(build) == "layer 0: thickness 0 is out of range");
 }
 
-// Checks that `build` takes both ends of a field's range, and refuses the numbers just outside.
-template <class Struct, class Build>
-void expect_range(Struct given, int64_t Struct::*field, int64_t least, int64_t most, Build build) {
-  for (int64_t number : {INT64_MIN, least - 1, least, most, most + (most < INT64_MAX)}) {
-    given.*field = number;
-    EXPECT(refusal([&] { build(given); }).empty() == (least <= number && number <= most));
+// Everything that a shore is made from.
+struct Plan {
+  std::vector<tide_Layer> layers = {clay, clay};
+  tide_Slope beach = slope;
+  std::vector<tide_Fossil> fossils = {ammonite, {3, 0, 0, 0, 80, 400, 30}};
+
+  std::string refused() const {
+    return refusal([&] { tide::Shore(layers, beach, fossils); });
   }
+};
+
+// One of a plan's numbers, and its range.
+struct Number {
+  std::string name;
+  int64_t least, most;
+  std::function<void(Plan &, int64_t)> set;
+
+  std::string complaint(int64_t value) const {
+    return name + " " + std::to_string(value) + " is out of range";
+  }
+
+  std::vector<int64_t> bad_values() const {
+    // A grade is one unsigned byte.
+    if (name.ends_with("breaks_into")) return {most + 1, UINT8_MAX};
+    if (most == INT64_MAX) return {least - 1, INT64_MIN};
+    return {least - 1, most + 1, INT64_MIN, INT64_MAX};
+  }
+};
+
+#define SET(field) [=](Plan &plan, int64_t value) { plan.field = value; }
+
+// Returns every number that has a range, in the order that they're checked.
+std::vector<Number> numbers_of_a_plan() {
+  const int64_t most = tide_max_length;
+  std::vector<Number> numbers;
+  for (int at : {0, 1}) {
+    std::string layer = "layer " + std::to_string(at);
+    numbers.push_back({layer + ": thickness", 1, most, SET(layers[at].thickness)});
+    numbers.push_back({layer + ": hardness", 1, 100, SET(layers[at].hardness)});
+    numbers.push_back({layer + ": max_overhang", 0, most, SET(layers[at].max_overhang)});
+    numbers.push_back({layer + ": wetness_limit", 0, most, SET(layers[at].wetness_limit.value)});
+    numbers.push_back({layer + ": breaks_into", 0, 3, SET(layers[at].breaks_into)});
+  }
+
+  numbers.push_back({"slope: width", 1, most, SET(beach.width)});
+  numbers.push_back({"slope: drop", 0, most, SET(beach.drop)});
+  numbers.push_back({"slope: sand", 0, most, SET(beach.sand)});
+  for (int at : {0, 1}) {
+    std::string fossil = "fossil " + std::to_string(Plan().fossils[at].id);
+    numbers.push_back({fossil + ": layer", 0, int64_t{1} << 56, SET(fossils[at].layer)});
+    numbers.push_back({fossil + ": height", 0, most, SET(fossils[at].height)});
+    numbers.push_back({fossil + ": depth", 0, most, SET(fossils[at].depth)});
+    numbers.push_back({fossil + ": size", 1, most, SET(fossils[at].size)});
+    numbers.push_back({fossil + ": grams", 1, INT64_MAX, SET(fossils[at].grams)});
+    numbers.push_back({fossil + ": hardness", 1, 100, SET(fossils[at].hardness)});
+  }
+
+  return numbers;
+}
+
+// Returns what's said of a plan whose numbers are all in range, and whose ids differ.
+std::string misplaced_fossil(const Plan &plan) {
+  for (const tide_Fossil &fossil : plan.fossils) {
+    if (fossil.layer > 1 || fossil.height >= plan.layers[fossil.layer].thickness) {
+      return "fossil " + std::to_string(fossil.id) + " is outside its layer";
+    }
+  }
+  return "";
 }
 
 void every_number_of_a_shore_is_checked() {
-  const int64_t most = tide_max_length;
-  auto with_layer = [](tide_Layer layer) { tide::Shore({clay, layer}, slope, {}); };
-  expect_range(clay, &tide_Layer::thickness, 1, most, with_layer);
-  expect_range(clay, &tide_Layer::hardness, 1, 100, with_layer);
-  expect_range(clay, &tide_Layer::max_overhang, 0, most, with_layer);
-  expect_range(clay.wetness_limit, &tide_IntOrNone::value, 0, most, [&](tide_IntOrNone limit) {
-    with_layer({500, 5, 200, limit, tide_Grade_mud});
-  });
-  EXPECT(!refusal([&] { with_layer({500, 5, 200, {}, tide_Grade_boulders + 1}); }).empty());
+  for (const Number &number : numbers_of_a_plan()) {
+    Plan plan;
+    for (int64_t value : {number.least, number.most}) {
+      number.set(plan, value);
+      EXPECT(plan.refused() == misplaced_fossil(plan));
+    }
 
-  auto with_slope = [](tide_Slope given) { tide::Shore({clay}, given, {}); };
-  expect_range(slope, &tide_Slope::width, 1, most, with_slope);
-  expect_range(slope, &tide_Slope::drop, 0, most, with_slope);
-  expect_range(slope, &tide_Slope::sand, 0, most, with_slope);
+    for (int64_t value : number.bad_values()) {
+      number.set(plan, value);
+      EXPECT(plan.refused() == number.complaint(value));
+    }
+  }
 
-  auto with_fossil = [](tide_Fossil fossil) { tide::Shore({clay, clay}, slope, {fossil}); };
-  expect_range(ammonite, &tide_Fossil::layer, 0, 1, with_fossil);
-  expect_range(ammonite, &tide_Fossil::height, 0, clay.thickness - 1, with_fossil);
-  expect_range(ammonite, &tide_Fossil::depth, 0, most, with_fossil);
-  expect_range(ammonite, &tide_Fossil::size, 1, most, with_fossil);
-  expect_range(ammonite, &tide_Fossil::grams, 1, INT64_MAX, with_fossil);
-  expect_range(ammonite, &tide_Fossil::hardness, 1, 100, with_fossil);
+  // A fossil can be in the last layer, and at the very top of it, but no further.
+  Plan plan;
+  for (int64_t layer : {1, 2}) {
+    for (int64_t height : {clay.thickness - 1, clay.thickness}) {
+      plan.fossils[0].layer = layer;
+      plan.fossils[0].height = height;
+      EXPECT(plan.refused().empty() == (layer == 1 && height < clay.thickness));
+    }
+  }
+}
+
+// The earlier of any two numbers is named if it's bad, and never if it's at an end of its range.
+void the_first_bad_number_is_named() {
+  auto numbers = numbers_of_a_plan();
+  for (auto later = numbers.begin(); later != numbers.end(); later++) {
+    int64_t bad = later->bad_values()[0];
+    for (auto earlier = numbers.begin(); earlier != later; earlier++) {
+      Plan plan;
+      later->set(plan, bad);
+      for (int64_t value : {earlier->least, earlier->most}) {
+        earlier->set(plan, value);
+        EXPECT(plan.refused() == later->complaint(bad));
+      }
+
+      earlier->set(plan, earlier->bad_values()[0]);
+      EXPECT(plan.refused() == earlier->complaint(earlier->bad_values()[0]));
+    }
+  }
+}
+
+void a_bad_number_comes_before_the_other_refusals() {
+  Plan no_layers, same_ids, outside;
+  no_layers.layers.clear();
+  same_ids.fossils.push_back(ammonite);
+  outside.fossils[0].layer = 5;
+  for (Plan plan : {no_layers, same_ids, outside}) {
+    plan.fossils.push_back({-9, 0, 0, 0, 80, 0, 30});
+    EXPECT(plan.refused() == "fossil -9: grams 0 is out of range");
+  }
+}
+
+void a_wetness_limit_that_is_absent_is_never_out_of_range() {
+  Plan plan;
+  plan.layers[0].wetness_limit = {.is_some = false, .value = -1};
+  EXPECT(plan.refused().empty());
+  plan.beach.sand = -1;
+  EXPECT(plan.refused() == "slope: sand -1 is out of range");
 }
 
 void a_bad_tide_is_refused_and_the_shore_carries_on() {
@@ -237,8 +337,11 @@ int main() {
   a_fossil_that_is_under_water_or_lost_is_refused();
   a_slump_shows_in_the_falls_and_the_profiles();
   a_bad_shore_is_refused();
-  a_bad_number_is_traced();
   every_number_of_a_shore_is_checked();
+  a_bad_number_is_traced();
+  the_first_bad_number_is_named();
+  a_bad_number_comes_before_the_other_refusals();
+  a_wetness_limit_that_is_absent_is_never_out_of_range();
   a_bad_tide_is_refused_and_the_shore_carries_on();
   a_year_passes_over_a_hundred_thousand_fossils();
   the_largest_numbers_do_not_overflow();
