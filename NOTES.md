@@ -22,6 +22,10 @@
 13. Dropping out of the cliff never lifts a fossil.
 
 ## Other rules
+- A new shore's first bad number is sought in the layers in order, then the slope, then the fossils
+  in order, and within each in the order of its fields. It's reported ahead of the other refusals.
+- A fossil's `layer` is out of range if it's negative or over 2^56, and its `height` if it's negative
+  or over 10 km. Otherwise one that doesn't fit the layers is "outside its layer".
 - Each layer is sliced into courses of at most 250 mm, which erode and fall separately.
 - Waves run up to high water plus half their height, and shrink to the gap between that reach and
   the beach. So a heap of debris shelters the cliff until it's washed away.

@@ -69,7 +69,15 @@ up from the base of the cliff, and distances inland from where its face began. H
 | `record(id)` | Says where any fossil is: in the cliff, on the beach, collected or lost |
 | `courses()`, `ground()` | Return the profiles of the cliff and the beach, for drawing |
 
-Impossible layers, fossils, tides or weather throw `std::invalid_argument`, and change nothing.
+Impossible layers, fossils, tides or weather throw `std::invalid_argument`, and change nothing. If a
+new shore has a number that's out of range, the message names the first, with a layer's position or a
+fossil's id:
+
+```text
+layer 1: hardness 0 is out of range
+slope: width 0 is out of range
+fossil 7: grams 0 is out of range
+```
 
 A fossil is a square of its size. In the cliff, it can show in, or be held by, any course that it
 overlaps, of any layer. There are two limits to keep in mind when you draw one:
@@ -137,7 +145,8 @@ Rock and sand:
 
 - Just how far waves drag a given weight, within the limits above.
 - Where a fossil lands within the metre of its strip.
-- All of the C++, including that it frees what the library returns.
+- All of the C++, including that it names the right number when one is out of range, and that it
+  frees what the library returns.
 
 The claims repeat the code's rates of cutting, wear, and the movement of sand and debris, so it's
 the tests' examples that check those numbers. They're chosen to teach, and not measured from a real

@@ -9,9 +9,11 @@ pub type Length = Int where 0 <= it <= max_length
 // Millimetres, for something that can't be empty.
 pub type Extent = Int where 1 <= it <= max_length
 
+export const max_hardness = 100
+
 // How well something stands up to the sea. Twice the hardness wears half as fast. Clay is about 5,
 // and limestone about 30.
-pub type Hardness = Int where 1 <= it <= 100
+pub type Hardness = Int where 1 <= it <= max_hardness
 
 // A weight.
 pub type Grams = Int where 1 <= it

@@ -89,6 +89,7 @@ int main() {
 
   const std::pair<const char *, void (*)(tide::Shore &)> actions[] = {
       {"a bad shore", [](auto &) { tide::Shore({clay}, slope, {in_face, in_face}); }},
+      {"a bad number", [](auto &) { tide::Shore({clay}, slope, {in_face, tide_Fossil{}}); }},
       {"pass_tide", pass_downpour},
       {"a bad tide", [](auto &shore) { shore.pass_tide({.high = 0, .low = 1}, {}); }},
       {"finds", [](auto &shore) { shore.finds(); }},

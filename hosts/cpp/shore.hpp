@@ -2,6 +2,7 @@
 // failures. The structs are the library's own, and tide.h describes their fields.
 #pragma once
 
+#include <cstdint>
 #include <stdexcept>
 #include <string>
 #include <type_traits>
@@ -38,13 +39,17 @@ struct Refused : std::runtime_error {
 // A Shore is for one thread at a time.
 class Shore {
  public:
-  // Layers go lowest first. Throws std::invalid_argument if anything is out of range.
+  // Layers go lowest first. Throws std::invalid_argument if the shore is impossible, and names the
+  // first number that's out of range, if there is one.
   Shore(const std::vector<tide_Layer> &layers, const tide_Slope &slope,
         const std::vector<tide_Fossil> &fossils) {
     tide_ShoreOrBadShore made;
     tide_TryStatus status = tide_try_Shore_new(nullptr, {layers.data(), layers.size()}, &slope,
                                                {fossils.data(), fossils.size()}, &made);
-    if (status == tide_PANICKED) throw std::invalid_argument(tide_stopped());
+    if (status == tide_PANICKED) {
+      check_ranges(layers, slope, fossils);
+      throw std::invalid_argument(tide_stopped());
+    }
     if (status != tide_RETURNED) throw std::runtime_error(tide_stopped());
     if (made.kind != tide_ShoreOrBadShore_ok) throw std::invalid_argument(describe(made.failed));
     shore_ = made.ok;
@@ -107,6 +112,43 @@ class Shore {
   template <class List, class Item = std::remove_pointer_t<decltype(List::data)>>
   static std::vector<Item> to_vector(const List &list) {
     return std::vector<Item>(list.data, list.data + list.size);
+  }
+
+  // The library decides what's out of range, but can't say where it was, so this finds it. The
+  // ranges are those that tide.h gives beside each field.
+  static void check_ranges(const std::vector<tide_Layer> &layers, const tide_Slope &slope,
+                           const std::vector<tide_Fossil> &fossils) {
+    for (size_t index = 0; const tide_Layer &layer : layers) {
+      std::string owner = "layer " + std::to_string(index++);
+      check_range(owner, "thickness", layer.thickness, 1, tide_max_length);
+      check_range(owner, "hardness", layer.hardness, 1, tide_max_hardness);
+      check_range(owner, "max_overhang", layer.max_overhang, 0, tide_max_length);
+      if (layer.wetness_limit.is_some) {
+        check_range(owner, "wetness_limit", layer.wetness_limit.value, 0, tide_max_length);
+      }
+      check_range(owner, "breaks_into", layer.breaks_into, tide_Grade_mud, tide_Grade_boulders);
+    }
+
+    check_range("slope", "width", slope.width, 1, tide_max_length);
+    check_range("slope", "drop", slope.drop, 0, tide_max_length);
+    check_range("slope", "sand", slope.sand, 0, tide_max_length);
+
+    for (const tide_Fossil &fossil : fossils) {
+      std::string owner = "fossil " + std::to_string(fossil.id);
+      check_range(owner, "layer", fossil.layer, 0, int64_t{1} << 56);
+      check_range(owner, "height", fossil.height, 0, tide_max_length);
+      check_range(owner, "depth", fossil.depth, 0, tide_max_length);
+      check_range(owner, "size", fossil.size, 1, tide_max_length);
+      check_range(owner, "grams", fossil.grams, 1, INT64_MAX);
+      check_range(owner, "hardness", fossil.hardness, 1, tide_max_hardness);
+    }
+  }
+
+  static void check_range(const std::string &owner, const char *field, int64_t number,
+                          int64_t least, int64_t most) {
+    if (least <= number && number <= most) return;
+    throw std::invalid_argument(owner + ": " + field + " " + std::to_string(number) +
+                                " is out of range");
   }
 
   static std::string describe(const tide_BadShore &problem) {
