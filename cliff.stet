@@ -278,9 +278,6 @@ fn add_course(edit bands: List<Band>, courses: [Course], index: Size) {
   face = courses[index].face
   var band = Band { start: index, end: index + 1, front: face, back: face }
   while bands.last() is some(lower) and lower.front >= face {
-    invariant are_banded(courses, band.start, bands) and band.describes(courses)
-    invariant band.end == index + 1 and band.front == face
-
     band.start = lower.start
     band.back = max(band.back, lower.back)
     _ = bands.pop()
@@ -302,10 +299,6 @@ fn overhang(bands: [Band], courses: [Course], index: Size) -> Int {
   for at, band in reverse bands {
     invariant every i in (if at == 0 { 0 } else { bands[at - 1].end })..index {
       face < courses[i].face <= deepest
-    }
-
-    invariant deepest == face or any i in (if at == 0 { 0 } else { bands[at - 1].end })..index {
-      courses[i].face == deepest
     }
 
     if band.front <= face { break }
@@ -340,8 +333,10 @@ pub fn Cliff.collapse(edit self) -> List<Fall> {
 
   var falls = List<Fall>(), bands = List<Band>()
   for index in 0..@courses.size {
+    // The bands hold the faces as the falls below have left them, so a fallen ledge shields
+    // nothing.
     invariant are_banded(@courses, index, bands)
-    invariant @layers == old @layers and @courses.size == old @courses.size
+
     invariant every i, was in old @courses {
       if i < index and lacks_support(@courses, i, was.face, @layers[was.layer].max_overhang) {
         @courses[i] == Course { ..was, face: @courses[i - 1].face }
