@@ -24,8 +24,8 @@
 ## Other rules
 - A new shore's first bad number is sought in the layers in order, then the slope, then the fossils
   in order, and within each in the order of its fields. It's reported ahead of the other refusals.
-- A fossil's `layer` is out of range if it's negative or over 2^56, and its `height` if it's negative
-  or over 10 km. Otherwise one that doesn't fit the layers is "outside its layer".
+- A fossil's `layer` is out of range if it's negative or over 2^56, and its `height` if it's
+  negative or over 10 km. Otherwise one that doesn't fit the layers is "outside its layer".
 - Each layer is sliced into courses of at most 250 mm, which erode and fall separately.
 - Waves run up to high water plus half their height, and shrink to the gap between that reach and
   the beach. So a heap of debris shelters the cliff until it's washed away.
@@ -33,8 +33,9 @@
   eat into a bank that's higher than their reach, from its seaward side.
 - Waves over 500 mm at the foot cut the whole height of every course whose base they reach, including
   any behind the beach. They cut less at the back of a notch. Cutting isn't reported as a fall.
-- A course's overhang is how far it juts beyond the deepest cut below it, looking down only as far as
-  the first course that juts as far as it does, or further. That ledge and all below it don't count.
+- A course's overhang is how far it juts beyond the deepest cut below it, looking down only as far
+  as the first course that juts as far as it does, or further. That ledge and all below it don't
+  count.
 - A course has lost its support when its overhang is more than its layer's `max_overhang`. It then
   breaks back to the course beneath it. Falls work upward within one tide, so a ledge that falls
   shields nothing.
@@ -70,8 +71,8 @@
   rock's debris rolls away or the beach gains a strip.
 - Any other lands with the debris of the lowest course that still held it when that tide began, but
   never higher than it was buried.
-- Either way it's then on the beach, and the rest of that tide covers, scours, drags and wears it like
-  any other. Waves can drag it onto a strip that's higher than it was buried.
+- Either way it's then on the beach, and the rest of that tide covers, scours, drags and wears it
+  like any other. So waves can drag it onto a strip that's higher than it was buried.
 - A fossil is worn by its fall, which is measured from its underside, and by waves while it's
   uncovered on the beach. Whether it's covered or loose goes by the beach after that tide has shifted
   the sand and debris.

@@ -70,8 +70,8 @@ up from the base of the cliff, and distances inland from where its face began. H
 | `courses()`, `ground()` | Return the profiles of the cliff and the beach, for drawing |
 
 Impossible layers, fossils, tides or weather throw `std::invalid_argument`, and change nothing. If a
-new shore has a number that's out of range, the message names the first, with a layer's position or a
-fossil's id:
+new shore has a number that's out of range, the message names the first, with a layer's position or
+a fossil's id:
 
 ```text
 layer 1: hardness 0 is out of range
@@ -101,11 +101,11 @@ Fossils:
 - A fossil is in the cliff exactly as long as standing rock holds some of it, unless it's collected
   first. All that time it neither moves nor wears, and its underside is at the level of its own
   layer.
-- Dropping out of the cliff never lifts a fossil, and never panics. One whose underside was lower
-  than the beach at the foot is left at its own height, unworn, in the strip that was at the foot
-  when the tide began. Any other lands in the middle of the debris of the lowest course that held
-  it, or at its own height if that's lower, and is worn by the height of that fall. The rest of the
-  tide then washes it like any other.
+- Dropping out of the cliff never lifts a fossil, and never panics. One whose underside is lower
+  than the beach at the foot was when the tide began is left at its own height, unworn, in the strip
+  that was at the foot then. Any other lands in the middle of the debris of the lowest course that
+  held it, or at its own height if that's lower, and is worn by the height of that fall. The rest of
+  the tide washes it like any other, and can drag it onto a higher strip.
 - On the beach, its lower, seaward corner is never in the air, in the bedrock or past either end. If
   it's covered once a tide has shifted the sand and debris, it neither moves nor wears in that tide.
   If it's partly buried it doesn't move. Waves drag it only seaward, and wear it by their height

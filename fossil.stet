@@ -238,9 +238,9 @@ pub spec fn Specimen.has_dropped_from(
   }
 }
 
-// Drops it once no course holds it, in among the debris of the lowest that did when the tide began.
-// `before` and `foot` are the courses and the top of the beach as they were then, and `landings` is
-// where each course's debris came to rest.
+// Drops it once no course holds it, in among the debris of the lowest that did when the tide began,
+// unless it was behind the beach. `before` and `foot` are the courses and the top of the beach as
+// they were then, and `landings` is where each course's debris came to rest.
 pub fn Specimen.fall(
   edit self,
   cliff: Cliff,

@@ -93,3 +93,16 @@ test "a storm that cuts a fossil out can also scour down to it, and then drag an
   expect shore.collect(1) fails :covered
   expect finds_after_storm(edit shore) == [on_beach(-2500, 0, wear: 33)]
 }
+
+test "waves can drag a fossil that has just dropped out onto a strip that's higher than it was" {
+  var shore = Shore.new(
+    [Layer { ..shale, thickness: 50, hardness: 1 }],
+    Slope { width: 20_000, drop: 0, sand: 500 },
+    [Fossil { ..ammonite, depth: 1600, grams: 400 }],
+  )
+
+  // The first storm leaves a bare strip at the foot, with a bank of sand in front of it.
+  _ = shore.pass_tide(Tide { high: 2000, low: -2000 }, Weather { waves: 1800, rain: 0, drying: 0 })
+  expect shore.record(1)?.place == :in_cliff(Spot { distance: 1600, height: 0 })
+  expect finds_after_storm(edit shore) == [on_beach(-1900, 120, wear: 33)]
+}
