@@ -12,7 +12,7 @@
 6. A worn fossil never mends.
 7. Rock and sand move, but never appear from nowhere or vanish.
 8. A fossil is in the cliff exactly as long as standing rock holds some of it, unless it's collected
-   first.
+   first, or a spade wears it away.
 9. A fossil is lost only when its wear reaches 1000, or it's dragged past the seaward end of the
    beach.
 10. On the beach, a covered fossil neither moves nor wears, and a partly buried one doesn't move.
@@ -20,6 +20,8 @@
     further than the lighter.
 12. Rock never falls because of a cut under a standing ledge that juts at least as far as it does.
 13. Dropping out of the cliff never lifts a fossil.
+14. A dig that strikes many blows leaves the shore just as that many digs of one blow would.
+15. A dig moves or wears no fossil but those that it hits or drops out of the cliff.
 
 ## Other rules
 - A new shore's first bad number is sought in the layers in order, then the slope, then the fossils
@@ -58,17 +60,16 @@
   hidden.
 - A fossil that shows high on the cliff is a find. Each find gives its height and says whether it's
   still in the cliff, so that the caller can leave those out of reach.
-- Nothing digs. The caller can ask where any fossil is, and so what digging would have found.
 - A fossil is above the water when all of it is. One whose underside is exactly at the waterline
   can't be collected.
 - The sea stays at low water between tides. Before the first, it's level with the bedrock at the
   seaward end of the beach.
 - A fossil drops out of the cliff in the tide when the face has passed all of it in every course
-  that it lies in. Until then it stays where it was buried, unworn, even if only a higher layer
-  holds it.
+  that it lies in. Until then it stays where it was buried, even if only a higher layer holds it,
+  and only a spade wears it.
 - If its underside is lower than the beach at the foot was when that tide began, it has nowhere to
-  fall. It's left at its own height, unworn, in the strip that was at the foot then, even if its
-  rock's debris rolls away or the beach gains a strip.
+  fall. It's left at its own height, with no more wear, in the strip that was at the foot then, even
+  if its rock's debris rolls away or the beach gains a strip.
 - Any other lands with the debris of the lowest course that still held it when that tide began, but
   never higher than it was buried.
 - Either way it's then on the beach, and the rest of that tide covers, scours, drags and wears it
@@ -77,3 +78,33 @@
   uncovered on the beach. Whether it's covered or loose goes by the beach after that tide has shifted
   the sand and debris.
 - A fossil that's both covered and under water is refused as covered.
+
+### Digging
+- A blow cuts one course back by 100 mm divided by its layer's hardness, rounded down. That isn't
+  reported as a fall.
+- It hits each fossil that the course held before the blow, and whose seaward edge the face has now
+  reached or passed. A hit adds 6000 divided by the fossil's hardness, rounded down, to its wear. At
+  1000 it's lost, even in the cliff. Otherwise it keeps that wear, and a later fall adds to it.
+- After each blow the shore settles by the rules above, with "blow" for "tide": unsupported rock
+  collapses, the beach follows the cliff, the spoil and fallen rock land from the base up, and
+  fossils that nothing holds drop out.
+- No time passes in a dig. Nothing is washed, slumps or is collected, and the wetness and the water
+  stay as they were.
+- A dig stops when its blows are used, after a blow that hits a fossil or brings rock down, or when
+  digging there again would be refused.
+- A dig is refused, and changes nothing, for the first of these that applies:
+  1. There's no such course.
+  2. The blows aren't from 1 to 1000.
+  3. The beach at the foot is no higher than the water.
+  4. The course's base is lower than the beach at the foot.
+  5. Its top is more than 2000 mm above the beach at the foot, or its face is more than 2000 mm
+     inland of the cliff's most seaward face, even if the beach hides that one.
+
+### The lesson
+- Two classes each have their own shore, with the same cliff, fossils and weather. After each storm,
+  one collects every find on the beach.
+- The other has 200 blows. Before each, it chooses the softest course that it can dig, and the
+  highest on a tie. It collects each fossil that it hits if it can, even with a blow that brings rock
+  down, and nothing else. It goes home when the blows are used, rock falls, or no course can be dug.
+- The drawings, the fossil's story, the count before each storm and the best five are from the beach
+  class's shore. The drawing after the storm is made before the class collects.
