@@ -39,6 +39,9 @@ export const full_wear = 1000
 // How much of a fossil has been worn off, in thousandths.
 pub type Wear = Int where 0 <= it <= full_wear
 
+// The wear that a spade's blow gives a fossil of hardness 1.
+const blow_battering = 6000
+
 // Where a fossil is now, and what has become of it.
 pub data Record { id: Int, layer: Size, wear: Wear, place: Place }
 
@@ -54,7 +57,7 @@ pub type Specimen {
   claim every method {
     if (old @place) is :in_cliff(was) and @place is :on_beach(spot) { spot.height <= was.height }
   }
-  claim if @place is :in_cliff(spot) { spot.distance == @fossil.depth and @wear == 0 }
+  claim if @place is :in_cliff(spot) { spot.distance == @fossil.depth }
   claim (@place is :lost(:worn_away)) == (@wear == full_wear)
 
 // Whether this is what `earlier` could have become.
@@ -63,7 +66,7 @@ pub spec fn Specimen.follows(self, earlier: Specimen) -> Bool {
     and @course == earlier.course
     and @wear >= earlier.wear
     and match earlier.place {
-      :in_cliff(_) => self == earlier or @place is not :in_cliff(_)
+      :in_cliff(_) => @place == earlier.place or @place is not :in_cliff(_)
       :on_beach(_) => @place is not :in_cliff(_)
       :collected | :lost(_) => self == earlier
     }
@@ -197,7 +200,8 @@ pub spec fn has_landed(cliff: Cliff, before: [Course], landings: [Landing?]) -> 
 // higher than it was, it keeps its own height.
 spec fn Specimen.fell_onto(self, landing: Landing, earlier: Specimen) -> Bool {
   earlier.place is :in_cliff(was)
-    and @wear == min(max(was.height - landing.height, 0) / 10 / @fossil.hardness, full_wear)
+    and @wear
+      == min(earlier.wear + max(was.height - landing.height, 0) / 10 / @fossil.hardness, full_wear)
     and if @wear == full_wear {
       @place is :lost(:worn_away)
     } else {
@@ -277,8 +281,8 @@ pub fn Specimen.fall(
   @abrade((spot.height - height) / 10)
 }
 
-// Whether one that was in the cliff behind the beach `before` a tide has stayed buried, unworn and
-// at its own height, if the strip that was at the foot is still high enough to cover it.
+// Whether one that was in the cliff behind the beach `before` a tide has stayed buried, no more
+// worn and at its own height, if the strip that was at the foot is still high enough to cover it.
 pub spec fn Specimen.stays_buried(self, earlier: Specimen, before: Beach, beach: Beach) -> Bool {
   opaque
 
@@ -289,7 +293,7 @@ pub spec fn Specimen.stays_buried(self, earlier: Specimen, before: Beach, beach:
   if before.strips[foot].comes_up_to(was.height + 1)
       and strip.comes_up_to(was.height + @fossil.size) {
     self == earlier
-      or (@wear == 0
+      or (@wear == earlier.wear
         and @place is :on_beach(spot)
         and spot.height == was.height
         and 0 < before.landward_end() - spot.distance <= strip_width)
@@ -423,9 +427,36 @@ pub spec fn are_sorted(
   }
 }
 
-// Wears a fossil that's on the beach.
+// Whether it's hit by a blow that takes `course` back to `face`.
+pub spec fn Specimen.is_hit(self, course: Course, face: Int) -> Bool {
+  @is_held_by(course) and @fossil.depth <= face
+}
+
+// Whether it's just what `earlier` became in that blow, before anything fell.
+pub spec fn Specimen.is_struck_from(self, earlier: Specimen, course: Course, face: Int) -> Bool {
+  if not earlier.is_hit(course, face) { return self == earlier }
+
+  @follows(earlier)
+    and @wear == min(earlier.wear + 6000 / @fossil.hardness, full_wear)
+    and (@wear == full_wear or @place == earlier.place)
+}
+
+// Wears it if it's in the way of a blow that takes `course` back to `face`, and says whether it
+// was.
+pub fn Specimen.strike(edit self, course: Course, face: Int) -> Bool {
+  claim result == (old self).is_hit(course, face) and @is_struck_from(old self, course, face)
+
+  :in_cliff(spot) = @place else return false
+  if spot.distance > face or spot.distance + @fossil.size <= course.face { return false }
+  if spot.height >= course.top or spot.height + @fossil.size <= course.base { return false }
+
+  @abrade(blow_battering)
+  true
+}
+
+// Wears a fossil that's still on the shore.
 fn Specimen.abrade(edit self, battering: Size) {
-  require @place is :on_beach(_)
+  require @place is :in_cliff(_) | :on_beach(_)
 
   @wear = min(@wear + battering / @fossil.hardness, full_wear)
   if @wear == full_wear { @place = :lost(:worn_away) }

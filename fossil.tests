@@ -61,3 +61,37 @@ test "a longer fall does more damage" {
     expect specimen.place == on_beach(-1000, landed) and specimen.wear == wear
   }
 }
+
+fn in_cliff(fossil: Fossil) -> Specimen {
+  Specimen {
+    fossil,
+    course: 0,
+    place: :in_cliff(Spot { distance: fossil.depth, height: fossil.height }),
+  }
+}
+
+const notched = Course { layer: 0, base: 250, top: 500, face: 100 }
+
+test "a blow hits a fossil that its course held, once the face has reached it" {
+  (height, depth, is_hit) = each(
+    (300, 120, true),
+    (300, 121, false),
+    (300, 21, true),
+    (300, 20, false),
+    (171, 100, true),
+    (170, 100, false),
+    (499, 100, true),
+    (500, 100, false),
+  )
+  var specimen = in_cliff(Fossil { ..ammonite, height, depth })
+  expect specimen.strike(notched, 120) == is_hit
+  expect specimen.place == :in_cliff(Spot { distance: depth, height })
+  expect specimen.wear == if is_hit { 300 } else { 0 }
+}
+
+test "blows wear a fossil away where it's buried, and then there's nothing to hit" {
+  var specimen = in_cliff(Fossil { ..ammonite, height: 300, depth: 100, hardness: 7 })
+  expect specimen.strike(notched, 101) and specimen.wear == 857
+  expect specimen.strike(notched, 102) and specimen.wear == 1000
+  expect specimen.place == :lost(:worn_away) and not specimen.strike(notched, 103)
+}
