@@ -275,19 +275,10 @@ export fn Shore.pass_tide(edit self, tide: Tide, weather: Weather) -> LowTide fa
 
   reach = sea.reach(tide, weather)
   before = copy @cliff.courses
-  foot = Landing { distance: @beach.end() - strip_width, height: @beach.foot() }
   @cliff.undercut(@beach.surf(weather.waves, reach).at_cliff, reach)
-  slumps = @cliff.soak(weather, foot.height)
-  collapses = @cliff.collapse()
-
-  @beach.widen(@cliff.front())
-  landings = drop_debris(edit @beach, @cliff, before)
-  prove @beach.is_heaped_on(old @beach)
-  prove @beach.has_landing(foot)
-  for _, edit specimen in @specimens { specimen.fall(@cliff, before, foot, landings) }
-  prove every _, specimen in @specimens { specimen.rests_on(@beach) }
+  slumps = @cliff.soak(weather, @beach.foot())
+  collapses = settle(edit @cliff, edit @beach, edit @specimens, before)
   spec midway = self
-  prove midway.has_fallen_from(old self, foot, landings)
 
   // The ebb works on the beach as the falls have left it.
   surf = @beach.surf(weather.waves, reach)
@@ -306,6 +297,26 @@ export fn Shore.pass_tide(edit self, tide: Tide, weather: Weather) -> LowTide fa
   // `midway` and `surf` are the ones that the claim on the beach and its fossils asks for.
   prove @has_ebbed_from(midway, surf, weather.waves, reach)
   LowTide { finds: @finds(), falls: slumps + collapses }
+}
+
+// Brings down all that a cliff can't hold now that it's been cut back from `before`, and returns
+// the collapses. The beach has to be as it was before the cut.
+fn settle(
+  edit cliff: Cliff,
+  edit beach: Beach,
+  edit specimens: Map<Int, Specimen>,
+  before: [Course],
+) -> List<Fall> {
+  foot = Landing { distance: beach.end() - strip_width, height: beach.foot() }
+  collapses = cliff.collapse()
+
+  beach.widen(cliff.front())
+  landings = drop_debris(edit beach, cliff, before)
+  prove beach.is_heaped_on(old beach)
+  prove beach.has_landing(foot)
+  for _, edit specimen in specimens { specimen.fall(cliff, before, foot, landings) }
+  prove every _, specimen in specimens { specimen.rests_on(beach) }
+  collapses
 }
 
 // Puts on the beach all the rock that the cliff has lost since its courses were `before`, and
