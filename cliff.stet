@@ -75,6 +75,9 @@ const gentle_waves = 500
 // How far in the rain soaks, and so how much comes away in a slump.
 const slump_depth = 300
 
+// How far one blow of a spade cuts into rock of hardness 1.
+const blow_depth = 100
+
 // Builds a sheer cliff from its layers, lowest first.
 pub fn Cliff.new(layers: [Layer]) -> Cliff {
   claim result.layers == layers
@@ -144,6 +147,12 @@ pub fn Cliff.undercut(edit self, waves: Length, reach: Int) {
     strength = waves - gentle_waves - (course.face - front) / 4
     if strength > 0 { course.face += strength / @layers[course.layer].hardness }
   }
+}
+
+// Cuts one course back with a blow of a spade.
+pub fn Cliff.chip(edit self, index: Size) {
+  edit course = @courses[index]
+  course.face += blow_depth / @layers[course.layer].hardness
 }
 
 // Returns the rain that a course would hold after some weather, with the beach up to `ground`.

@@ -9,6 +9,7 @@ import ./beach { Beach, Ground, Landing, Slope, Surf, strip_width }
 import ./cliff { Cliff, Course, Fall, Layer, are_in_order, lost_rock }
 import ./fossil { Fossil, Record, Refusal, Specimen, has_landed }
 import ./sea { BadTide, Tide, Weather }
+import ./spade { DigRefusal }
 import ./units { Length }
 
 // Why a shore couldn't be made. A number is the id of the fossil that's at fault.
@@ -22,6 +23,16 @@ pub data LowTide {
   falls: List<Fall>,
 }
 
+// What came of a dig.
+pub data Dig {
+  // How many blows were struck.
+  blows: Int,
+  // The rock that fell, from the base up. What the spade cut isn't a fall.
+  falls: List<Fall>,
+  // Each fossil that was hit, as it is after the dig, in the order that they were given.
+  hits: List<Record>,
+}
+
 // A cross-section of a cliff and its beach.
 pub type Shore {
   cliff: Cliff,
@@ -32,11 +43,13 @@ pub type Shore {
 }
   claim every id, specimen in @specimens { specimen.fossil.id == id and specimen.fits(@cliff) }
   claim every _, specimen in @specimens { specimen.rests_on(@beach) }
-  // A fossil is in the cliff for exactly as long as rock holds some of it, unless it's collected.
+  // A fossil is in the cliff for exactly as long as rock holds some of it, unless it's collected
+  // or worn away.
   claim every _, specimen in @specimens {
     (specimen.place is :in_cliff(_)) == specimen.is_held(@cliff.courses)
   }
-  claim every method {
+  // Only a spade changes one that rock still holds.
+  claim every method except [dig, strike] {
     every id, earlier in old @specimens {
       if earlier.is_held(@cliff.courses) {
         @specimens.get(id) is some(specimen)
@@ -297,6 +310,38 @@ export fn Shore.pass_tide(edit self, tide: Tide, weather: Weather) -> LowTide fa
   // `midway` and `surf` are the ones that the claim on the beach and its fossils asks for.
   prove @has_ebbed_from(midway, surf, weather.waves, reach)
   LowTide { finds: @finds(), falls: slumps + collapses }
+}
+
+// Digs at a course, by its position from the lowest, with up to `blows` blows. It stops after one
+// that hits a fossil or brings rock down, or when digging there again would be refused.
+export fn Shore.dig(edit self, course: Int, blows: Int) -> Dig fails DigRefusal {
+  if spade.refusal(@cliff, @beach, @water, course, blows) is some(reason) { fail reason }
+
+  var struck = 0
+  loop {
+    (falls, hits) = @strike(course)
+    struck += 1
+    if struck == blows
+        or not hits.is_empty()
+        or not falls.is_empty()
+        or spade.refusal(@cliff, @beach, @water, course, blows) is not none {
+      return Dig { blows: struck, falls, hits }
+    }
+  }
+}
+
+// Strikes one blow at course `index`, and returns the falls and the fossils that it hit.
+fn Shore.strike(edit self, index: Size) -> (List<Fall>, List<Record>) {
+  before = copy @cliff.courses
+  @cliff.chip(index)
+
+  var hit = List<Int>()
+  for id, edit specimen in @specimens {
+    if specimen.strike(before[index], @cliff.courses[index].face) { hit.push(id) }
+  }
+
+  falls = settle(edit @cliff, edit @beach, edit @specimens, before)
+  (falls, hit.map(id => @specimens[id].record()))
 }
 
 // Brings down all that a cliff can't hold now that it's been cut back from `before`, and returns

@@ -1,0 +1,171 @@
+// Digging at the cliff between tides.
+
+import ../beach { Slope }
+import ../cliff { Fall, Layer }
+import ../fossil { Fossil, Record, Spot }
+import ../sea { Tide, Weather }
+import ../tide { Dig, Shore }
+
+const clay = Layer {
+  thickness: 1000,
+  hardness: 5,
+  max_overhang: 200,
+  wetness_limit: none,
+  breaks_into: :mud,
+}
+
+const chalk = Layer { ..clay, thickness: 2500, hardness: 1, max_overhang: 10_000 }
+
+// The beach at the foot starts at -50.
+const slope = Slope { width: 30_000, drop: 1500, sand: 0 }
+
+const ammonite = Fossil {
+  id: 1,
+  layer: 0,
+  height: 300,
+  depth: 50,
+  size: 40,
+  grams: 20_000,
+  hardness: 30,
+}
+
+const still = Weather { waves: 0, rain: 0, drying: 0 }
+
+fn faces(shore: Shore) -> List<Int> { shore.courses().map(course => course.face) }
+
+fn surfaces(shore: Shore) -> List<Int> { shore.ground().map(ground => ground.surface) }
+
+fn foot(shore: Shore) -> Int? { shore.ground().last()?.surface }
+
+fn quiet(blows: Int) -> Dig { Dig { blows, falls: [], hits: [] } }
+
+fn hitting(blows: Int, hits: [Record]) -> Dig { Dig { blows, falls: [], hits } }
+
+fn in_cliff(distance: Int, height: Int, wear: Int, id: Int = 1) -> Record {
+  Record { id, layer: 0, wear, place: :in_cliff(Spot { distance, height }) }
+}
+
+fn on_beach(distance: Int, height: Int, wear: Int) -> Record {
+  Record { id: 1, layer: 0, wear, place: :on_beach(Spot { distance, height }) }
+}
+
+fn worn_away(id: Int) -> Record {
+  Record { id, layer: 0, wear: 1000, place: :lost(:worn_away) }
+}
+
+fn unsupported(course: Int, depth: Int) -> Fall { Fall { course, depth, cause: :unsupported } }
+
+test "a dig undercuts the rock above until it falls, with a fossil that it never hit" {
+  var shore = Shore.new([clay], slope, [Fossil { ..ammonite, height: 900, depth: 100 }])
+  expect shore.dig(1, 10) == quiet(10)
+  expect faces(shore) == [0, 200, 0, 0] and foot(shore) == 0
+
+  expect shore.dig(1, 10)
+    == Dig { blows: 1, falls: [unsupported(2, 220), unsupported(3, 220)], hits: [] }
+  expect foot(shore) == 115 and shore.finds() == [on_beach(-900, 87, wear: 2)]
+  expect shore.dig(0, 10) fails :below_the_beach
+}
+
+test "a dig stops when it hits a fossil, which can then be collected from the cliff" {
+  var shore = Shore.new([clay], slope, [ammonite])
+  hit = in_cliff(50, 300, wear: 200)
+  expect shore.dig(1, 100) == hitting(3, [hit])
+  expect shore.finds() == [hit] and shore.collect(1) == hit
+  expect shore.dig(1, 2) == quiet(2)
+}
+
+test "a fossil that's left is hit again until it drops out, and its fall adds to its wear" {
+  var shore = Shore.new([clay], slope, [ammonite])
+  expect shore.dig(1, 100) == hitting(3, [in_cliff(50, 300, wear: 200)])
+  expect shore.dig(1, 100) == hitting(1, [in_cliff(50, 300, wear: 400)])
+  expect shore.dig(1, 100) == hitting(1, [on_beach(-950, -28, wear: 601)])
+}
+
+test "one blow can hit several fossils, and wear a soft one away in the cliff" {
+  var shore = Shore.new([clay], slope, [
+    Fossil { ..ammonite, id: 9, depth: 60 },
+    Fossil { ..ammonite, id: 4, hardness: 6, height: 400, depth: 41 },
+    Fossil { ..ammonite, id: 5, depth: 61 },
+    Fossil { ..ammonite, id: 6, height: 210, depth: 0 },
+  ])
+  hit = in_cliff(60, 300, wear: 200, id: 9)
+  expect shore.dig(1, 100) == hitting(3, [hit, worn_away(4)])
+  expect shore.record(5) == in_cliff(61, 300, wear: 0, id: 5)
+  expect shore.finds() == [hit, in_cliff(0, 210, wear: 0, id: 6)]
+  expect shore.collect(4) fails :lost
+}
+
+test "a fossil that another course holds isn't hit once the face is past it, and keeps its wear" {
+  var shore = Shore.new([clay], slope, [Fossil { ..ammonite, height: 230, depth: 0 }])
+  expect shore.dig(1, 5) == hitting(1, [in_cliff(0, 230, wear: 200)])
+  expect shore.dig(1, 5) == hitting(1, [in_cliff(0, 230, wear: 400)])
+  expect shore.dig(1, 5) == quiet(5)
+  expect shore.record(1) == in_cliff(0, 230, wear: 400)
+
+  _ = shore.pass_tide(Tide { high: 2000, low: -2000 }, Weather { ..still, waves: 2000 })
+  expect shore.record(1) == on_beach(-1000, 22, wear: 400)
+  expect shore.collect(1) fails :covered
+}
+
+test "one blow at a ledge can bring down the rock that it shielded, and dries nothing" {
+  bed = Layer { ..clay, thickness: 250, hardness: 50 }
+  var shore = Shore.new(
+    [
+      Layer { ..bed, max_overhang: 200, wetness_limit: 20 },
+      Layer { ..bed, max_overhang: 1200 },
+      Layer { ..bed, max_overhang: 300, wetness_limit: 40 },
+      Layer { ..bed, max_overhang: 500 },
+    ],
+    slope,
+    [],
+  )
+  for _ in 0..2 {
+    _ = shore.pass_tide(Tide { high: -2000, low: -2000 }, Weather { ..still, rain: 30 })
+  }
+
+  expect faces(shore) == [600, 0, 300, 0]
+
+  expect shore.dig(1, 1000) == Dig { blows: 1, falls: [unsupported(3, 300)], hits: [] }
+  expect faces(shore) == [600, 2, 300, 300]
+  expect shore.courses().map(course => course.wetness) == [0, 60, 0, 60]
+}
+
+test "a dig stops when its own spoil has buried the course" {
+  var shore = Shore.new([chalk], slope, [])
+  expect shore.dig(0, 1000) == quiet(3) and foot(shore) == 25
+  expect shore.dig(0, 1000) fails :below_the_beach
+}
+
+test "a dig stops when the face has gone out of reach" {
+  var shore = Shore.new([chalk], slope, [])
+  expect shore.dig(4, 1000) == quiet(21)
+  expect faces(shore)[4] == 2100 and foot(shore) == 475
+  expect shore.dig(4, 1000) fails :out_of_reach
+}
+
+test "the beach follows the cliff after each blow, and the spoil rolls down it" {
+  var shore =
+    Shore.new([Layer { ..chalk, thickness: 250 }], Slope { width: 2000, drop: 3000, sand: 0 }, [])
+  expect shore.dig(0, 1000) == quiet(20)
+  expect surfaces(shore) == [-2525, -1500, 0, 25]
+}
+
+test "a dig is refused for the first reason that applies" {
+  var lower = Shore.new([chalk], Slope { ..slope, sand: 49 }, [])
+  expect lower.dig(7, 1) fails :out_of_reach
+
+  var shore = Shore.new([chalk], Slope { ..slope, sand: 50 }, [])
+  expect foot(shore) == 0
+  expect shore.dig(8, 1) fails :out_of_reach
+
+  _ = shore.pass_tide(Tide { high: 0, low: 0 }, still)
+  expect shore.dig(8, 1) fails :nowhere_to_stand
+  expect shore.dig(7, 0) fails :blows_out_of_range
+  expect shore.dig(7, 1001) fails :blows_out_of_range
+  expect shore.dig(10, 0) fails :no_such_course
+  expect shore.dig(-1, 1) fails :no_such_course
+
+  _ = shore.pass_tide(Tide { high: -1, low: -1 }, still)
+  expect shore.dig(7, 1) == quiet(1)
+  expect faces(shore) == [0, 0, 0, 0, 0, 0, 0, 100, 0, 0]
+}
