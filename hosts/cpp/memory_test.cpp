@@ -38,11 +38,20 @@ const tide_Layer clay = {.thickness = 2000,
                          .breaks_into = tide_Grade_mud};
 const tide_Slope slope = {.width = 30'000, .drop = 1500, .sand = 200};
 const tide_Fossil in_face = {
-    .id = 7, .layer = 0, .height = 1500, .depth = 0, .size = 400, .grams = 9000, .hardness = 30};
+    .id = 7, .layer = 0, .height = 1500, .depth = 0, .size = 400, .grams = 9000, .hardness = 90};
 
 // This tide has both finds and falls.
 void pass_downpour(tide::Shore &shore) {
   shore.pass_tide({.high = 1000, .low = -2000}, {.waves = 0, .rain = 50, .drying = 0});
+}
+
+// Digs at the fossil until a blow both hits it and brings rock down.
+void dig_until_a_fall(tide::Shore &shore) {
+  for (;;) {
+    tide::Dig dig = shore.dig(6, 1);
+    if (dig.hits.empty()) std::abort();
+    if (!dig.falls.empty()) return;
+  }
 }
 
 // Runs the action on a new shore with its first `new` failing, then its second, and so on until it
@@ -92,6 +101,9 @@ int main() {
       {"a bad number", [](auto &) { tide::Shore({clay}, slope, {in_face, tide_Fossil{}}); }},
       {"pass_tide", pass_downpour},
       {"a bad tide", [](auto &shore) { shore.pass_tide({.high = 0, .low = 1}, {}); }},
+      {"dig", dig_until_a_fall},
+      {"a bad dig", [](auto &shore) { shore.dig(-1, 1); }},
+      {"a refused dig", [](auto &shore) { shore.dig(0, 1); }},
       {"finds", [](auto &shore) { shore.finds(); }},
       {"collect", [](auto &shore) { shore.collect(7), shore.collect(7); }},
       {"record", [](auto &shore) { shore.record(7), shore.record(8); }},

@@ -20,6 +20,12 @@ struct LowTide {
   std::vector<tide_Fall> falls;
 };
 
+struct Dig {
+  int64_t blows;
+  std::vector<tide_Fall> falls;
+  std::vector<tide_Record> hits;
+};
+
 // Says why a fossil can't be collected.
 struct Refused : std::runtime_error {
   explicit Refused(tide_Refusal why) : std::runtime_error(describe(why)), reason(why) {}
@@ -33,6 +39,20 @@ struct Refused : std::runtime_error {
     if (why == tide_Refusal_lost) return "it has been lost";
     if (why == tide_Refusal_covered) return "it's covered";
     return "it's under the water";
+  }
+};
+
+// Says why a course can't be dug now: nowhere_to_stand, below_the_beach or out_of_reach.
+struct DigRefused : std::runtime_error {
+  explicit DigRefused(tide_DigRefusal why) : std::runtime_error(describe(why)), reason(why) {}
+
+  tide_DigRefusal reason;
+
+ private:
+  static const char *describe(tide_DigRefusal why) {
+    if (why == tide_DigRefusal_nowhere_to_stand) return "there's nowhere to stand";
+    if (why == tide_DigRefusal_below_the_beach) return "its base is lower than the beach";
+    return "it's out of reach";
   }
 };
 
@@ -69,6 +89,25 @@ class Shore {
 
     Owned low_tide(passed.ok, tide_drop_LowTide);
     return {to_vector(low_tide.value.finds), to_vector(low_tide.value.falls)};
+  }
+
+  // Throws std::invalid_argument if there's no such course or the blows are out of range, and
+  // DigRefused if the course can't be dug now. Neither changes anything. If it throws
+  // std::bad_alloc, the blows may still have been struck.
+  Dig dig(int64_t course, int64_t blows) {
+    tide_DigOrDigRefusal dug = tide_Shore_dig(&shore_, course, blows);
+    if (dug.kind != tide_DigOrDigRefusal_ok) {
+      if (dug.failed == tide_DigRefusal_no_such_course) {
+        throw std::invalid_argument("there's no course " + std::to_string(course));
+      }
+      if (dug.failed == tide_DigRefusal_blows_out_of_range) {
+        throw std::invalid_argument("the blows are out of range");
+      }
+      throw DigRefused(dug.failed);
+    }
+
+    Owned done(dug.ok, tide_drop_Dig);
+    return {done.value.blows, to_vector(done.value.falls), to_vector(done.value.hits)};
   }
 
   std::vector<tide_Record> finds() const {

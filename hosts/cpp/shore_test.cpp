@@ -289,6 +289,51 @@ void a_bad_tide_is_refused_and_the_shore_carries_on() {
   EXPECT(shore.courses().front().face == 270);
 }
 
+void a_dig_returns_its_blows_falls_and_hits() {
+  tide_Fossil deeper = ammonite;
+  deeper.depth = 220;
+  tide::Shore shore({clay}, slope, {deeper});
+  tide::Dig dig = shore.dig(6, 4);
+  EXPECT(dig.blows == 4 && dig.falls.empty() && dig.hits.empty());
+
+  dig = shore.dig(6, tide_max_blows);
+  EXPECT(dig.blows == 7 && dig.falls.size() == 1 && dig.hits.size() == 1);
+  EXPECT(dig.falls[0].course == 7 && dig.falls[0].depth == 220);
+  EXPECT(dig.falls[0].cause == tide_Cause_unsupported);
+  EXPECT(dig.hits[0].id == 7 && dig.hits[0].place.kind == tide_Place_in_cliff);
+  EXPECT(dig.hits[0].wear == 200 && shore.collect(7).wear == 200);
+}
+
+void a_bad_dig_is_impossible_input() {
+  tide::Shore shore({clay}, slope, {});
+  for (int64_t course : {INT64_MIN, int64_t{-1}, int64_t{8}, INT64_MAX}) {
+    EXPECT(refusal([&] { shore.dig(course, 0); }) == "there's no course " + std::to_string(course));
+  }
+  for (int64_t blows : {INT64_MIN, int64_t{0}, int64_t{1001}, INT64_MAX}) {
+    EXPECT(refusal([&] { shore.dig(0, blows); }) == "the blows are out of range");
+  }
+
+  EXPECT(shore.dig(1, 1).blows == 1 && shore.courses()[1].face == 20);
+}
+
+void a_refused_dig_gives_its_reason() {
+  tide::Shore shore({clay, limestone}, slope, {});
+  auto is_refused = [&](int64_t course, tide_DigRefusal reason, const std::string &message) {
+    try {
+      shore.dig(course, 1);
+    } catch (const tide::DigRefused &refused) {
+      return refused.reason == reason && refused.what() == message;
+    }
+    return false;
+  };
+
+  // The beach at the foot is at 150.
+  EXPECT(is_refused(0, tide_DigRefusal_below_the_beach, "its base is lower than the beach"));
+  EXPECT(is_refused(8, tide_DigRefusal_out_of_reach, "it's out of reach"));
+  shore.pass_tide({.high = 150, .low = 150}, {0, 0, 0});
+  EXPECT(is_refused(0, tide_DigRefusal_nowhere_to_stand, "there's nowhere to stand"));
+}
+
 void a_year_passes_over_a_hundred_thousand_fossils() {
   std::vector<tide_Fossil> fossils(100'000, ammonite);
   for (int64_t id = 0; tide_Fossil &fossil : fossils) {
@@ -329,6 +374,17 @@ void the_largest_numbers_do_not_overflow() {
   }
 }
 
+void the_longest_dig_is_struck_in_the_largest_cliff() {
+  const int64_t most = tide_max_length;
+  std::vector<tide_Fossil> fossils = {{-1, 0, 0, 1000, most, INT64_MAX, 100}};
+  for (int64_t id = 0; id < 100'000; id++) fossils.push_back({id, 0, id * 100, 1001, 80, 400, 30});
+
+  tide::Shore shore({{most, 100, 999, {}, tide_Grade_boulders}}, {most, 0, 500}, fossils);
+  tide::Dig dig = shore.dig(5, tide_max_blows);
+  EXPECT(dig.blows == 1000 && dig.falls.size() == shore.courses().size() - 6);
+  EXPECT(dig.hits.size() == 1 && dig.hits[0].id == -1 && dig.hits[0].wear == 60);
+}
+
 }  // namespace
 
 int main() {
@@ -343,7 +399,11 @@ int main() {
   a_bad_number_comes_before_the_other_refusals();
   a_wetness_limit_that_is_absent_is_never_out_of_range();
   a_bad_tide_is_refused_and_the_shore_carries_on();
+  a_dig_returns_its_blows_falls_and_hits();
+  a_bad_dig_is_impossible_input();
+  a_refused_dig_gives_its_reason();
   a_year_passes_over_a_hundred_thousand_fossils();
   the_largest_numbers_do_not_overflow();
+  the_longest_dig_is_struck_in_the_largest_cliff();
   std::puts("The C++ tests passed.");
 }
