@@ -19,13 +19,25 @@ dist/lesson
 ```
 
 The lesson runs two years of weather. It draws the shore before and after a storm, tells one fossil's
-story, and compares the beach with what a spade could reach:
+story, and compares two classes, each on its own copy of the shore. After each storm, one collects
+every find on the beach. The other has 200 blows to dig with, and goes home if rock falls:
 
 ```text
-Storm  Beach before  Beach after  Digging
-   10             4           22        8
-   11             0           28        7
-   12             0           18        6
+                     Beach class       Digging class
+Storm  Beach before  Taken  Mean wear  Taken  Mean wear  Blows  Rock fell
+    1             0      8       7.3%      1      20.0%     87        yes
+    2             0      3       5.6%      2      20.0%    103        yes
+    3             2      1      28.1%      0          -      3        yes
+    4             0      7       8.1%      2      19.5%     11        yes
+    5             4      9      10.4%      1      15.0%     22        yes
+    6             1      5       9.8%      3      17.0%     33        yes
+    7             0      9       5.0%      1      15.0%     11        yes
+    8             0      4       4.9%      2      18.0%     11        yes
+    9             0      3       8.7%      0          -      2        yes
+   10             2     11       5.3%      0          -     32        yes
+   11             0      7       4.2%      0          -      2        yes
+   12             0      3       6.0%      0          -      8        yes
+Total                   70       7.1%     12      18.0%    325   12 of 12
 ```
 
 ## Call it

@@ -17,12 +17,25 @@ dist/shore_test
 compile memory_test
 dist/memory_test
 
-# The lesson has to come true: after each of its storms, the beach beats both calm and digging.
 compile lesson
 dist/lesson > dist/lesson.txt
-awk '/^ +[0-9]+ +[0-9]+ +[0-9]+ +[0-9]+$/ && $3 > $2 && $3 > $4 { won++ } END { exit won != 12 }' \
-  dist/lesson.txt
 test "$(grep -c '% worn$' dist/lesson.txt)" = 5
+test "$(grep -c '^After .*:$' dist/lesson.txt)" = 2
+grep -q '^  day 300: collected$' dist/lesson.txt
 
-# It prints the rows that README.md shows.
-test "$(grep -E '^( +[0-9]+){4}$' README.md | grep -cxFf - dist/lesson.txt)" = 3
+# It prints the table that README.md shows, whoever wins.
+table() { sed -n '/Beach class  *Digging class/,/^Total/p' "$1"; }
+test "$(table dist/lesson.txt)" = "$(table README.md)"
+
+# The table has every storm, and its totals are those of its rows.
+table dist/lesson.txt | awk '
+  function is_mean(mean, sum, count) { return (mean - sum / count) ^ 2 <= 0.1 ^ 2 }
+  $1 ~ /^[0-9]+$/ {
+    storms++; combed += $3; combed_wear += $3 * $4; dug += $5; dug_wear += $5 * $6
+    blows += $7; falls += $8 == "yes"
+  }
+  $1 == "Total" {
+    adds_up = $2 == combed && $4 == dug && $6 == blows && $7 == falls && $9 == storms &&
+      is_mean($3, combed_wear, combed) && is_mean($5, dug_wear, dug)
+  }
+  END { exit !(storms == 12 && adds_up) }'

@@ -1,9 +1,11 @@
 // A lesson for beginners: why the beach after a storm is worth more than digging at the cliff.
-// It invents a cliff, its fossils and two years of weather, and draws what the library returns.
+// It invents a cliff, its fossils and two years of weather, and gives two classes a shore each.
 #include <algorithm>
 #include <cmath>
 #include <cstdio>
 #include <numbers>
+#include <numeric>
+#include <optional>
 #include <random>
 
 #include "shore.hpp"
@@ -40,7 +42,7 @@ const std::vector<Species> species = {
 
 constexpr int64_t fossil_count = 3000;
 constexpr int64_t followed = 2;  // The fossil whose story is told. It starts near the face.
-constexpr int64_t arms_reach = 2000, spade_depth = 300;
+constexpr int64_t blows_per_visit = 200;
 constexpr int tides_in_fortnight = 28, tides_between_storms = 120;
 
 // The standard fixes this generator's numbers, so the lesson is the same everywhere.
@@ -49,22 +51,24 @@ int64_t below(int64_t limit) { return dice() % limit; }
 
 const Species &species_of(int64_t id) { return species[id % species.size()]; }
 
-tide::Shore make_shore() {
-  std::vector<tide_Layer> layers;
-  for (const Bed &bed : beds) layers.push_back(bed.layer);
-
+std::vector<tide_Fossil> invent_fossils() {
   std::vector<tide_Fossil> fossils;
   for (int64_t id = 0; id < fossil_count; id++) {
     const Species &kind = species_of(id);
     fossils.push_back({.id = id,
                        .layer = kind.layer,
-                       .height = below(layers[kind.layer].thickness),
+                       .height = below(beds[kind.layer].layer.thickness),
                        .depth = id == followed ? 550 : below(60'000),
                        .size = kind.size,
                        .grams = kind.grams,
                        .hardness = kind.hardness});
   }
+  return fossils;
+}
 
+tide::Shore make_shore(const std::vector<tide_Fossil> &fossils) {
+  std::vector<tide_Layer> layers;
+  for (const Bed &bed : beds) layers.push_back(bed.layer);
   return tide::Shore(layers, {.width = 50'000, .drop = 2000, .sand = 400}, fossils);
 }
 
@@ -124,24 +128,6 @@ void draw(const char *title, const tide::Shore &shore, int64_t water) {
   std::puts("");
 }
 
-// Counts what a spade could get from the cliff. The library has no digging, so nothing is moved.
-int count_diggable(const tide::Shore &shore) {
-  auto courses = shore.courses();
-  int64_t feet = shore.ground().back().surface;
-  int count = 0;
-  for (int64_t id = 0; id < fossil_count; id++) {
-    tide_Place place = shore.record(id).place;
-    if (place.kind != tide_Place_in_cliff) continue;
-    tide_Spot spot = place.in_cliff;
-    if (spot.height < feet || spot.height >= feet + arms_reach) continue;
-    count += std::ranges::any_of(courses, [&](const tide_Course &course) {
-      bool lies_in = course.top > spot.height && course.base < spot.height + species_of(id).size;
-      return lies_in && spot.distance < course.face + spade_depth;
-    });
-  }
-  return count;
-}
-
 std::vector<tide_Record> beach_finds(const tide::Shore &shore) {
   auto finds = shore.finds();
   std::erase_if(finds, [](auto &find) { return find.place.kind != tide_Place_on_beach; });
@@ -161,14 +147,88 @@ std::string whereabouts(const tide::Shore &shore, int64_t id) {
   }
 }
 
-void collect_best(tide::Shore &shore) {
-  auto finds = beach_finds(shore);
-  std::ranges::stable_sort(finds, {}, &tide_Record::wear);
-  finds.resize(std::min<size_t>(finds.size(), 5));
-  for (const tide_Record &find : finds) {
-    tide_Record taken = shore.collect(find.id);
+// The fossils that a class has taken home.
+using Bag = std::vector<tide_Record>;
+
+Bag comb_beach(tide::Shore &shore) {
+  Bag bag;
+  for (const tide_Record &find : beach_finds(shore)) bag.push_back(shore.collect(find.id));
+  return bag;
+}
+
+// Strikes the softest course that can be dug, and the highest on a tie, if there is one. It's just
+// one blow, since the spoil can lift the class within reach of a better course.
+std::optional<tide::Dig> strike_softest(tide::Shore &shore) {
+  auto courses = shore.courses();
+  std::vector<int64_t> choices(courses.size());
+  std::iota(choices.begin(), choices.end(), 0);
+  std::ranges::sort(choices, {}, [&](int64_t course) {
+    return std::pair(beds[courses[course].layer].layer.hardness, -course);
+  });
+
+  for (int64_t course : choices) {
+    try {
+      return shore.dig(course, 1);
+    } catch (const tide::DigRefused &) {
+      // The next softest may be within reach.
+    }
+  }
+  return std::nullopt;
+}
+
+// What came of one visit by the digging class, or of all of them.
+struct Digging {
+  Bag bag;
+  int64_t blows = 0;
+  int rockfalls = 0;
+};
+
+Digging dig_at_cliff(tide::Shore &shore) {
+  Digging visit;
+  while (visit.blows < blows_per_visit && visit.rockfalls == 0) {
+    std::optional<tide::Dig> dig = strike_softest(shore);
+    if (!dig) break;
+
+    visit.blows += dig->blows;
+    visit.rockfalls += !dig->falls.empty();
+    for (const tide_Record &hit : dig->hits) {
+      try {
+        visit.bag.push_back(shore.collect(hit.id));
+      } catch (const tide::Refused &) {
+        // It's worn away, or covered.
+      }
+    }
+  }
+  return visit;
+}
+
+double percent(double wear) { return wear * 100 / int{tide_full_wear}; }
+
+std::string mean_wear(const Bag &bag) {
+  if (bag.empty()) return "-";
+
+  double total = 0;
+  for (const tide_Record &taken : bag) total += taken.wear;
+  char text[16];
+  std::snprintf(text, sizeof text, "%.1f%%", percent(total / bag.size()));
+  return text;
+}
+
+std::string table_row(const std::string &storm, const std::string &before, const Bag &combed,
+                      const Digging &digging, const std::string &rock_fell) {
+  char row[128];
+  std::snprintf(row, sizeof row, "%5s %13s %6zu %10s %6zu %10s %6d %10s\n", storm.c_str(),
+                before.c_str(), combed.size(), mean_wear(combed).c_str(), digging.bag.size(),
+                mean_wear(digging.bag).c_str(), int(digging.blows), rock_fell.c_str());
+  return row;
+}
+
+void print_best(Bag bag) {
+  std::ranges::stable_sort(bag, {}, &tide_Record::wear);
+  bag.resize(std::min<size_t>(bag.size(), 5));
+  for (const tide_Record &taken : bag) {
     std::printf("  %-18s from the %-14s  %4.1f%% worn\n", species_of(taken.id).name,
-                beds[taken.layer].name, taken.wear * 100.0 / int{tide_full_wear});
+                beds[taken.layer].name, percent(taken.wear));
   }
 }
 
@@ -176,36 +236,54 @@ void collect_best(tide::Shore &shore) {
 
 int main() {
   constexpr int storm_count = 12;
-  tide::Shore shore = make_shore();
+  std::vector<tide_Fossil> fossils = invent_fossils();
+  tide::Shore combed_shore = make_shore(fossils), dug_shore = make_shore(fossils);
   std::string table, story, last_seen;
   size_t calm_finds = 0;
+  Bag all_combed;
+  Digging all_digging;
+
+  auto follow = [&](int number) {
+    std::string now = whereabouts(combed_shore, followed);
+    if (now != last_seen) story += "  day " + std::to_string(number / 2 + 1) + ": " + now + "\n";
+    last_seen = now;
+  };
 
   for (int number = 0; number < storm_count * tides_between_storms; number++) {
     tide_Tide tide = tide_of(number);
-    shore.pass_tide(tide, weather_of(number));
-
-    if (std::string now = whereabouts(shore, followed); now != last_seen) {
-      story += "  day " + std::to_string(number / 2 + 1) + ": " + now + "\n";
-      last_seen = now;
-    }
+    tide_Weather weather = weather_of(number);
+    combed_shore.pass_tide(tide, weather);
+    dug_shore.pass_tide(tide, weather);
+    follow(number);
 
     int storm = number / tides_between_storms + 1;
     if (!is_stormy(number) && is_stormy(number + 1)) {
-      calm_finds = beach_finds(shore).size();
-      if (storm == storm_count) draw("After two months of calm:", shore, tide.low);
+      calm_finds = beach_finds(combed_shore).size();
+      if (storm == storm_count) draw("After two months of calm:", combed_shore, tide.low);
     } else if (is_stormy(number) && !is_stormy(number + 1)) {
-      char row[80];
-      std::snprintf(row, sizeof row, "%5d %13zu %12zu %8d\n", storm, calm_finds,
-                    beach_finds(shore).size(), count_diggable(shore));
-      table += row;
-      if (storm == storm_count) draw("After the storm:", shore, tide.low);
+      if (storm == storm_count) draw("After the storm:", combed_shore, tide.low);
+      Bag combed = comb_beach(combed_shore);
+      follow(number);
+      Digging digging = dig_at_cliff(dug_shore);
+      table += table_row(std::to_string(storm), std::to_string(calm_finds), combed, digging,
+                         digging.rockfalls > 0 ? "yes" : "no");
+
+      all_combed.insert(all_combed.end(), combed.begin(), combed.end());
+      all_digging.bag.insert(all_digging.bag.end(), digging.bag.begin(), digging.bag.end());
+      all_digging.blows += digging.blows;
+      all_digging.rockfalls += digging.rockfalls;
     }
   }
 
+  table += table_row("Total", "", all_combed, all_digging,
+                     std::to_string(all_digging.rockfalls) + " of " + std::to_string(storm_count));
+
   std::printf("* find  . sand  , mud  : pebbles  o cobbles  O boulders  / bedrock  ~ sea\n");
   for (const Bed &bed : beds) std::printf("%c %s  ", bed.shading, bed.name);
-  std::printf("\n\nStorm  Beach before  Beach after  Digging\n%s", table.c_str());
+  std::printf("\n\n                     Beach class       Digging class\n");
+  std::printf("Storm  Beach before  Taken  Mean wear  Taken  Mean wear  Blows  Rock fell\n");
+  std::printf("%s", table.c_str());
   std::printf("\nThe life of one %s:\n%s", species_of(followed).name, story.c_str());
-  std::printf("\nThe class takes home the best five:\n");
-  collect_best(shore);
+  std::printf("\nThe beach class's best five:\n");
+  print_best(all_combed);
 }
