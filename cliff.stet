@@ -103,6 +103,13 @@ pub spec fn lost_rock(courses: [Course]) -> Int {
   courses.sum(course => course.face * (course.top - course.base))
 }
 
+// Whether its courses are those of `before`, at the same heights and none further out.
+pub spec fn Cliff.has_retreated_from(self, before: [Course]) -> Bool {
+  before.size == @courses.size and every i, was in before {
+    was.base == @courses[i].base and was.top == @courses[i].top and was.face <= @courses[i].face
+  }
+}
+
 // Returns the distance of the rock that's nearest the sea.
 pub fn Cliff.front(self) -> Int {
   claim every course in @courses { result <= course.face }

@@ -281,6 +281,18 @@ pub fn Specimen.fall(
   @abrade((spot.height - height) / 10)
 }
 
+// Whether one that has dropped out is at its own height in the foot of the beach `before`, and no
+// more worn, if it was behind that beach.
+pub spec fn Specimen.is_left_behind(self, earlier: Specimen, before: Beach) -> Bool {
+  if earlier.place is :in_cliff(was)
+      and before.strips[before.strips.size - 1].comes_up_to(was.height + 1) {
+    @wear == earlier.wear
+      and @place is :on_beach(spot)
+      and spot.height == was.height
+      and 0 < before.landward_end() - spot.distance <= strip_width
+  }
+}
+
 // Whether one that was in the cliff behind the beach `before` a tide has stayed buried, no more
 // worn and at its own height, if the strip that was at the foot is still high enough to cover it.
 pub spec fn Specimen.stays_buried(self, earlier: Specimen, before: Beach, beach: Beach) -> Bool {
@@ -292,11 +304,7 @@ pub spec fn Specimen.stays_buried(self, earlier: Specimen, before: Beach, beach:
 
   if before.strips[foot].comes_up_to(was.height + 1)
       and strip.comes_up_to(was.height + @fossil.size) {
-    self == earlier
-      or (@wear == earlier.wear
-        and @place is :on_beach(spot)
-        and spot.height == was.height
-        and 0 < before.landward_end() - spot.distance <= strip_width)
+    self == earlier or @is_left_behind(earlier, before)
   }
 }
 

@@ -114,25 +114,44 @@ spec fn has_debris(
   }
 }
 
-// Whether it's `earlier` partway through a tide, when rock has fallen and nothing has been washed.
-// A fossil that has dropped out lies in the debris of its own rock, with just the wear of its fall,
-// unless it was behind the beach and so is left at the `foot`.
-spec fn Shore.has_fallen_from(self, earlier: Shore, foot: Landing, landings: [Landing?]) -> Bool {
-  @beach.is_heaped_on(earlier.beach)
-    and earlier.beach.has_foot(foot)
-    and landings.size == @cliff.courses.size
-    and (any widened: Beach {
-      widened.is_widened_from(earlier.beach)
-        and has_debris(@beach, widened, @cliff, earlier.cliff.courses, landings)
-    })
-    and every id, was in earlier.specimens {
-      @specimens.get(id) is some(specimen)
-        and if was.place is :in_cliff(_) and not was.is_held(@cliff.courses) {
-          specimen.has_dropped_from(was, earlier.cliff.courses, foot, landings)
-        } else {
-          specimen == was
+// Whether a beach and the fossils, each given as it was and as it is now, have taken just what
+// `cliff` has let go since its courses were `before`. A fossil that has dropped out lies in the
+// debris of its own rock, with the added wear of its fall, unless it was behind the beach and so is
+// left at the foot.
+spec fn has_settled(
+  beach: (Beach, Beach),
+  specimens: (Map<Int, Specimen>, Map<Int, Specimen>),
+  cliff: Cliff,
+  before: [Course],
+) -> Bool {
+  opaque
+
+  beach.1.is_heaped_on(beach.0) and any foot: Landing {
+    beach.0.has_foot(foot) and any landings: List<Landing?> {
+      landings.size == cliff.courses.size
+        and (any widened: Beach {
+          widened.is_widened_from(beach.0) and has_debris(beach.1, widened, cliff, before, landings)
+        })
+        and every id, was in specimens.0 {
+          specimens.1.get(id) is some(specimen)
+            and if was.place is :in_cliff(_) and not was.is_held(cliff.courses) {
+              specimen.has_dropped_from(was, before, foot, landings)
+            } else {
+              specimen == was
+            }
         }
     }
+  }
+}
+
+// Whether it's `earlier` partway through a tide, when rock has fallen and nothing has been washed.
+spec fn Shore.has_fallen_from(self, earlier: Shore) -> Bool {
+  has_settled(
+    (earlier.beach, @beach),
+    (earlier.specimens, @specimens),
+    @cliff,
+    earlier.cliff.courses,
+  )
 }
 
 // Whether no fossil has been dragged further than a lighter one that was loose in the same strip.
@@ -246,12 +265,9 @@ export fn Shore.pass_tide(edit self, tide: Tide, weather: Weather) -> LowTide fa
   // them.
   claim if succeeds {
     any midway: Shore {
-      (any foot: Landing {
-        any landings: List<Landing?> { midway.has_fallen_from(old self, foot, landings) }
-      })
-        and any surf: Surf {
-          @has_ebbed_from(midway, surf, weather.waves, tide.high + weather.waves / 2)
-        }
+      midway.has_fallen_from(old self) and any surf: Surf {
+        @has_ebbed_from(midway, surf, weather.waves, tide.high + weather.waves / 2)
+      }
     }
   }
 
@@ -290,14 +306,31 @@ export fn Shore.pass_tide(edit self, tide: Tide, weather: Weather) -> LowTide fa
   before = copy @cliff.courses
   @cliff.undercut(@beach.surf(weather.waves, reach).at_cliff, reach)
   slumps = @cliff.soak(weather, @beach.foot())
-  collapses = settle(edit @cliff, edit @beach, edit @specimens, before)
+  collapses = @cliff.collapse()
+  prove @cliff.kept_sound_rock(old @cliff, reach, weather, ground)
+  settle(edit @beach, edit @specimens, @cliff, before)
   spec midway = self
+  prove every id, was in old @specimens {
+    midway.specimens.get(id) is some(specimen) and (specimen == was or was.place is :in_cliff(_))
+  }
+
+  prove none_newly_collected(old @specimens, midway.specimens)
+  prove midway.has_fallen_from(old self)
 
   // The ebb works on the beach as the falls have left it.
   surf = @beach.surf(weather.waves, reach)
   @beach.shift_sand(surf, weather.waves, reach)
   @beach.sort_debris(surf)
   for _, edit specimen in @specimens { specimen.wash(@beach, surf, reach) }
+  prove every id, was in midway.specimens {
+    @specimens.get(id) is some(specimen) and specimen.follows(was)
+  }
+
+  prove every id, _ in @specimens { midway.specimens.has(id) }
+  prove none_newly_collected(midway.specimens, @specimens)
+  prove every _, specimen in midway.specimens { specimen.is_over(@beach) }
+  prove every _, specimen in @specimens { specimen.rests_on(@beach) }
+  prove every id, specimen in @specimens { specimen.fossil.id == id and specimen.fits(@cliff) }
   prove every id, earlier in midway.specimens {
     @specimens[id].is_spared(earlier, @beach, weather.waves, reach)
   } by {
@@ -305,6 +338,20 @@ export fn Shore.pass_tide(edit self, tide: Tide, weather: Weather) -> LowTide fa
   }
 
   @water = tide.low
+  prove every id, earlier in old @specimens {
+    @specimens[id].stays_buried(earlier, old @beach, @beach)
+  } by {
+    fossil.washing_leaves_buried(
+      @specimens[id],
+      midway.specimens[id],
+      earlier,
+      old @beach,
+      @beach,
+      surf,
+      reach,
+    )
+  }
+
   proof ebb_sorts_fossils(self, midway, surf, reach)
 
   // `midway` and `surf` are the ones that the claim on the beach and its fossils asks for.
@@ -340,39 +387,59 @@ fn Shore.strike(edit self, index: Size) -> (List<Fall>, List<Record>) {
     if specimen.strike(before[index], @cliff.courses[index].face) { hit.push(id) }
   }
 
-  falls = settle(edit @cliff, edit @beach, edit @specimens, before)
+  falls = @cliff.collapse()
+  settle(edit @beach, edit @specimens, @cliff, before)
   (falls, hit.map(id => @specimens[id].record()))
 }
 
-// Brings down all that a cliff can't hold now that it's been cut back from `before`, and returns
-// the collapses. The beach has to be as it was before the cut.
-fn settle(
-  edit cliff: Cliff,
-  edit beach: Beach,
-  edit specimens: Map<Int, Specimen>,
-  before: [Course],
-) -> List<Fall> {
-  foot = Landing { distance: beach.end() - strip_width, height: beach.foot() }
-  collapses = cliff.collapse()
+// Has the beach follow a cliff whose courses were `before`, and take the rock that it has lost and
+// the fossils that it no longer holds.
+fn settle(edit beach: Beach, edit specimens: Map<Int, Specimen>, cliff: Cliff, before: [Course]) {
+  proved require cliff.has_retreated_from(before) and not before.is_empty()
+  proved require every course in before { beach.landward_end() <= course.face }
+  proved require every _, specimen in specimens {
+    specimen.fits(cliff)
+      and specimen.rests_on(beach)
+      and (specimen.place is :in_cliff(_)) == specimen.is_held(before)
+  }
 
+  claim has_settled((old beach, beach), (old specimens, specimens), cliff, before)
+  claim beach.is_heaped_on(old beach)
+  claim beach.sediment() - (old beach).sediment() == lost_rock(cliff.courses) - lost_rock(before)
+  claim every course in cliff.courses { beach.landward_end() <= course.face }
+  claim any course in cliff.courses { course.face < beach.landward_end() + strip_width }
+
+  claim specimens.keys() == (old specimens).keys()
+  claim every id, specimen in specimens {
+    (old specimens).has(id)
+      and specimen.fits(cliff)
+      and specimen.rests_on(beach)
+      and (specimen.place is :in_cliff(_)) == specimen.is_held(cliff.courses)
+  }
+
+  claim every id, was in old specimens {
+    specimens.get(id) is some(specimen)
+      and specimen.follows(was)
+      and if was.place is :in_cliff(_) and not was.is_held(cliff.courses) {
+        specimen.place is :on_beach(_) | :lost(_) and specimen.is_left_behind(was, old beach)
+      } else {
+        specimen == was
+      }
+  }
+
+  foot = Landing { distance: beach.end() - strip_width, height: beach.foot() }
   beach.widen(cliff.front())
   landings = drop_debris(edit beach, cliff, before)
   prove beach.is_heaped_on(old beach)
   prove beach.has_landing(foot)
   for _, edit specimen in specimens { specimen.fall(cliff, before, foot, landings) }
   prove every _, specimen in specimens { specimen.rests_on(beach) }
-  collapses
 }
 
 // Puts on the beach all the rock that the cliff has lost since its courses were `before`, and
 // returns where each course's share landed.
 fn drop_debris(edit beach: Beach, cliff: Cliff, before: [Course]) -> List<Landing?> {
-  proved require before.size == cliff.courses.size
-  proved require every i, was in before {
-    was.base == cliff.courses[i].base
-      and was.top == cliff.courses[i].top
-      and was.face <= cliff.courses[i].face
-  }
+  proved require cliff.has_retreated_from(before)
 
   claim beach.sediment() - (old beach).sediment() == lost_rock(cliff.courses) - lost_rock(before)
   claim beach.is_heaped_on(old beach) and has_landed(cliff, before, result)

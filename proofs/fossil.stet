@@ -16,6 +16,22 @@ pub proof fn washing_spares(
   claim now.is_spared(earlier, beach, waves, reach)
 }
 
+// Nor does it disturb one that was left behind the beach, unless it scours down to it.
+pub proof fn washing_leaves_buried(
+  now: Specimen,
+  midway: Specimen,
+  earlier: Specimen,
+  before: Beach,
+  beach: Beach,
+  surf: Surf,
+  reach: Int,
+) {
+  require beach.extends(before) and now.fossil == midway.fossil
+  require midway == earlier or midway.is_left_behind(earlier, before)
+  require now.is_washed_from(midway, beach, surf, reach)
+  claim now.stays_buried(earlier, before, beach)
+}
+
 // The rule for washing sorts any two fossils in that way.
 pub proof fn washing_sorts(
   lighter: (Specimen, Specimen),
