@@ -381,7 +381,7 @@ pub fn Cliff.collapse(edit self) -> List<Fall> {
   falls
 }
 
-// The rest are the rules for a whole tide, which found the cliff as `earlier`, and the beach
+// These are the rules for a whole tide, which found the cliff as `earlier`, and the beach
 // at its foot up to `ground`.
 
 // Rock that was neither too wet nor unsupported lost only what waves cut where they reached it.
@@ -466,4 +466,29 @@ spec fn is_reported(falls: [Fall], course: Int, cause: Cause, depth: Int) -> Boo
   (depth == 0 or lists(falls, course, cause)) and every fall in falls {
     if fall.course == course and fall.cause == cause { 0 < fall.depth == depth }
   }
+}
+
+// The rest are the rules for digging.
+
+// Returns where the face of course `index` would be after some blows.
+pub spec fn Cliff.face_after(self, index: Int, blows: Int) -> Int {
+  course = @courses.get(index) else return 0
+  course.face + blows * (100 / @layers[course.layer].hardness)
+}
+
+// Whether it's `earlier` with course `index` cut back to `face`, and with no other change but that
+// all the rock which then lacked support has collapsed, as `falls` lists.
+pub spec fn Cliff.is_dug_from(self, earlier: Cliff, index: Int, face: Int, falls: [Fall]) -> Bool {
+  @layers == earlier.layers
+    and @courses.size == earlier.courses.size
+    and are_in_order(falls)
+    and (every fall in falls { fall.cause == :unsupported and @had_lost_support(fall) })
+    and every i, was in earlier.courses {
+      course = @courses[i]
+      cut = if i == index { face } else { was.face }
+      has_fallen = lacks_support(@courses, i, cut, @layers[was.layer].max_overhang)
+      course == Course { ..was, face: course.face }
+        and course.face == (if has_fallen { @courses[i - 1].face } else { cut })
+        and is_reported(falls, i, :unsupported, course.face - cut)
+    }
 }

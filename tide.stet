@@ -189,6 +189,20 @@ spec fn none_newly_collected(earlier: Map<Int, Specimen>, now: Map<Int, Specimen
   }
 }
 
+// Whether `hits` has the record of each fossil that's hit as course `index` of `earlier` goes back
+// to `face`, as it is now, once and in order, and nothing else.
+spec fn Shore.has_hits(self, hits: [Record], earlier: Shore, index: Int, face: Int) -> Bool {
+  course = earlier.cliff.courses.get(index) else return false
+  hits.map(hit => hit.id) == earlier.ids().filter(id => earlier.is_hit(id, course, face))
+    and every hit in hits {
+      @specimens.get(hit.id) is some(specimen) and specimen.record() == hit
+    }
+}
+
+spec fn Shore.is_hit(self, id: Int, course: Course, face: Int) -> Bool {
+  @specimens.get(id) is some(specimen) and specimen.is_hit(course, face)
+}
+
 // Makes a sheer, dry cliff from its layers, lowest first, with the fossils buried in it. Until
 // the first tide, the sea is level with the bedrock at the end of the beach.
 export fn Shore.new(layers: [Layer], slope: Slope, fossils: [Fossil]) -> Shore fails BadShore {
@@ -379,16 +393,51 @@ export fn Shore.dig(edit self, course: Int, blows: Int) -> Dig fails DigRefusal 
 
 // Strikes one blow at course `index`, and returns the falls and the fossils that it hit.
 fn Shore.strike(edit self, index: Size) -> (List<Fall>, List<Record>) {
+  proved require index < @cliff.courses.size
+
+  spec was = (old @cliff.courses)[index]
+  spec face = (old @cliff).face_after(index, 1)
+  claim @cliff.is_dug_from(old @cliff, index, face, result.0)
+  claim @has_hits(result.1, old self, index, face)
+
+  // All that happens to the beach and the fossils is that some are hit, and then things fall.
+  claim any struck: Map<Int, Specimen> {
+    (every id, earlier in old @specimens {
+      struck.get(id) is some(specimen) and specimen.is_struck_from(earlier, was, face)
+    }) and has_settled((old @beach, @beach), (struck, @specimens), @cliff, old @cliff.courses)
+  }
+
+  // A fossil that isn't hit changes only by dropping out, and only if rock falls.
+  claim every id, earlier in old @specimens {
+    @specimens[id] == earlier
+      or earlier.is_hit(was, face)
+      or (earlier.place is :in_cliff(_)
+        and not earlier.is_held(@cliff.courses)
+        and not result.0.is_empty())
+  }
+
+  claim @water == old @water and @beach.is_heaped_on(old @beach)
+  claim none_newly_collected(old @specimens, @specimens)
+  claim @beach.sediment() - (old @beach).sediment()
+    == lost_rock(@cliff.courses) - lost_rock(old @cliff.courses)
+
   before = copy @cliff.courses
   @cliff.chip(index)
 
   var hit = List<Int>()
   for id, edit specimen in @specimens {
+    invariant hit + _rest.keys().filter(id => (old self).is_hit(id, was, face))
+      == (old self).ids().filter(id => (old self).is_hit(id, was, face))
+
     if specimen.strike(before[index], @cliff.courses[index].face) { hit.push(id) }
   }
 
+  spec struck_specimens = @specimens
+  prove every id, _ in @specimens { (old @specimens).has(id) }
+  prove none_newly_collected(old @specimens, @specimens)
   falls = @cliff.collapse()
   settle(edit @beach, edit @specimens, @cliff, before)
+  prove none_newly_collected(struck_specimens, @specimens)
   (falls, hit.map(id => @specimens[id].record()))
 }
 
