@@ -470,6 +470,13 @@ spec fn is_reported(falls: [Fall], course: Int, cause: Cause, depth: Int) -> Boo
 
 // The rest are the rules for digging.
 
+// Whether no rock is hanging without support.
+pub spec fn Cliff.is_supported(self) -> Bool {
+  every i, course in @courses {
+    not lacks_support(@courses, i, course.face, @layers[course.layer].max_overhang)
+  }
+}
+
 // Returns where the face of course `index` would be after some blows.
 pub spec fn Cliff.face_after(self, index: Int, blows: Int) -> Int {
   course = @courses.get(index) else return 0

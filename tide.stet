@@ -203,6 +203,32 @@ spec fn Shore.is_hit(self, id: Int, course: Course, face: Int) -> Bool {
   @specimens.get(id) is some(specimen) and specimen.is_hit(course, face)
 }
 
+spec fn Shore.can_dig(self, course: Int) -> Bool {
+  every reason: DigRefusal { not reason.applies(@cliff, @beach, @water, course, 1) }
+}
+
+// Returns the shore that one blow would leave, with its falls and hits, if there's such a course.
+fn Shore.after_blow(self, course: Int) -> (Shore, List<Fall>, List<Record>)? {
+  if not 0 <= course < @cliff.courses.size { return none }
+
+  var shore = copy self
+  (falls, hits) = shore.strike(course)
+  (shore, falls, hits)
+}
+
+// The same for `count` blows in turn. It's none if any would be refused, or if one before the last
+// had a fall or a hit.
+spec fn Shore.after_blows(self, course: Int, count: Int) -> (Shore, List<Fall>, List<Record>)? {
+  if count <= 0 { return (self, [], []) }
+
+  (shore, falls, hits) = try @after_blows(course, count - 1)
+  if falls.is_empty() and hits.is_empty() and shore.can_dig(course) {
+    shore.after_blow(course)
+  } else {
+    none
+  }
+}
+
 // Makes a sheer, dry cliff from its layers, lowest first, with the fossils buried in it. Until
 // the first tide, the sea is level with the bedrock at the end of the beach.
 export fn Shore.new(layers: [Layer], slope: Slope, fossils: [Fossil]) -> Shore fails BadShore {
@@ -376,11 +402,79 @@ export fn Shore.pass_tide(edit self, tide: Tide, weather: Weather) -> LowTide fa
 // Digs at a course, by its position from the lowest, with up to `blows` blows. It stops after one
 // that hits a fossil or brings rock down, or when digging there again would be refused.
 export fn Shore.dig(edit self, course: Int, blows: Int) -> Dig fails DigRefusal {
+  spec refusal = spade.refusal(old @cliff, old @beach, old @water, course, blows)
+  claim fails == (refusal is not none)
+  claim if fails reason { refusal == reason and identical(self, old self) }
+
+  // It strikes one blow after another, and stops at the first reason to, and no sooner.
+  claim if succeeds {
+    1 <= result.blows <= blows
+      and (old self).after_blows(course, result.blows) is some((shore, falls, hits))
+      and identical(self, shore)
+      and result.falls == falls
+      and result.hits == hits
+  }
+
+  claim if succeeds and result.falls.is_empty() and result.hits.is_empty() {
+    result.blows == blows or spade.refusal(@cliff, @beach, @water, course, blows) is not none
+  }
+
+  // Each fall is listed once, with its true depth, and none is left out.
+  claim if succeeds {
+    @cliff.is_dug_from(
+      old @cliff,
+      course,
+      (old @cliff).face_after(course, result.blows),
+      result.falls,
+    )
+  }
+
+  // Nothing is left hanging, and nothing falls for a cut under a standing ledge.
+  claim if succeeds {
+    @cliff.is_supported() and every fall in result.falls { @cliff.respects_ledges(fall) }
+  }
+
+  // It moves or wears no fossil but those that it hits or drops out of the cliff.
+  claim if succeeds {
+    every id, earlier in old @specimens {
+      @specimens[id] == earlier
+        or result.hits.has(@specimens[id].record())
+        or (earlier.place is :in_cliff(_) and not earlier.is_held(@cliff.courses))
+    }
+  }
+
+  // No time passes, nothing is collected, and the beach gains exactly what the cliff loses.
+  claim @water == old @water and @beach.is_heaped_on(old @beach)
+  claim none_newly_collected(old @specimens, @specimens)
+  claim @beach.sediment() - (old @beach).sediment()
+    == lost_rock(@cliff.courses) - lost_rock(old @cliff.courses)
+
   if spade.refusal(@cliff, @beach, @water, course, blows) is some(reason) { fail reason }
 
   var struck = 0
   loop {
+    invariant 0 <= struck < blows and spade.refusal(@cliff, @beach, @water, course, blows) is none
+    invariant (old self).after_blows(course, struck) is some((shore, no_falls, no_hits))
+      and identical(self, shore)
+      and no_falls.is_empty()
+      and no_hits.is_empty()
+    invariant @ids() == (old self).ids()
+    invariant every id, was in old @specimens { @specimens.get(id) == was }
+    invariant @cliff.layers == old @cliff.layers and @cliff.courses.size == old @cliff.courses.size
+    invariant every i, was in old @cliff.courses {
+      @cliff.courses[i] == Course { ..was, face: @cliff.courses[i].face }
+        and @cliff.courses[i].face
+          == if i == course { (old @cliff).face_after(course, struck) } else { was.face }
+    }
+
+    invariant @water == old @water and @beach.is_heaped_on(old @beach)
+    invariant @beach.sediment() - (old @beach).sediment()
+      == lost_rock(@cliff.courses) - lost_rock(old @cliff.courses)
+
+    prove @can_dig(course)
+    spec earlier = self
     (falls, hits) = @strike(course)
+    prove earlier.after_blow(course) is some(after) and identical(after, (self, falls, hits))
     struck += 1
     if struck == blows
         or not hits.is_empty()
@@ -389,6 +483,23 @@ export fn Shore.dig(edit self, course: Int, blows: Int) -> Dig fails DigRefusal 
       return Dig { blows: struck, falls, hits }
     }
   }
+}
+
+// A dig that strikes many blows leaves the shore just as that many digs of one blow would, and none
+// of those is refused. Nothing calls this, since it's here for its claim.
+pub fn digs_add_up(shore: Shore, course: Int, blows: Int) -> ProofOnly<Bool> {
+  claim result
+
+  var at_once = copy shore, one_by_one = copy shore
+  dig = at_once.dig(course, blows) catch _ { return proof_only(true) }
+  for done in 0..dig.blows {
+    invariant shore.after_blows(course, done) is some(after) and identical(after.0, one_by_one)
+
+    proof blows_lead_up(shore, course, done + 1, dig.blows)
+    _ = one_by_one.dig(course, 1) catch _ { return proof_only(false) }
+  }
+
+  proof_only(identical(at_once, one_by_one))
 }
 
 // Strikes one blow at course `index`, and returns the falls and the fossils that it hit.
@@ -410,7 +521,7 @@ fn Shore.strike(edit self, index: Size) -> (List<Fall>, List<Record>) {
   // A fossil that isn't hit changes only by dropping out, and only if rock falls.
   claim every id, earlier in old @specimens {
     @specimens[id] == earlier
-      or earlier.is_hit(was, face)
+      or (earlier.is_hit(was, face) and result.1.has(@specimens[id].record()))
       or (earlier.place is :in_cliff(_)
         and not earlier.is_held(@cliff.courses)
         and not result.0.is_empty())
@@ -438,7 +549,30 @@ fn Shore.strike(edit self, index: Size) -> (List<Fall>, List<Record>) {
   falls = @cliff.collapse()
   settle(edit @beach, edit @specimens, @cliff, before)
   prove none_newly_collected(struck_specimens, @specimens)
-  (falls, hit.map(id => @specimens[id].record()))
+  prove every id, earlier in old @specimens {
+    @specimens.get(id) is some(specimen) and specimen.follows(earlier)
+  }
+
+  prove every id, earlier in old @specimens {
+    if not earlier.is_hit(was, face) {
+      @specimens[id] == earlier
+        or (earlier.place is :in_cliff(_) and not earlier.is_held(@cliff.courses))
+    }
+  }
+
+  prove every _, earlier in old @specimens {
+    if not earlier.is_hit(was, face) and earlier.place is :in_cliff(_) and falls.is_empty() {
+      earlier.is_held(@cliff.courses)
+    }
+  }
+
+  prove every id, earlier in old @specimens {
+    if earlier.is_hit(was, face) { hit.has(id) }
+  }
+
+  hits = hit.map(id => @specimens[id].record())
+  prove every id in hit { hits.has(@specimens[id].record()) }
+  (falls, hits)
 }
 
 // Has the beach follow a cliff whose courses were `before`, and take the rock that it has lost and

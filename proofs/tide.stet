@@ -1,4 +1,4 @@
-// A lemma that the proof of a whole tide uses.
+// Lemmas that the proofs of a whole tide and a whole dig use.
 
 part of tide
 
@@ -26,4 +26,10 @@ proof fn ebb_sorts_fossils(now: Shore, midway: Shore, surf: Surf, reach: Int) {
       reach,
     )
   }
+}
+
+// If some blows can be struck in turn, so can fewer.
+proof fn blows_lead_up(shore: Shore, course: Int, fewer: Int, count: Int) {
+  require fewer <= count and shore.after_blows(course, count) is not none
+  claim shore.after_blows(course, fewer) is not none
 }
