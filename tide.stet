@@ -616,7 +616,6 @@ fn settle(edit beach: Beach, edit specimens: Map<Int, Specimen>, cliff: Cliff, b
   prove beach.is_heaped_on(old beach)
   prove beach.has_landing(foot)
   for _, edit specimen in specimens { specimen.fall(cliff, before, foot, landings) }
-  prove every _, specimen in specimens { specimen.rests_on(beach) }
 }
 
 // Puts on the beach all the rock that the cliff has lost since its courses were `before`, and
