@@ -3,7 +3,8 @@
 A library for C++ that undercuts a layered cliff, washes the debris across a beach, and follows each
 fossil from burial through exposure to collection or loss. You supply the layers, fossils, tides and
 weather, and keep the names and illustrations. At each low tide it returns the finds, with their
-wear and the layer that each came from. The same inputs always give the same shore.
+wear and the layer that each came from. Between tides you can dig at the cliff. The same inputs
+always give the same shore.
 
 ## Build it, and run the lesson
 
@@ -76,6 +77,7 @@ up from the base of the cliff, and distances inland from where its face began. H
 |-|-|
 | `Shore(layers, slope, fossils)` | Builds the cliff from its layers, lowest first, and its beach |
 | `pass_tide(tide, weather)` | Runs one tide, and returns its `finds` and its rock `falls` |
+| `dig(course, blows)` | Digs between tides, and returns the `blows` struck, the `falls` and the `hits` |
 | `finds()` | Lists the fossils that are uncovered and above the water now |
 | `collect(id)` | Takes one of those, or throws `tide::Refused` with the reason |
 | `record(id)` | Says where any fossil is: in the cliff, on the beach, collected or lost |
@@ -90,6 +92,20 @@ layer 1: hardness 0 is out of range
 slope: width 0 is out of range
 fossil 7: grams 0 is out of range
 ```
+
+To dig, give a course's position in `courses()`, and from 1 to 1000 blows. Any other course or number
+throws `std::invalid_argument`. A dig stops early after a blow that hits a fossil or brings rock
+down, or when digging there again would be refused. It collects nothing, and its `hits` are the
+records of the fossils that it hit and wore, as they are afterward. If the course can't be dug now,
+it changes nothing, and throws `tide::DigRefused` with the first `reason` that applies:
+
+| `reason` | When |
+|-|-|
+| `tide_DigRefusal_nowhere_to_stand` | The beach at the foot is no higher than the water |
+| `tide_DigRefusal_below_the_beach` | The course's base is lower than the beach at the foot |
+| `tide_DigRefusal_out_of_reach` | Its top is over 2 m above that beach, or its face over 2 m inland of the most seaward face |
+
+Each blow looks at every course and fossil, so it can take nearly as long as a tide.
 
 A fossil is a square of its size. In the cliff, it can show in, or be held by, any course that it
 overlaps, of any layer. There are two limits to keep in mind when you draw one:
@@ -111,13 +127,13 @@ Fossils:
 - Every fossil keeps its id and its original layer, and has exactly one place. It never returns to
   the cliff, and once it's collected or lost its record never changes. Its wear never goes down.
 - A fossil is in the cliff exactly as long as standing rock holds some of it, unless it's collected
-  first. All that time it neither moves nor wears, and its underside is at the level of its own
-  layer.
+  first or a spade wears it away. All that time it doesn't move, only a spade wears it, and its
+  underside is at the level of its own layer.
 - Dropping out of the cliff never lifts a fossil, and never panics. One whose underside is lower
-  than the beach at the foot was when the tide began is left at its own height, unworn, in the strip
-  that was at the foot then. Any other lands in the middle of the debris of the lowest course that
-  held it, or at its own height if that's lower, and is worn by the height of that fall. The rest of
-  the tide washes it like any other, and can drag it onto a higher strip.
+  than the beach at the foot was when the tide or blow began is left at its own height, with no more
+  wear, in the strip that was at the foot then. Any other lands in the middle of the debris of the
+  lowest course that held it, or at its own height if that's lower, and the height of that fall adds
+  to its wear. The rest of a tide washes it like any other, and can drag it onto a higher strip.
 - On the beach, its lower, seaward corner is never in the air, in the bedrock or past either end. If
   it's covered once a tide has shifted the sand and debris, it neither moves nor wears in that tide.
   If it's partly buried it doesn't move. Waves drag it only seaward, and wear it by their height
@@ -137,14 +153,14 @@ Rock and sand:
 
 - A tide is refused exactly when low water is above high water or a number is out of range, and then
   gives a true reason and changes nothing.
-- Rock that has neither lost its support nor passed its wetness limit loses only what waves cut from
-  it, in courses whose base is below their reach, and no deeper than they are high. Its wetness
-  follows the rain and the drying. No tide leaves rock unsupported, or standing when it's too wet.
-  Support here is as NOTES.md defines it.
+- In a tide, rock that has neither lost its support nor passed its wetness limit loses only what
+  waves cut from it, in courses whose base is below their reach, and no deeper than they are high.
+  Its wetness follows the rain and the drying. No tide leaves rock unsupported, or standing when
+  it's too wet. Support here is as NOTES.md defines it.
 - Rock never falls because of a cut under a standing ledge that juts at least as far as it does.
-- Each fall is listed once, with its true cause and depth. With the waves' cut, the falls are all
-  that the cliff lost.
-- In each tide, the beach and the sea gain exactly as much as the cliff loses.
+- Each fall is listed once, with its true cause and depth. With the cut of the waves or the spade,
+  the falls are all that the cliff lost.
+- In each tide or dig, the beach and the sea gain exactly as much as the cliff loses.
 - Each course's rock lands at the foot as its layer's grade, rolls down steep steps and no others,
   and turns the sand where it stops to mud. A fall changes nothing else on the beach.
 - Storms take sand away. Calm weather brings it back, up to its first depth, while any is offshore.
@@ -153,12 +169,27 @@ Rock and sand:
 - `courses()` and `ground()` show the cliff and the beach that these rules are about. The courses
   fill the layers exactly, and the beach ends less than a metre short of the nearest rock.
 
+Digging:
+
+- A dig is refused exactly when one of its five reasons applies. It gives the first, and changes
+  nothing.
+- A dig that strikes many blows leaves the shore just as that many digs of one blow would.
+- It stops when its blows are used, after a blow that hits a fossil or brings rock down, or when
+  digging there again would be refused, and neither sooner nor later.
+- It cuts only its own course, by the same depth for each blow. Then all the rock that has lost its
+  support falls, and no other. The spoil and the fallen rock land as a tide's do.
+- A blow hits and wears exactly the fossils that its course held and that the face has reached. Each
+  is returned once, in the order that you gave, as it is after the dig.
+- A dig moves or wears no fossil but those that it hits or drops out of the cliff. It collects
+  nothing, washes nothing, and leaves the wetness and the water as they were.
+
 ## What's only tested
 
 - Just how far waves drag a given weight, within the limits above.
 - Where a fossil lands within the metre of its strip.
-- All of the C++, including that it names the right number when one is out of range, and that it
-  frees what the library returns.
+- All of the C++, including that it names the right number when one is out of range, that it throws
+  the right refusal for a dig, and that it frees what the library returns. The lesson's table is
+  only checked to add up, and to match the one above.
 
 The claims repeat the code's rates of cutting, wear, and the movement of sand and debris, so it's
 the tests' examples that check those numbers. They're chosen to teach, and not measured from a real
@@ -171,4 +202,5 @@ The ranges of the numbers in layers, slopes and fossils are checked as they come
 Apart from the one that dropping a fossil never panics, the proofs are about calls that return. The
 other indexes, and overflow, are checked at run time. A failed check would abort the program, as
 would the library's running out of memory once a shore is made. Nothing limits how far the cliff
-retreats, so overflow isn't ruled out, but three tides with the largest numbers are tested.
+retreats, so overflow isn't ruled out, but three tides with the largest numbers are tested, and so
+is a dig of 1000 blows in a cliff of 10 km.
