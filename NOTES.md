@@ -1,12 +1,18 @@
 # Notes
 
+## Open question
+Should a fossil be refused if it's buried where the rock has already gone? The ticket for burying
+lists three refusals, and says that any other fossil is then in the cliff. But one that no standing
+rock holds would hang in the air, or lie loose and never be washed, against rule 8. So the rule is
+kept, and that's a fourth refusal. The other way to keep it would be to drop the fossil on the beach.
+
 ## Rules that must always hold
 1. A fossil keeps its identity and its original layer.
 2. A fossil is always in exactly one place, and one that's collected or lost never comes back.
 3. A fossil can be collected only while it's uncovered and above the water.
 4. The finds at low tide are exactly the fossils that can be collected. One in the cliff is a find
    exactly when some of it shows in the face and all of it is above the water. Each is listed once,
-   in the order given.
+   in the order given or buried.
 5. Rock falls only after losing its support or exceeding its wetness limit. Each fall is listed
    once, with its true depth, and none is left out.
 6. A worn fossil never mends.
@@ -22,6 +28,9 @@
 13. Dropping out of the cliff never lifts a fossil.
 14. A dig that strikes many blows leaves the shore just as that many digs of one blow would.
 15. A dig moves or wears no fossil but those that it hits or drops out of the cliff.
+16. Burying a fossil changes nothing else on the shore.
+17. Making a shore with no fossils, and then at once burying a list of them in order, gives the same
+    shore as making it with that list.
 
 ## Other rules
 - A new shore's first bad number is sought in the layers in order, then the slope, then the fossils
@@ -99,6 +108,20 @@
   4. The course's base is lower than the beach at the foot.
   5. Its top is more than 2000 mm above the beach at the foot, or its face is more than 2000 mm
      inland of the cliff's most seaward face, even if the beach hides that one.
+
+### Burying
+- One more fossil can be buried between any two calls. It's given as it is to a new shore, so its
+  depth is from where the face began. It's then in the cliff, unworn, and like any other.
+- Among finds and hits, it comes after every fossil that was given or buried before it.
+- It takes no time, footing or reach. The fossil may be high on the cliff, behind the beach or under
+  the water, and may overlap another.
+- A fossil is refused as impossible input, and nothing changes, for the first of these that applies.
+  The first three have a new shore's messages:
+  1. One of its numbers is out of range.
+  2. Another fossil has its id, even one that's been collected or lost.
+  3. It's outside its layer.
+  4. The face has already passed all of it, in every course that it would lie in. A millimetre of
+     standing rock, of any layer, is enough to hold it.
 
 ### The lesson
 - Two classes each have their own shore, with the same cliff, fossils and weather. After each storm,
