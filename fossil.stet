@@ -185,6 +185,13 @@ fn Specimen.lowest_holder(self, spot: Spot, courses: [Course]) -> Size? {
   none
 }
 
+// Whether it's in the cliff, and standing rock holds some of it.
+pub fn Specimen.has_holder(self, cliff: Cliff) -> Bool {
+  claim if @fits(cliff) { result == @is_held(cliff.courses) }
+
+  @place is :in_cliff(spot) and @lowest_holder(spot, cliff.courses) is not none
+}
+
 // Whether `landings` has a place for each course that has gone back since they were `before`.
 pub spec fn has_landed(cliff: Cliff, before: [Course], landings: [Landing?]) -> Bool {
   before.size == cliff.courses.size == landings.size and every i, course in cliff.courses {

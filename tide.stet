@@ -12,8 +12,9 @@ import ./sea { BadTide, Tide, Weather }
 import ./spade { DigRefusal }
 import ./units { Length }
 
-// Why a shore couldn't be made. A number is the id of the fossil that's at fault.
-pub type BadShore = no_layers | duplicate_id(Int) | outside_its_layer(Int)
+// Why a shore couldn't be made, or a fossil buried in it. A number is the id of the fossil that's
+// at fault.
+pub type BadShore = no_layers | duplicate_id(Int) | outside_its_layer(Int) | rock_has_gone(Int)
 
 // What there is to see when the sea has gone out.
 pub data LowTide {
@@ -57,19 +58,20 @@ pub type Shore {
       }
     }
   }
-  // No fossil appears, vanishes or becomes another, and none goes back to an earlier stage.
+  // No fossil vanishes or becomes another, and none goes back to an earlier stage.
   claim every method {
-    @specimens.size == old @specimens.size and every id, earlier in old @specimens {
+    every id, earlier in old @specimens {
       @specimens.get(id) is some(specimen) and specimen.follows(earlier)
     }
   }
   // The beach follows the cliff, so the two profiles never overlap or leave a whole strip between.
   claim every course in @cliff.courses { @beach.landward_end() <= course.face }
   claim any course in @cliff.courses { course.face < @beach.landward_end() + strip_width }
-  // The fossils stay in their order, and the cliff keeps its layers.
-  claim every method {
-    @ids() == (old self).ids() and @cliff.layers == old @cliff.layers
+  // The fossils stay in their order, and only burying adds one.
+  claim every method except [bury] {
+    @specimens.size == old @specimens.size and @ids() == (old self).ids()
   }
+  claim every method { @cliff.layers == old @cliff.layers }
 
 // Whether a fossil is uncovered and above the water.
 spec fn Shore.shows(self, id: Int) -> Bool {
@@ -264,16 +266,28 @@ export fn Shore.new(layers: [Layer], slope: Slope, fossils: [Fossil]) -> Shore f
 
   if layers.is_empty() { fail :no_layers }
 
-  cliff = Cliff.new(layers)
-  var specimens = Map<Int, Specimen>()
-  for index, given in fossils {
-    invariant specimens.keys() == fossils[..index].map(earlier => earlier.id)
-
-    if specimens.has(given.id) { fail :duplicate_id(given.id) }
-    specimens[given.id] = fossil.bury(given, cliff) else fail :outside_its_layer(given.id)
+  var shore = Shore {
+    cliff: Cliff.new(layers),
+    beach: Beach.new(slope),
+    water: -slope.drop,
+    specimens: Map(),
   }
 
-  Shore { cliff, beach: Beach.new(slope), water: -slope.drop, specimens }
+  for index, given in fossils {
+    invariant shore.ids() == fossils[..index].map(earlier => earlier.id)
+
+    shore.bury(given)
+  }
+
+  shore
+}
+
+// Buries one more fossil, which comes after all the others. Standing rock has to hold some of it.
+export fn Shore.bury(edit self, given: Fossil) fails BadShore {
+  if @specimens.has(given.id) { fail :duplicate_id(given.id) }
+  specimen = fossil.bury(given, @cliff) else fail :outside_its_layer(given.id)
+  if not specimen.has_holder(@cliff) { fail :rock_has_gone(given.id) }
+  @specimens[given.id] = specimen
 }
 
 // Brings the sea in and takes it out again.
