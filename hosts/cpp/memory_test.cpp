@@ -54,6 +54,12 @@ void dig_until_a_fall(tide::Shore &shore) {
   }
 }
 
+// Buries enough fossils that the shore has to make more room for them.
+void bury_many(tide::Shore &shore) {
+  tide_Fossil fossil = in_face;
+  for (fossil.id = 100; fossil.id < 200; fossil.id++) shore.bury(fossil);
+}
+
 // Runs the action on a new shore with its first `new` failing, then its second, and so on until it
 // gets to its end. However it ends, the library has to hold nothing once the shore is gone.
 bool frees_everything(const char *name, void (*action)(tide::Shore &)) {
@@ -99,6 +105,9 @@ int main() {
   const std::pair<const char *, void (*)(tide::Shore &)> actions[] = {
       {"a bad shore", [](auto &) { tide::Shore({clay}, slope, {in_face, in_face}); }},
       {"a bad number", [](auto &) { tide::Shore({clay}, slope, {in_face, tide_Fossil{}}); }},
+      {"bury", bury_many},
+      {"a bad burial", [](auto &shore) { shore.bury(in_face); }},
+      {"a burial with a bad number", [](auto &shore) { shore.bury(tide_Fossil{}); }},
       {"pass_tide", pass_downpour},
       {"a bad tide", [](auto &shore) { shore.pass_tide({.high = 0, .low = 1}, {}); }},
       {"dig", dig_until_a_fall},

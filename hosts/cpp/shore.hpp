@@ -79,6 +79,17 @@ class Shore {
   Shore &operator=(const Shore &) = delete;
   ~Shore() { tide_drop_Shore(&shore_); }
 
+  // Throws std::invalid_argument, and changes nothing, if the fossil is impossible as it would be
+  // in a new shore, or if no standing rock would hold it.
+  void bury(const tide_Fossil &fossil) {
+    // This comes first, since the library would panic at a bad number, and that costs the shore.
+    check_ranges(fossil);
+    tide_NothingOrBadShore buried = tide_Shore_bury(&shore_, &fossil);
+    if (buried.kind != tide_NothingOrBadShore_ok) {
+      throw std::invalid_argument(describe(buried.failed));
+    }
+  }
+
   // Throws std::invalid_argument, and changes nothing, if the tide or the weather is impossible.
   // If it throws std::bad_alloc, the tide has still passed.
   LowTide pass_tide(const tide_Tide &tide, const tide_Weather &weather) {
@@ -172,15 +183,17 @@ class Shore {
     check_range("slope", "drop", slope.drop, 0, tide_max_length);
     check_range("slope", "sand", slope.sand, 0, tide_max_length);
 
-    for (const tide_Fossil &fossil : fossils) {
-      std::string owner = "fossil " + std::to_string(fossil.id);
-      check_range(owner, "layer", fossil.layer, 0, int64_t{1} << 56);
-      check_range(owner, "height", fossil.height, 0, tide_max_length);
-      check_range(owner, "depth", fossil.depth, 0, tide_max_length);
-      check_range(owner, "size", fossil.size, 1, tide_max_length);
-      check_range(owner, "grams", fossil.grams, 1, INT64_MAX);
-      check_range(owner, "hardness", fossil.hardness, 1, tide_max_hardness);
-    }
+    for (const tide_Fossil &fossil : fossils) check_ranges(fossil);
+  }
+
+  static void check_ranges(const tide_Fossil &fossil) {
+    std::string owner = "fossil " + std::to_string(fossil.id);
+    check_range(owner, "layer", fossil.layer, 0, int64_t{1} << 56);
+    check_range(owner, "height", fossil.height, 0, tide_max_length);
+    check_range(owner, "depth", fossil.depth, 0, tide_max_length);
+    check_range(owner, "size", fossil.size, 1, tide_max_length);
+    check_range(owner, "grams", fossil.grams, 1, INT64_MAX);
+    check_range(owner, "hardness", fossil.hardness, 1, tide_max_hardness);
   }
 
   static void check_range(const std::string &owner, const char *field, int64_t number,
@@ -194,6 +207,9 @@ class Shore {
     if (problem.kind == tide_BadShore_no_layers) return "the cliff has no layers";
     if (problem.kind == tide_BadShore_duplicate_id) {
       return "two fossils have the id " + std::to_string(problem.duplicate_id);
+    }
+    if (problem.kind == tide_BadShore_rock_has_gone) {
+      return "fossil " + std::to_string(problem.rock_has_gone) + " is where the rock has gone";
     }
     return "fossil " + std::to_string(problem.outside_its_layer) + " is outside its layer";
   }

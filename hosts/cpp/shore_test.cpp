@@ -152,6 +152,22 @@ struct Plan {
   std::string refused() const {
     return refusal([&] { tide::Shore(layers, beach, fossils); });
   }
+
+  // The same, but the fossils are buried after the shore is made. It has to work after a refusal.
+  std::string refused_one_by_one() const {
+    return refusal([&] {
+      tide::Shore shore(layers, beach, {});
+      for (const tide_Fossil &fossil : fossils) {
+        std::string problem = refusal([&] { shore.bury(fossil); });
+        if (problem.empty()) continue;
+
+        EXPECT(!refusal<std::out_of_range>([&] { shore.record(fossil.id); }).empty());
+        shore.bury({fossil.id, 0, 0, 0, 80, 400, 30});
+        EXPECT(shore.record(fossil.id).place.kind == tide_Place_in_cliff);
+        throw std::invalid_argument(problem);
+      }
+    });
+  }
 };
 
 // One of a plan's numbers, and its range.
@@ -219,11 +235,13 @@ void every_number_of_a_shore_is_checked() {
     for (int64_t value : {number.least, number.most}) {
       number.set(plan, value);
       EXPECT(plan.refused() == misplaced_fossil(plan));
+      EXPECT(plan.refused_one_by_one() == misplaced_fossil(plan));
     }
 
     for (int64_t value : number.bad_values()) {
       number.set(plan, value);
       EXPECT(plan.refused() == number.complaint(value));
+      EXPECT(plan.refused_one_by_one() == number.complaint(value));
     }
   }
 
@@ -253,6 +271,7 @@ void the_first_bad_number_is_named() {
 
       earlier->set(plan, earlier->bad_values()[0]);
       EXPECT(plan.refused() == earlier->complaint(earlier->bad_values()[0]));
+      EXPECT(plan.refused_one_by_one() == plan.refused());
     }
   }
 }
@@ -334,6 +353,41 @@ void a_refused_dig_gives_its_reason() {
   EXPECT(is_refused(0, tide_DigRefusal_nowhere_to_stand, "there's nowhere to stand"));
 }
 
+void a_bad_burial_is_refused_for_its_first_reason() {
+  const tide_Layer bed = {1000, 5, 200, {}, tide_Grade_mud};
+  tide::Shore shore({bed}, {30'000, 1500, 0}, {{1, 0, 300, 500, 40, 20'000, 30}});
+  auto refused = [&](int64_t id, int64_t layer, int64_t height, int64_t grams = 20'000) {
+    return refusal([&] { shore.bury({id, layer, height, 0, 40, grams, 30}); });
+  };
+
+  EXPECT(refused(1, 0, 1000, 0) == "fossil 1: grams 0 is out of range");
+  EXPECT(refused(1, 0, 1000) == "two fossils have the id 1");
+  EXPECT(refused(2, 0, 1000) == "fossil 2 is outside its layer");
+  EXPECT(refused(2, 1, 0) == "fossil 2 is outside its layer");
+  EXPECT(refusal<std::out_of_range>([&] { shore.record(2); }) == "no fossil has the id 2");
+  EXPECT(refused(2, 0, 999).empty());
+
+  auto finds = shore.pass_tide({.high = -2000, .low = -2000}, {0, 0, 0}).finds;
+  EXPECT(finds.size() == 1 && finds[0].id == 2 && finds[0].place.in_cliff.height == 999);
+
+  shore.dig(1, 5);
+  EXPECT(refused(3, 0, 300) == "fossil 3 is where the rock has gone");
+  EXPECT(shore.pass_tide(springs, storm).finds.size() == 1);
+}
+
+void a_million_fossils_are_buried_one_by_one_in_the_largest_cliff() {
+  const int64_t most = tide_max_length;
+  tide::Shore shore({{most, 100, 0, {true, 0}, tide_Grade_boulders}}, {most, 0, 0}, {});
+  shore.pass_tide({0, -1}, {.waves = 0, .rain = 1, .drying = 0});
+  EXPECT(shore.courses().front().face == 300 && shore.courses().back().face == 300);
+
+  for (int64_t id = 0; id < 1'000'000; id++) shore.bury({id, 0, id * 10, 301, 80, 400, 30});
+  shore.bury({INT64_MAX, 0, most - 1, most, most, INT64_MAX, 100});
+  shore.bury({INT64_MIN, 0, 0, 0, most, INT64_MAX, 100});
+  EXPECT(shore.finds().size() == 1 && shore.finds()[0].id == INT64_MIN);
+  EXPECT(shore.record(999'999).place.in_cliff.height == 9'999'990);
+}
+
 void a_year_passes_over_a_hundred_thousand_fossils() {
   std::vector<tide_Fossil> fossils(100'000, ammonite);
   for (int64_t id = 0; tide_Fossil &fossil : fossils) {
@@ -402,6 +456,8 @@ int main() {
   a_dig_returns_its_blows_falls_and_hits();
   a_bad_dig_is_impossible_input();
   a_refused_dig_gives_its_reason();
+  a_bad_burial_is_refused_for_its_first_reason();
+  a_million_fossils_are_buried_one_by_one_in_the_largest_cliff();
   a_year_passes_over_a_hundred_thousand_fossils();
   the_largest_numbers_do_not_overflow();
   the_longest_dig_is_struck_in_the_largest_cliff();
