@@ -236,8 +236,8 @@ test "rain can't reach clay that its own debris has buried, so the heap stops gr
   expect shore.pass_tide(springs, downpour).falls == []
 }
 
-// A slow model of digging, written from the ticket's words. It starts from a copy of a shore's
-// numbers, and calls none of the library's helpers.
+// A slow model of digging and burying, written from the tickets' words. It starts from a copy of a
+// shore's numbers, and calls none of the library's helpers.
 data Model {
   layers: List<Layer>,
   courses: List<Course>,
@@ -383,8 +383,46 @@ fn Shore.check_dig(edit self, course: Int, blows: Int) -> List<Text> {
   seen
 }
 
-// Makes a shore from a seed, and checks many digs on it, with tides and collecting in between.
-fn dig_through_a_season(seed: Int) -> Set<Text> {
+// Returns why a fossil is refused, or else buries it.
+fn Model.bury(edit self, given: Fossil) -> BadShore? {
+  if @fossils.any(other => other.0.id == given.id) { return :duplicate_id(given.id) }
+  if given.layer >= @layers.size or given.height >= @layers[given.layer].thickness {
+    return :outside_its_layer(given.id)
+  }
+
+  base = @layers[..given.layer].sum(layer => layer.thickness)
+  spot = Spot { distance: given.depth, height: base + given.height }
+  if not @courses.any(course => holds(course, given, spot)) { return :rock_has_gone(given.id) }
+
+  @fossils.push(
+    (given, Record { id: given.id, layer: given.layer, wear: 0, place: :in_cliff(spot) })
+  )
+  none
+}
+
+// Buries a fossil, and compares the outcome with the model's. Returns a word for what happened.
+fn Shore.check_burial(edit self, given: Fossil) -> Text {
+  var model = Model.of(self)
+  earlier = copy self
+  if model.bury(given) is some(reason) {
+    expect @bury(given) fails refused and refused == reason
+    expect self == earlier
+    return match reason {
+      :duplicate_id(_) => "id in use"
+      :outside_its_layer(_) => "outside"
+      :rock_has_gone(_) => "no rock"
+      :no_layers => panic("a shore has layers")
+    }
+  }
+
+  @bury(given)
+  expect Model.of(self) == model and @beach == earlier.beach
+  if ids(@finds()).has(given.id) { "found at once" } else { "hidden" }
+}
+
+// Makes a shore from a seed, and checks many digs on it, with tides and collecting in between. It
+// tries to bury `burials` more fossils before each.
+fn dig_through_a_season(seed: Int, burials: Int = 0) -> Set<Text> {
   var rng = random.new(seed), seen = Set<Text>()
   layers = List.filled_by(1 + rng.below(5), _ => Layer {
     thickness: 1 + rng.below(1200),
@@ -410,6 +448,20 @@ fn dig_through_a_season(seed: Int) -> Set<Text> {
   shape = Slope { width: 1 + rng.below(9000), drop: rng.below(3000), sand: rng.below(400) }
   var shore = Shore.new(layers, shape, fossils)
   for _ in 0..60 {
+    for _ in 0..burials {
+      given = Fossil {
+        id: rng.below(100),
+        layer: rng.below(layers.size + 1),
+        height: rng.below(80) * 10,
+        depth: rng.below(200) * 10,
+        size: 10 + rng.below(40) * 10,
+        grams: 1 + rng.below(5000),
+        hardness: 1 + rng.below(100),
+      }
+
+      seen.add(shore.check_burial(given))
+    }
+
     course = rng.below(min(shore.courses().size, 14) + 2) - 1
     seen.extend(shore.check_dig(course, [0, 1, 2, 7, 30, 100][rng.below(6)]))
     if rng.below(4) > 0 { continue }
@@ -431,4 +483,14 @@ test "those digs meet every refusal, and every way to stop" {
   for seed in 0..20 { seen.add_all(dig_through_a_season(seed)) }
   expect DigRefusal.all.all(reason => seen.has(reason.name))
   expect ["dented", "dug out", "smashed", "fall", "stopped"].all(word => seen.has(word))
+}
+
+test "a burial does what the model does, and so do the digs after it" (seed: u32) {
+  _ = dig_through_a_season(seed, burials: 1)
+}
+
+test "those burials meet every refusal, and some are finds at once" {
+  var seen = Set<Text>()
+  for seed in 0..10 { seen.add_all(dig_through_a_season(seed, burials: 1)) }
+  expect ["id in use", "outside", "no rock", "found at once", "hidden"].all(word => seen.has(word))
 }

@@ -1,5 +1,6 @@
 // Burying one more fossil in a shore that's already made.
 
+import random
 import ../beach { Slope }
 import ../cliff { Layer }
 import ../fossil { Fossil, Record, Spot }
@@ -127,11 +128,8 @@ test "a fossil is refused for its id before its layer, and a refusal doesn't use
   var shore = Shore.new([clay], slope, [ammonite(1, height: 300, depth: 500)])
   expect shore.bury(ammonite(1, height: 1000, depth: 0)) fails :duplicate_id(1)
   expect shore.bury(ammonite(2, height: 1000, depth: 0)) fails :outside_its_layer(2)
-  expect shore.bury(Fossil {
-    ..ammonite(2, height: 0, depth: 0),
-    layer: 1,
-  }) fails :outside_its_layer(2)
-
+  in_no_layer = Fossil { ..ammonite(2, height: 0, depth: 0), layer: 1 }
+  expect shore.bury(in_no_layer) fails :outside_its_layer(2)
   expect shore.record(2) is none
 
   shore.bury(ammonite(2, height: 999, depth: 0))
@@ -161,4 +159,64 @@ test "in a notch, a millimetre of the rock above or below is enough to hold a fo
   shore.bury(ammonite(1, height: 249, depth: 0))
   shore.bury(ammonite(2, height: 461, depth: 0))
   expect shore.finds() == [in_cliff(1, 0, 249), in_cliff(2, 0, 461)]
+}
+
+const beds = [
+  Layer { ..clay, thickness: 600, hardness: 12, breaks_into: :pebbles },
+  Layer { ..clay, wetness_limit: 60 },
+  Layer { ..clay, thickness: 300, hardness: 30, max_overhang: 600, breaks_into: :boulders },
+]
+
+// The ids are in no order.
+fn scattered(edit rng: random.Rng, count: Size) -> List<Fossil> {
+  List.filled_by(count, number => {
+    layer = rng.below(beds.size)
+    Fossil {
+      id: number * 7 % 31,
+      layer,
+      height: rng.below(beds[layer].thickness),
+      depth: rng.below(1500),
+      size: 1 + rng.below(400),
+      grams: 1 + rng.below(5000),
+      hardness: 1 + rng.below(100),
+    }
+  })
+}
+
+test "burying a list in an empty shore gives the shore that's made with that list" (seed: u32) {
+  var rng = random.new(seed), shore = Shore.new(beds, slope, [])
+  fossils = scattered(edit rng, 30)
+  for given in fossils { shore.bury(given) }
+
+  at_once = Shore.new(beds, slope, fossils)
+  expect shore == at_once and shore.finds() == at_once.finds()
+}
+
+// This is what the teacher had to do before. A fossil is refused just when the replay shows that it
+// would have left the cliff by then.
+test "a fossil that's buried late fares as it would if the tides were replayed" (seed: u32) {
+  var rng = random.new(seed), refused = List<Int>()
+  fossils = scattered(edit rng, 30)
+  var shore = Shore.new(beds, slope, []), replay = Shore.new(beds, slope, fossils)
+
+  for given in fossils {
+    if replay.record(given.id)?.place is some(:in_cliff(_)) {
+      shore.bury(given)
+    } else {
+      expect shore.bury(given) fails :rock_has_gone(_)
+      refused.push(given.id)
+    }
+
+    tide = Tide { high: 500 + rng.below(1500), low: 500 - rng.below(3000) }
+    weather = Weather { waves: rng.below(2000), rain: rng.below(20), drying: 5 }
+    low_tide = shore.pass_tide(tide, weather)
+    replayed = replay.pass_tide(tide, weather)
+    expect low_tide.falls == replayed.falls and shore.ground() == replay.ground()
+    expect low_tide.finds == replayed.finds.filter(find => shore.record(find.id) is not none)
+  }
+
+  for given in fossils {
+    expect shore.record(given.id)
+      == if refused.has(given.id) { none } else { replay.record(given.id) }
+  }
 }
