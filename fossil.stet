@@ -147,6 +147,15 @@ pub spec fn Fossil.is_inside(self, layers: [Layer]) -> Bool {
   layers.get(@layer) is some(layer) and @height < layer.thickness
 }
 
+// Whether some of it would be inside rock that's still standing, if it were buried now.
+pub spec fn Fossil.meets_rock(self, cliff: Cliff) -> Bool {
+  underside = layer_base(cliff.layers, @layer) + @height
+  any course in cliff.courses {
+    min(course.top, underside + @size) - max(course.base, underside) >= 1
+      and course.face < @depth + @size
+  }
+}
+
 // Whether it's `given`, unworn, and in the cliff just where the caller asked.
 pub spec fn Specimen.is_buried_as(self, given: Fossil, layers: [Layer]) -> Bool {
   @fossil == given

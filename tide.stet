@@ -253,6 +253,7 @@ export fn Shore.new(layers: [Layer], slope: Slope, fossils: [Fossil]) -> Shore f
       given.is_inside(layers) and every earlier in fossils[..i] { earlier.id != given.id }
     })
 
+  claim never (fails :rock_has_gone(_))
   claim if fails :no_layers { layers.is_empty() }
   claim if fails :duplicate_id(id) {
     any i, given in fossils {
@@ -284,6 +285,27 @@ export fn Shore.new(layers: [Layer], slope: Slope, fossils: [Fossil]) -> Shore f
 
 // Buries one more fossil, which comes after all the others. Standing rock has to hold some of it.
 export fn Shore.bury(edit self, given: Fossil) fails BadShore {
+  claim if succeeds {
+    @ids() == (old self).ids() + [given.id]
+      and @specimens[given.id].is_buried_as(given, @cliff.layers)
+  }
+
+  // It's refused for the first reason that applies, and for no other.
+  claim if (old @specimens).has(given.id) {
+    fails :duplicate_id(id) and id == given.id
+  } else if not given.is_inside(@cliff.layers) {
+    fails :outside_its_layer(id) and id == given.id
+  } else if not given.meets_rock(@cliff) {
+    fails :rock_has_gone(id) and id == given.id
+  } else {
+    succeeds
+  }
+
+  // Nothing else changes.
+  claim if fails { identical(self, old self) }
+  claim @cliff == old @cliff and @beach == old @beach and @water == old @water
+  claim every other, specimen in old @specimens { @specimens.get(other) == specimen }
+
   if @specimens.has(given.id) { fail :duplicate_id(given.id) }
   specimen = fossil.bury(given, @cliff) else fail :outside_its_layer(given.id)
   if not specimen.has_holder(@cliff) { fail :rock_has_gone(given.id) }
