@@ -247,6 +247,11 @@ export fn Shore.new(layers: [Layer], slope: Slope, fossils: [Fossil]) -> Shore f
       and result.water == -slope.drop
   }
 
+  // The cliff and the beach owe nothing to the fossils.
+  claim if succeeds {
+    result.cliff == Cliff.new(layers) and result.beach == Beach.new(slope)
+  }
+
   // Nothing else is refused, and the reason that's given is true.
   claim succeeds
     == (not layers.is_empty() and every i, given in fossils {
@@ -310,6 +315,38 @@ export fn Shore.bury(edit self, given: Fossil) fails BadShore {
   specimen = fossil.bury(given, @cliff) else fail :outside_its_layer(given.id)
   if not specimen.has_holder(@cliff) { fail :rock_has_gone(given.id) }
   @specimens[given.id] = specimen
+}
+
+// Burying a list of fossils in order, in a shore that was just made with none, gives the same shore
+// as making it with that list, and a list that's refused one way is refused the other. Nothing
+// calls this, since it's here for its claim.
+pub fn burials_add_up(layers: [Layer], slope: Slope, fossils: [Fossil]) -> ProofOnly<Bool> {
+  claim result
+
+  proof maps_go_by_entries()
+  at_once: Shore? = Shore.new(layers, slope, fossils) catch _ { none }
+  var one_by_one = Shore.new(layers, slope, []) catch _ { return proof_only(at_once is none) }
+  for index, given in fossils {
+    invariant one_by_one.ids() == fossils[..index].map(earlier => earlier.id)
+    invariant every earlier in fossils[..index] {
+      one_by_one.specimens.get(earlier.id) is some(specimen)
+        and specimen.is_buried_as(earlier, layers)
+    }
+
+    one_by_one.bury(given) catch _ { return proof_only(at_once is none) }
+  }
+
+  shore = at_once else return proof_only(false)
+  prove shore.cliff == one_by_one.cliff and shore.beach == one_by_one.beach
+  prove shore.ids() == one_by_one.ids()
+  prove every given in fossils {
+    shore.specimens.get(given.id) == one_by_one.specimens.get(given.id)
+  }
+
+  prove every id in shore.ids() { shore.specimens.get(id) == one_by_one.specimens.get(id) }
+  prove shore.specimens.entry_list() == one_by_one.specimens.entry_list()
+  prove identical(shore.specimens, one_by_one.specimens)
+  proof_only(identical(shore, one_by_one))
 }
 
 // Brings the sea in and takes it out again.
