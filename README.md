@@ -3,8 +3,8 @@
 A library for C++ that undercuts a layered cliff, washes the debris across a beach, and follows each
 fossil from burial through exposure to collection or loss. You supply the layers, fossils, tides and
 weather, and keep the names and illustrations. At each low tide it returns the finds, with their
-wear and the layer that each came from. Between tides you can dig at the cliff. The same inputs
-always give the same shore.
+wear and the layer that each came from. Between tides you can dig at the cliff, or bury another
+fossil in it. The same inputs always give the same shore.
 
 ## Build it, and run the lesson
 
@@ -76,6 +76,7 @@ up from the base of the cliff, and distances inland from where its face began. H
 | `tide::Shore` | What it does |
 |-|-|
 | `Shore(layers, slope, fossils)` | Builds the cliff from its layers, lowest first, and its beach |
+| `bury(fossil)` | Puts one more fossil in the cliff, at any time between other calls |
 | `pass_tide(tide, weather)` | Runs one tide, and returns its `finds` and its rock `falls` |
 | `dig(course, blows)` | Digs between tides, and returns the `blows` struck, the `falls` and the `hits` |
 | `finds()` | Lists the fossils that are uncovered and above the water now |
@@ -92,6 +93,17 @@ layer 1: hardness 0 is out of range
 slope: width 0 is out of range
 fossil 7: grams 0 is out of range
 ```
+
+To bury a fossil, give it just as you would to a new shore, with its depth from where the face began.
+It needs no footing or reach, and among finds and hits it comes after all that were there before. A
+bad one throws `std::invalid_argument`, and changes nothing, for the first of these that applies:
+
+| Message | When |
+|-|-|
+| `fossil 7: grams 0 is out of range` | One of its numbers is out of range |
+| `two fossils have the id 7` | Another has its id, even one that's been collected or lost |
+| `fossil 7 is outside its layer` | There's no such layer, or its underside isn't below the top of it |
+| `fossil 7 is where the rock has gone` | The face has passed all of it, so no standing rock would hold it |
 
 To dig, give a course's position in `courses()`, and from 1 to 1000 blows. Any other course or number
 throws `std::invalid_argument`. A dig stops early after a blow that hits a fossil or brings rock
@@ -121,6 +133,17 @@ A new shore:
 - It's refused exactly when it has no layers, two fossils share an id, or a fossil is outside its
   layer, and the reason is true. Otherwise the cliff is sheer and dry, the beach has the slope that
   you gave, and each fossil is in the cliff, unworn, at the height and depth that you gave.
+
+Burying:
+
+- A fossil whose numbers are in range is refused exactly when its id is in use, it's outside its
+  layer, or no standing rock would hold it. It's given the first of those reasons, and nothing
+  changes.
+- Otherwise it's in the cliff, unworn, at the height and depth that you gave, and last in the order
+  of the fossils. The cliff, the beach, the water and every other fossil stay as they were. All
+  that's proved below holds for it too.
+- Making a shore with no fossils, and then at once burying a list of them in order, gives the same
+  shore as making it with that list. If either way is refused, so is the other.
 
 Fossils:
 
@@ -187,9 +210,11 @@ Digging:
 
 - Just how far waves drag a given weight, within the limits above.
 - Where a fossil lands within the metre of its strip.
+- That through tides, a fossil that's buried late fares as it would have if it had been there from
+  the start.
 - All of the C++, including that it names the right number when one is out of range, that it throws
-  the right refusal for a dig, and that it frees what the library returns. The lesson's table is
-  only checked to add up, and to match the one above.
+  the right refusal for a dig or a burial, and that it frees what the library returns. The lesson's
+  table is only checked to add up, and to match the one above.
 
 The claims repeat the code's rates of cutting, wear, and the movement of sand and debris, so it's
 the tests' examples that check those numbers. They're chosen to teach, and not measured from a real
@@ -197,7 +222,9 @@ coast.
 
 ## What's checked at run time
 
-The ranges of the numbers in layers, slopes and fossils are checked as they come in from C++.
+The ranges of the numbers in layers, slopes and fossils are checked as they come in from C++. For
+`bury`, shore.hpp checks them first, since a bad number that reached `tide_Shore_bury` would abort
+the program.
 
 Apart from the one that dropping a fossil never panics, the proofs are about calls that return. The
 other indexes, and overflow, are checked at run time. A failed check would abort the program, as
