@@ -128,11 +128,15 @@ overlaps, of any layer. There are two limits to keep in mind when you draw one:
 
 ## What's proved
 
+A *course* is a slice of one layer, at most 250 mm high. A *strip* is one metre of the beach, and the
+*foot* is the strip next to the cliff. A fossil on the beach is *loose* if none of it is buried.
+
 A new shore:
 
-- It's refused exactly when it has no layers, two fossils share an id, or a fossil is outside its
-  layer, and the reason is true. Otherwise the cliff is sheer and dry, the beach has the slope that
-  you gave, and each fossil is in the cliff, unworn, at the height and depth that you gave.
+- If its numbers are in range, it's refused exactly when it has no layers, two fossils share an id,
+  or a fossil is outside its layer. The reason that's given is true.
+- Otherwise the cliff is sheer and dry, the beach has the slope that you gave, and each fossil is in
+  the cliff, unworn, at the height and depth that you gave.
 
 Burying:
 
@@ -152,41 +156,54 @@ Fossils:
 - A fossil is in the cliff exactly as long as standing rock holds some of it, unless it's collected
   first or a spade wears it away. All that time it doesn't move, only a spade wears it, and its
   underside is at the level of its own layer.
-- Dropping out of the cliff never lifts a fossil, and never panics. One whose underside is lower
-  than the beach at the foot was when the tide or blow began is left at its own height, with no more
-  wear, in the strip that was at the foot then. Any other lands in the middle of the debris of the
-  lowest course that held it, or at its own height if that's lower, and the height of that fall adds
-  to its wear. The rest of a tide washes it like any other, and can drag it onto a higher strip.
-- On the beach, its lower, seaward corner is never in the air, in the bedrock or past either end. If
-  it's covered once a tide has shifted the sand and debris, it neither moves nor wears in that tide.
-  If it's partly buried it doesn't move. Waves drag it only seaward, and wear it by their height
-  where it lay.
+- Dropping out of the cliff never lifts a fossil, and never panics. The rest of that tide washes it
+  like any other, and can drag it onto a higher strip. Where it drops goes by the foot as it was when
+  the tide or blow began:
+  - If its underside was lower than the beach there, it's left in that strip, at its own height and
+    no more worn.
+  - Otherwise it lands halfway up the debris of the lowest course that held it, or at its own height
+    if that's lower. The height of that fall adds to its wear.
+- On the beach, its lower, seaward corner is never in the air, in the bedrock or past either end.
 - It's lost only when its wear reaches 1000, or waves drag it past the seaward end.
-- Of two that lie loose in one strip, a tide never drags the heavier further than the lighter.
-- Waves of a metre drag a loose fossil of up to a kilogram, and waves that drag one at all drag it
-  further than one of four times its weight. They drag nothing more than seven times their height,
-  and nothing at all if they're 200 mm or lower.
-- Collecting succeeds exactly when the fossil is uncovered and above the water, and changes nothing
-  else. In the cliff, that's when some of it shows in the face, above the beach, and all of it is
-  above the water. A refusal gives a true reason. A tide never collects anything.
-- The finds are every such fossil and no other, each once, in the order that you gave, with its true
-  layer, wear and place.
+- Collecting succeeds exactly when the fossil is uncovered and all of it is above the water. In the
+  cliff, it's uncovered when some of it shows in the face, above the beach. A refusal gives a true
+  reason, and changes nothing. A tide never collects anything.
+- Collecting returns the fossil's true record, and leaves the cliff, the beach, the water and the
+  other fossils as they were. That `record(id)` gives the same wear afterward is neither proved nor
+  tested.
+- The finds are exactly the fossils that can be collected. Each is listed once, in the order that you
+  gave, with its true layer, wear and place.
+
+Fossils in the waves:
+
+- A tide shifts the sand and debris first, and that decides whether a fossil on the beach is covered
+  or loose. The waves that count are those at its strip, which shallow water can make much lower than
+  the ones that you gave.
+- A covered fossil neither moves nor wears, and a partly buried one doesn't move.
+- Waves drag a fossil only seaward, and wear it according to their height.
+- Of two that lie loose in one strip, a tide never drags the heavier further than the lighter. If it
+  drags one at all, it drags it further than one of four times its weight.
+- Waves of a metre drag a loose fossil of up to a kilogram. Waves drag nothing more than seven times
+  their height, and nothing at all if they're 200 mm or lower.
 
 Rock and sand:
 
 - A tide is refused exactly when low water is above high water or a number is out of range, and then
   gives a true reason and changes nothing.
-- In a tide, rock that has neither lost its support nor passed its wetness limit loses only what
-  waves cut from it, in courses whose base is below their reach, and no deeper than they are high.
-  Its wetness follows the rain and the drying. No tide leaves rock unsupported, or standing when
-  it's too wet. Support here is as NOTES.md defines it.
+- Rock falls only after losing its support or passing its wetness limit, and no tide leaves such rock
+  standing. Support here is as NOTES.md defines it.
+- Waves cut only the courses whose base they reach, and no deeper than they are high.
+- A course's wetness follows the rain and the drying. No rain gets to one that the beach has buried,
+  and a slump leaves it dry.
 - Rock never falls because of a cut under a standing ledge that juts at least as far as it does.
 - Each fall is listed once, with its true cause and depth. With the cut of the waves or the spade,
   the falls are all that the cliff lost.
 - In each tide or dig, the beach and the sea gain exactly as much as the cliff loses.
 - Each course's rock lands at the foot as its layer's grade, rolls down steep steps and no others,
-  and turns the sand where it stops to mud. A fall changes nothing else on the beach.
-- Storms take sand away. Calm weather brings it back, up to its first depth, while any is offshore.
+  and turns all the sand of the strip where it stops to mud. The beach also gains bare strips as the
+  cliff retreats. A fall changes nothing else on it.
+- Waves that are over a metre offshore take sand from the strips that they reach. Lower ones bring it
+  back, up to its first depth, while any is offshore. A flat calm brings none.
 - Waves drag debris only seaward, and not from under sheltering sand. From any one strip, they never
   drag a heavier grade further than a lighter one.
 - `courses()` and `ground()` show the cliff and the beach that these rules are about. The courses
@@ -194,8 +211,8 @@ Rock and sand:
 
 Digging:
 
-- A dig is refused exactly when one of its five reasons applies. It gives the first, and changes
-  nothing.
+- A dig is refused exactly when there's no such course, the blows are out of range, or one of the
+  three reasons in the table above applies. It gives the first of those, and changes nothing.
 - A dig that strikes many blows leaves the shore just as that many digs of one blow would.
 - It stops when its blows are used, after a blow that hits a fossil or brings rock down, or when
   digging there again would be refused, and neither sooner nor later.
