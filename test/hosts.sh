@@ -17,6 +17,9 @@ dist/shore_test
 compile memory_test
 dist/memory_test
 
+compile keeping_test
+dist/keeping_test
+
 compile lesson
 dist/lesson > dist/lesson.txt
 test "$(grep -c '% worn$' dist/lesson.txt)" = 5
