@@ -1,26 +1,39 @@
 #!/bin/sh
-# Builds the library, and runs its C++ callers. It starts in the project's folder.
+# Builds the library as README.md says, and runs its C++ callers. It starts in the project's folder.
 set -e
 
-stet build --lib c tide.stet -o dist/c
-cc -O2 -c dist/c/tide_rt.c -o dist/tide_rt.o
-cc -O2 -c dist/c/tide_try.c -o dist/tide_try.o
-
-compile() {
-  c++ -std=c++20 -O2 -Wall -Wextra -Werror -isystem dist/c "hosts/cpp/$1.cpp" \
-    dist/tide_rt.o dist/tide_try.o dist/c/libtide.a -pthread -o "dist/$1"
+# Prints README.md's commands that match a pattern, one to a line, with C++'s warnings as errors.
+readme() {
+  sed -n '/^```sh$/,/^```$/p' README.md | sed -e :join -e '/\\$/{N; s/\\\n//; b join' -e '}' |
+    sed 's/^c++ /c++ -Wall -Wextra -Werror /' | grep -E -e "$1"
 }
 
-compile shore_test
-dist/shore_test
+readme '^(stet|cc) ' | sh -e
 
-compile memory_test
-dist/memory_test
+# Builds a program in the lesson's place.
+compile() {
+  readme 'lesson\.cpp' |
+    sed "s|hosts/cpp/lesson\.cpp|$1|; s|dist/lesson|dist/$(basename "$1" .cpp)|" | sh -e
+}
 
-compile keeping_test
-dist/keeping_test
+for name in shore_test memory_test keeping_test; do
+  compile "hosts/cpp/$name.cpp"
+  "dist/$name"
+done
 
-compile lesson
+# A caller's type can hold any of the library's, whichever of the headers it includes first.
+for first in shore.hpp tide.h; do
+  {
+    printf '#include "%s"\n' "$first" shore.hpp
+    sed -n 's/.*} \(tide_[A-Za-z]*\);.*/struct Keeps_\1 { \1 kept; };/p' dist/c/tide.h
+    sed -nE 's/^(struct|class) ([A-Za-z]*).*/struct Keeps_\2 { tide::\2 kept; };/p' \
+      hosts/cpp/shore.hpp
+    echo 'int main() { return sizeof(Keeps_tide_Tide) + sizeof(Keeps_Shore) == 0; }'
+  } > dist/every_type.cpp
+  compile dist/every_type.cpp
+done
+
+compile hosts/cpp/lesson.cpp
 dist/lesson > dist/lesson.txt
 test "$(grep -c '% worn$' dist/lesson.txt)" = 5
 test "$(grep -c '^After .*:$' dist/lesson.txt)" = 2
