@@ -14,7 +14,7 @@ It needs Stet and a C++20 compiler, and is tested with g++ 12.
 stet build --lib c tide.stet -o dist/c
 cc -O2 -c dist/c/tide_rt.c -o dist/tide_rt.o
 cc -O2 -c dist/c/tide_try.c -o dist/tide_try.o
-c++ -std=c++20 -O2 -Idist/c -Ihosts/cpp hosts/cpp/lesson.cpp \
+c++ -std=c++20 -O2 -DSTET_HIDES_NOTHING -Idist/c -Ihosts/cpp hosts/cpp/lesson.cpp \
   dist/tide_rt.o dist/tide_try.o dist/c/libtide.a -pthread -o dist/lesson
 dist/lesson
 ```
@@ -43,7 +43,9 @@ Total                   70       7.1%     12      18.0%    325   12 of 12
 
 ## Call it
 
-Build your own program in the same way, in place of lesson.cpp.
+Build your own program in the same way, in place of lesson.cpp. Give `-DSTET_HIDES_NOTHING` to each
+file that includes shore.hpp or tide.h, or g++ will warn of any type of yours that holds one of the
+library's.
 
 ```cpp
 #include <cstdio>

@@ -10,8 +10,11 @@
 
 #include "tide.h"
 
-// The library's structs are hidden, and g++ warns if a type that holds one isn't.
+// Unless this is defined, as README.md advises, the library's structs are hidden. Then g++ warns if
+// a type that holds one isn't.
+#ifndef STET_HIDES_NOTHING
 #pragma GCC visibility push(hidden)
+#endif
 
 namespace tide {
 
@@ -225,4 +228,6 @@ class Shore {
 
 }  // namespace tide
 
+#ifndef STET_HIDES_NOTHING
 #pragma GCC visibility pop
+#endif
