@@ -12,8 +12,8 @@ It needs Stet and a C++20 compiler, and is tested with g++ 12.
 
 ```sh
 stet build --lib c tide.stet -o dist/c
-cc -O2 -c dist/c/tide_rt.c -o dist/tide_rt.o
-cc -O2 -c dist/c/tide_try.c -o dist/tide_try.o
+cc -O2 -fPIC -c dist/c/tide_rt.c -o dist/tide_rt.o
+cc -O2 -fPIC -c dist/c/tide_try.c -o dist/tide_try.o
 c++ -std=c++20 -O2 -DSTET_HIDES_NOTHING -Idist/c -Ihosts/cpp hosts/cpp/lesson.cpp \
   dist/tide_rt.o dist/tide_try.o dist/c/libtide.a -pthread -o dist/lesson
 dist/lesson
@@ -127,6 +127,19 @@ overlaps, of any layer. There are two limits to keep in mind when you draw one:
 - Any part that's higher than the top of the cliff neither shows nor holds it.
 - On the beach, the one strip under its seaward edge decides whether it's covered, even if it reaches
   into the next, or into the rock at the foot of the cliff.
+
+## Call it from a shared library too
+
+If your program has a shared library of its own, such as field.cpp here, link the same three files
+into both parts:
+
+```sh
+c++ -std=c++20 -O2 -DSTET_HIDES_NOTHING -Idist/c -Ihosts/cpp -fPIC -shared field.cpp \
+  dist/tide_rt.o dist/tide_try.o dist/c/libtide.a -pthread -o dist/libfield.so
+c++ -std=c++20 -O2 -DSTET_HIDES_NOTHING -Idist/c -Ihosts/cpp main.cpp \
+  -Ldist -lfield -Wl,-rpath,'$ORIGIN' \
+  dist/tide_rt.o dist/tide_try.o dist/c/libtide.a -pthread -o dist/main
+```
 
 ## What's proved
 

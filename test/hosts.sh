@@ -33,6 +33,20 @@ for first in shore.hpp tide.h; do
   compile dist/every_type.cpp
 done
 
+# Builds a program in two parts, and gives its shared library any other flags.
+compile_parts() {
+  readme 'field' | sed -e "s|field\.cpp|$* hosts/cpp/handover_library.cpp|" \
+    -e 's|main\.cpp|hosts/cpp/handover_test.cpp|' | sh -e
+}
+
+compile_parts
+dist/main
+
+# The loader may have given the shared library the program's copy of some of shore.hpp's functions.
+# This way it runs only its own.
+compile_parts -Wl,-Bsymbolic
+dist/main
+
 compile hosts/cpp/lesson.cpp
 dist/lesson > dist/lesson.txt
 test "$(grep -c '% worn$' dist/lesson.txt)" = 5

@@ -1,30 +1,11 @@
 // Tests the built library from C++.
 #include "shore.hpp"
 
-#include <cstdio>
-#include <cstdlib>
 #include <functional>
 
-#define EXPECT(condition) expect(condition, #condition, __LINE__)
+#include "expect.hpp"
 
 namespace {
-
-void expect(bool is_true, const char *what, int line) {
-  if (is_true) return;
-  std::printf("shore_test.cpp:%d: failed: %s\n", line, what);
-  std::exit(1);
-}
-
-// Returns why the action was refused, or nothing if it wasn't.
-template <class Error = std::invalid_argument, class Action>
-std::string refusal(Action action) {
-  try {
-    action();
-  } catch (const Error &error) {
-    return error.what();
-  }
-  return "";
-}
 
 const tide_Layer clay = {.thickness = 2000,
                          .hardness = 5,
