@@ -31,6 +31,8 @@ kept, and that's a fourth refusal. The other way to keep it would be to drop the
 16. Burying a fossil changes nothing else on the shore.
 17. Making a shore with no fossils, and then at once burying a list of them in order, gives the same
     shore as making it with that list.
+18. A shore gives the same answers, whichever part of a program made it and whichever calls it. So it
+    can't hold a Map or a Set, whose hashes differ in each linked copy of the library.
 
 ## Other rules
 - A new shore's first bad number is sought in the layers in order, then the slope, then the fossils

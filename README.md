@@ -141,6 +141,13 @@ c++ -std=c++20 -O2 -DSTET_HIDES_NOTHING -Idist/c -Ihosts/cpp main.cpp \
   dist/tide_rt.o dist/tide_try.o dist/c/libtide.a -pthread -o dist/main
 ```
 
+Either part can make a shore, use it or dispose of it, and they can take turns. These limits remain:
+
+- Every part has to be built from the same dist/c. Nothing checks that across parts, so rebuild them
+  all whenever you rebuild the library.
+- Each part has its own `tide_use_allocator`. If one calls it, all have to, with the same allocator.
+- A shore is for one thread at a time, as it is in any program.
+
 ## What's proved
 
 A *course* is a slice of one layer, at most 250 mm high. A *strip* is one metre of the beach, and the
@@ -244,6 +251,7 @@ Digging:
 - Where a fossil lands within the metre of its strip.
 - That through tides, a fossil that's buried late fares as it would have if it had been there from
   the start.
+- That a shore gives the same answers whichever part of a program made it, and whichever calls it.
 - All of the C++, including that it names the right number when one is out of range, that it throws
   the right refusal for a dig or a burial, and that it frees what the library returns. The lesson's
   table is only checked to add up, and to match the one above.

@@ -5,6 +5,7 @@
 
 part proofs/tide
 
+import sorted { SortedMap }
 import ./beach { Beach, Ground, Landing, Slope, Surf, strip_width }
 import ./cliff { Cliff, Course, Fall, Layer, are_in_order, lost_rock }
 import ./fossil { Fossil, Record, Refusal, Specimen, has_landed }
@@ -40,28 +41,38 @@ pub type Shore {
   beach: Beach,
   // The height of the sea, which stays at low water from one tide to the next.
   water: Int,
-  specimens: Map<Int, Specimen>,
+  // The fossils, in the order that they were given.
+  specimens: List<Specimen>,
+  // Each id's position in that list. A Map won't do, since each copy of the library that a program
+  // links has its own seed for hashes, and so can't find the keys that another copy put in.
+  positions: SortedMap<Int, Size>,
 }
-  claim every id, specimen in @specimens { specimen.fossil.id == id and specimen.fits(@cliff) }
-  claim every _, specimen in @specimens { specimen.rests_on(@beach) }
+  // Every fossil is found by its id, so no two share one, and no other id finds any.
+  claim @positions.is_valid()
+  claim every at, specimen in @specimens { @positions.get(specimen.fossil.id) == at }
+  claim every entry in @positions.entries() {
+    @specimens.get(entry.value) is some(specimen) and specimen.fossil.id == entry.key
+  }
+  claim every specimen in @specimens { specimen.fits(@cliff) }
+  claim every specimen in @specimens { specimen.rests_on(@beach) }
   // A fossil is in the cliff for exactly as long as rock holds some of it, unless it's collected
   // or worn away.
-  claim every _, specimen in @specimens {
+  claim every specimen in @specimens {
     (specimen.place is :in_cliff(_)) == specimen.is_held(@cliff.courses)
   }
   // Only a spade changes one that rock still holds.
   claim every method except [dig, strike] {
-    every id, earlier in old @specimens {
+    every at, earlier in old @specimens {
       if earlier.is_held(@cliff.courses) {
-        @specimens.get(id) is some(specimen)
+        @specimens.get(at) is some(specimen)
           and (specimen == earlier or specimen.place is :collected)
       }
     }
   }
   // No fossil vanishes or becomes another, and none goes back to an earlier stage.
   claim every method {
-    every id, earlier in old @specimens {
-      @specimens.get(id) is some(specimen) and specimen.follows(earlier)
+    every at, earlier in old @specimens {
+      @specimens.get(at) is some(specimen) and specimen.follows(earlier)
     }
   }
   // The beach follows the cliff, so the two profiles never overlap or leave a whole strip between.
@@ -73,22 +84,23 @@ pub type Shore {
   }
   claim every method { @cliff.layers == old @cliff.layers }
 
+// Returns the fossil that has an id, if there is one.
+spec fn Shore.specimen(self, id: Int) -> Specimen? { @specimens.get(try @positions.get(id)) }
+
 // Whether a fossil is uncovered and above the water.
 spec fn Shore.shows(self, id: Int) -> Bool {
-  @specimens.get(id) is some(specimen) and specimen.is_exposed(@cliff, @beach, @water)
+  @specimen(id) is some(specimen) and specimen.is_exposed(@cliff, @beach, @water)
 }
 
 // Returns the ids of the fossils, in the order that they were given.
-spec fn Shore.ids(self) -> [Int] { @specimens.keys() }
+spec fn Shore.ids(self) -> [Int] { @specimens.map(specimen => specimen.fossil.id) }
 
 // Whether `finds` has the true record of every fossil that shows, once and in order, and nothing
 // else.
 spec fn Shore.is_listed_by(self, finds: [Record]) -> Bool {
-  finds.map(find => find.id) == @ids().filter(id => @shows(id))
-    and (every find in finds { @shows(find.id) and @record(find.id) == find })
-    and every id, specimen in @specimens {
-      if @shows(id) { finds.has(specimen.record()) }
-    }
+  exposed = @specimens.filter(specimen => specimen.is_exposed(@cliff, @beach, @water))
+  finds == exposed.map(specimen => specimen.record())
+    and every find in finds { @shows(find.id) and @record(find.id) == find }
 }
 
 // Whether `beach` is `earlier` with the rock that `cliff` has lost since its courses were `before`.
@@ -122,7 +134,7 @@ spec fn has_debris(
 // left at the foot.
 spec fn has_settled(
   beach: (Beach, Beach),
-  specimens: (Map<Int, Specimen>, Map<Int, Specimen>),
+  specimens: ([Specimen], [Specimen]),
   cliff: Cliff,
   before: [Course],
 ) -> Bool {
@@ -134,8 +146,8 @@ spec fn has_settled(
         and (any widened: Beach {
           widened.is_widened_from(beach.0) and has_debris(beach.1, widened, cliff, before, landings)
         })
-        and every id, was in specimens.0 {
-          specimens.1.get(id) is some(specimen)
+        and every at, was in specimens.0 {
+          specimens.1.get(at) is some(specimen)
             and if was.place is :in_cliff(_) and not was.is_held(cliff.courses) {
               specimen.has_dropped_from(was, before, foot, landings)
             } else {
@@ -158,9 +170,9 @@ spec fn Shore.has_fallen_from(self, earlier: Shore) -> Bool {
 
 // Whether no fossil has been dragged further than a lighter one that was loose in the same strip.
 spec fn Shore.has_sorted_fossils(self, earlier: Shore) -> Bool {
-  every id, lighter in earlier.specimens {
+  every at, lighter in earlier.specimens {
     every other, heavier in earlier.specimens {
-      @specimens.get(id) is some(lighter_now)
+      @specimens.get(at) is some(lighter_now)
         and @specimens.get(other) is some(heavier_now)
         and fossil.are_sorted((lighter, lighter_now), (heavier, heavier_now), @beach)
     }
@@ -178,16 +190,16 @@ spec fn Shore.has_ebbed_from(self, midway: Shore, surf: Surf, waves: Length, rea
       shifted.is_shifted_from(midway.beach, surf, waves, reach)
         and @beach.is_sorted_from(shifted, surf)
     })
-    and every id, was in midway.specimens {
-      @specimens.get(id) is some(specimen)
+    and every at, was in midway.specimens {
+      @specimens.get(at) is some(specimen)
         and specimen.is_washed_from(was, @beach, surf, reach)
         and specimen.is_spared(was, @beach, waves, reach)
     }
 }
 
-spec fn none_newly_collected(earlier: Map<Int, Specimen>, now: Map<Int, Specimen>) -> Bool {
-  every id, specimen in now {
-    if specimen.place is :collected { earlier.get(id) == specimen }
+spec fn none_newly_collected(earlier: [Specimen], now: [Specimen]) -> Bool {
+  every at, specimen in now {
+    if specimen.place is :collected { earlier.get(at) == specimen }
   }
 }
 
@@ -195,14 +207,14 @@ spec fn none_newly_collected(earlier: Map<Int, Specimen>, now: Map<Int, Specimen
 // to `face`, as it is now, once and in order, and nothing else.
 spec fn Shore.has_hits(self, hits: [Record], earlier: Shore, index: Int, face: Int) -> Bool {
   course = earlier.cliff.courses.get(index) else return false
-  hits.map(hit => hit.id) == earlier.ids().filter(id => earlier.is_hit(id, course, face))
-    and every hit in hits {
-      @specimens.get(hit.id) is some(specimen) and specimen.record() == hit
-    }
+  struck = range_list(0, earlier.specimens.size).filter(at => earlier.is_hit(at, course, face))
+  hits.size == struck.size and every i, at in struck {
+    @specimens.get(at) is some(specimen) and specimen.record() == hits[i]
+  }
 }
 
-spec fn Shore.is_hit(self, id: Int, course: Course, face: Int) -> Bool {
-  @specimens.get(id) is some(specimen) and specimen.is_hit(course, face)
+spec fn Shore.is_hit(self, at: Int, course: Course, face: Int) -> Bool {
+  @specimens.get(at) is some(specimen) and specimen.is_hit(course, face)
 }
 
 spec fn Shore.can_dig(self, course: Int) -> Bool {
@@ -235,9 +247,8 @@ spec fn Shore.after_blows(self, course: Int, count: Int) -> (Shore, List<Fall>, 
 // the first tide, the sea is level with the bedrock at the end of the beach.
 export fn Shore.new(layers: [Layer], slope: Slope, fossils: [Fossil]) -> Shore fails BadShore {
   claim if succeeds {
-    result.ids() == fossils.map(given => given.id) and every given in fossils {
-      result.specimens.get(given.id) is some(specimen) and specimen.is_buried_as(given, layers)
-    }
+    result.ids() == fossils.map(given => given.id)
+      and every at, given in fossils { result.specimens[at].is_buried_as(given, layers) }
   }
 
   claim if succeeds {
@@ -276,12 +287,14 @@ export fn Shore.new(layers: [Layer], slope: Slope, fossils: [Fossil]) -> Shore f
     cliff: Cliff.new(layers),
     beach: Beach.new(slope),
     water: -slope.drop,
-    specimens: Map(),
+    specimens: [],
+    positions: SortedMap.new(),
   }
 
   for index, given in fossils {
     invariant shore.ids() == fossils[..index].map(earlier => earlier.id)
 
+    prove shore.ids().has(given.id) == any earlier in fossils[..index] { earlier.id == given.id }
     shore.bury(given)
   }
 
@@ -292,11 +305,12 @@ export fn Shore.new(layers: [Layer], slope: Slope, fossils: [Fossil]) -> Shore f
 export fn Shore.bury(edit self, given: Fossil) fails BadShore {
   claim if succeeds {
     @ids() == (old self).ids() + [given.id]
-      and @specimens[given.id].is_buried_as(given, @cliff.layers)
+      and @specimen(given.id) is some(specimen)
+      and specimen.is_buried_as(given, @cliff.layers)
   }
 
   // It's refused for the first reason that applies, and for no other.
-  claim if (old @specimens).has(given.id) {
+  claim if (old self).ids().has(given.id) {
     fails :duplicate_id(id) and id == given.id
   } else if not given.is_inside(@cliff.layers) {
     fails :outside_its_layer(id) and id == given.id
@@ -309,12 +323,13 @@ export fn Shore.bury(edit self, given: Fossil) fails BadShore {
   // Nothing else changes.
   claim if fails { identical(self, old self) }
   claim @cliff == old @cliff and @beach == old @beach and @water == old @water
-  claim every other, specimen in old @specimens { @specimens.get(other) == specimen }
+  claim every at, specimen in old @specimens { @specimens.get(at) == specimen }
 
-  if @specimens.has(given.id) { fail :duplicate_id(given.id) }
+  if @positions.has(given.id) { fail :duplicate_id(given.id) }
   specimen = fossil.bury(given, @cliff) else fail :outside_its_layer(given.id)
   if not specimen.has_holder(@cliff) { fail :rock_has_gone(given.id) }
-  @specimens[given.id] = specimen
+  _ = @positions.put(given.id, @specimens.size)
+  @specimens.push(specimen)
 }
 
 // Burying a list of fossils in order, in a shore that was just made with none, gives the same shore
@@ -323,30 +338,34 @@ export fn Shore.bury(edit self, given: Fossil) fails BadShore {
 pub fn burials_add_up(layers: [Layer], slope: Slope, fossils: [Fossil]) -> ProofOnly<Bool> {
   claim result
 
-  proof maps_go_by_entries()
   at_once: Shore? = Shore.new(layers, slope, fossils) catch _ { none }
   var one_by_one = Shore.new(layers, slope, []) catch _ { return proof_only(at_once is none) }
   for index, given in fossils {
     invariant one_by_one.ids() == fossils[..index].map(earlier => earlier.id)
-    invariant every earlier in fossils[..index] {
-      one_by_one.specimens.get(earlier.id) is some(specimen)
-        and specimen.is_buried_as(earlier, layers)
+    invariant every at, earlier in fossils[..index] {
+      one_by_one.specimens[at].is_buried_as(earlier, layers)
     }
 
+    invariant every at, later in fossils[..index] {
+      later.is_inside(layers) and every earlier in fossils[..at] { earlier.id != later.id }
+    }
+
+    prove one_by_one.ids().has(given.id)
+      == any earlier in fossils[..index] { earlier.id == given.id }
     one_by_one.bury(given) catch _ { return proof_only(at_once is none) }
   }
 
   shore = at_once else return proof_only(false)
   prove shore.cliff == one_by_one.cliff and shore.beach == one_by_one.beach
-  prove shore.ids() == one_by_one.ids()
-  prove every given in fossils {
-    shore.specimens.get(given.id) == one_by_one.specimens.get(given.id)
-  }
+  prove every at, specimen in shore.specimens { specimen == one_by_one.specimens[at] }
+  prove shore.specimens == one_by_one.specimens
+  prove every id: Int { shore.positions.get(id) == one_by_one.positions.get(id) }
 
-  prove every id in shore.ids() { shore.specimens.get(id) == one_by_one.specimens.get(id) }
-  prove shore.specimens.entry_list() == one_by_one.specimens.entry_list()
-  prove identical(shore.specimens, one_by_one.specimens)
-  proof_only(identical(shore, one_by_one))
+  // The two indexes give the same answers. How a SortedMap lays out its entries is its own affair.
+  proof_only(
+    identical(shore, Shore { ..one_by_one, positions: shore.positions })
+      and every id: Int { shore.positions.get(id) == one_by_one.positions.get(id) }
+  )
 }
 
 // Brings the sea in and takes it out again.
@@ -362,8 +381,8 @@ export fn Shore.pass_tide(edit self, tide: Tide, weather: Weather) -> LowTide fa
   // On the beach, waves leave a covered fossil alone, and move only a loose one, toward the sea.
   // It's lost only if they could have worn it away, or dragged it past the end.
   claim if succeeds {
-    every id, earlier in old @specimens {
-      @specimens[id].is_spared(earlier, @beach, weather.waves, tide.high + weather.waves / 2)
+    every at, earlier in old @specimens {
+      @specimens[at].is_spared(earlier, @beach, weather.waves, tide.high + weather.waves / 2)
     }
   }
 
@@ -371,7 +390,7 @@ export fn Shore.pass_tide(edit self, tide: Tide, weather: Weather) -> LowTide fa
 
   // A fossil that's cut out from behind the beach stays hidden, until waves scour down to it.
   claim if succeeds {
-    every id, earlier in old @specimens { @specimens[id].stays_buried(earlier, old @beach, @beach) }
+    every at, earlier in old @specimens { @specimens[at].stays_buried(earlier, old @beach, @beach) }
   }
 
   // All that happens to the beach and its fossils is that things fall, and then the ebb washes
@@ -423,8 +442,8 @@ export fn Shore.pass_tide(edit self, tide: Tide, weather: Weather) -> LowTide fa
   prove @cliff.kept_sound_rock(old @cliff, reach, weather, ground)
   settle(edit @beach, edit @specimens, @cliff, before)
   spec midway = self
-  prove every id, was in old @specimens {
-    midway.specimens.get(id) is some(specimen) and (specimen == was or was.place is :in_cliff(_))
+  prove every at, was in old @specimens {
+    midway.specimens.get(at) is some(specimen) and (specimen == was or was.place is :in_cliff(_))
   }
 
   prove none_newly_collected(old @specimens, midway.specimens)
@@ -434,29 +453,28 @@ export fn Shore.pass_tide(edit self, tide: Tide, weather: Weather) -> LowTide fa
   surf = @beach.surf(weather.waves, reach)
   @beach.shift_sand(surf, weather.waves, reach)
   @beach.sort_debris(surf)
-  for _, edit specimen in @specimens { specimen.wash(@beach, surf, reach) }
-  prove every id, was in midway.specimens {
-    @specimens.get(id) is some(specimen) and specimen.follows(was)
+  for edit specimen in @specimens { specimen.wash(@beach, surf, reach) }
+  prove every at, was in midway.specimens {
+    @specimens.get(at) is some(specimen) and specimen.follows(was)
   }
 
-  prove every id, _ in @specimens { midway.specimens.has(id) }
   prove none_newly_collected(midway.specimens, @specimens)
-  prove every _, specimen in midway.specimens { specimen.is_over(@beach) }
-  prove every _, specimen in @specimens { specimen.rests_on(@beach) }
-  prove every id, specimen in @specimens { specimen.fossil.id == id and specimen.fits(@cliff) }
-  prove every id, earlier in midway.specimens {
-    @specimens[id].is_spared(earlier, @beach, weather.waves, reach)
+  prove every specimen in midway.specimens { specimen.is_over(@beach) }
+  prove every specimen in @specimens { specimen.rests_on(@beach) }
+  prove every specimen in @specimens { specimen.fits(@cliff) }
+  prove every at, earlier in midway.specimens {
+    @specimens[at].is_spared(earlier, @beach, weather.waves, reach)
   } by {
-    fossil.washing_spares(@specimens[id], earlier, @beach, surf, weather.waves, reach)
+    fossil.washing_spares(@specimens[at], earlier, @beach, surf, weather.waves, reach)
   }
 
   @water = tide.low
-  prove every id, earlier in old @specimens {
-    @specimens[id].stays_buried(earlier, old @beach, @beach)
+  prove every at, earlier in old @specimens {
+    @specimens[at].stays_buried(earlier, old @beach, @beach)
   } by {
     fossil.washing_leaves_buried(
-      @specimens[id],
-      midway.specimens[id],
+      @specimens[at],
+      midway.specimens[at],
       earlier,
       old @beach,
       @beach,
@@ -509,9 +527,9 @@ export fn Shore.dig(edit self, course: Int, blows: Int) -> Dig fails DigRefusal 
 
   // It moves or wears no fossil but those that it hits or drops out of the cliff.
   claim if succeeds {
-    every id, earlier in old @specimens {
-      @specimens[id] == earlier
-        or result.hits.has(@specimens[id].record())
+    every at, earlier in old @specimens {
+      @specimens[at] == earlier
+        or result.hits.has(@specimens[at].record())
         or (earlier.place is :in_cliff(_) and not earlier.is_held(@cliff.courses))
     }
   }
@@ -532,7 +550,7 @@ export fn Shore.dig(edit self, course: Int, blows: Int) -> Dig fails DigRefusal 
       and no_falls.is_empty()
       and no_hits.is_empty()
     invariant @ids() == (old self).ids()
-    invariant every id, was in old @specimens { @specimens.get(id) == was }
+    invariant every at, was in old @specimens { @specimens.get(at) == was }
     invariant @cliff.layers == old @cliff.layers and @cliff.courses.size == old @cliff.courses.size
     invariant every i, was in old @cliff.courses {
       @cliff.courses[i] == Course { ..was, face: @cliff.courses[i].face }
@@ -585,16 +603,16 @@ fn Shore.strike(edit self, index: Size) -> (List<Fall>, List<Record>) {
   claim @has_hits(result.1, old self, index, face)
 
   // All that happens to the beach and the fossils is that some are hit, and then things fall.
-  claim any struck: Map<Int, Specimen> {
-    (every id, earlier in old @specimens {
-      struck.get(id) is some(specimen) and specimen.is_struck_from(earlier, was, face)
+  claim any struck: List<Specimen> {
+    (every at, earlier in old @specimens {
+      struck.get(at) is some(specimen) and specimen.is_struck_from(earlier, was, face)
     }) and has_settled((old @beach, @beach), (struck, @specimens), @cliff, old @cliff.courses)
   }
 
   // A fossil that isn't hit changes only by dropping out, and only if rock falls.
-  claim every id, earlier in old @specimens {
-    @specimens[id] == earlier
-      or (earlier.is_hit(was, face) and result.1.has(@specimens[id].record()))
+  claim every at, earlier in old @specimens {
+    @specimens[at] == earlier
+      or (earlier.is_hit(was, face) and result.1.has(@specimens[at].record()))
       or (earlier.place is :in_cliff(_)
         and not earlier.is_held(@cliff.courses)
         and not result.0.is_empty())
@@ -609,51 +627,49 @@ fn Shore.strike(edit self, index: Size) -> (List<Fall>, List<Record>) {
   @cliff.chip(index)
 
   var hit = List<Int>()
-  for id, edit specimen in @specimens {
-    invariant hit + _rest.keys().filter(id => (old self).is_hit(id, was, face))
-      == (old self).ids().filter(id => (old self).is_hit(id, was, face))
+  for at, edit specimen in @specimens {
+    invariant hit == range_list(0, at).filter(done => (old self).is_hit(done, was, face))
 
-    if specimen.strike(before[index], @cliff.courses[index].face) { hit.push(id) }
+    if specimen.strike(before[index], @cliff.courses[index].face) { hit.push(at) }
   }
 
   spec struck_specimens = @specimens
-  prove every id, _ in @specimens { (old @specimens).has(id) }
   prove none_newly_collected(old @specimens, @specimens)
   falls = @cliff.collapse()
   settle(edit @beach, edit @specimens, @cliff, before)
   prove none_newly_collected(struck_specimens, @specimens)
-  prove every id, earlier in old @specimens {
-    @specimens.get(id) is some(specimen) and specimen.follows(earlier)
+  prove every at, earlier in old @specimens {
+    @specimens.get(at) is some(specimen) and specimen.follows(earlier)
   }
 
-  prove every id, earlier in old @specimens {
+  prove every at, earlier in old @specimens {
     if not earlier.is_hit(was, face) {
-      @specimens[id] == earlier
+      @specimens[at] == earlier
         or (earlier.place is :in_cliff(_) and not earlier.is_held(@cliff.courses))
     }
   }
 
-  prove every _, earlier in old @specimens {
+  prove every earlier in old @specimens {
     if not earlier.is_hit(was, face) and earlier.place is :in_cliff(_) and falls.is_empty() {
       earlier.is_held(@cliff.courses)
     }
   }
 
-  prove every id, earlier in old @specimens {
-    if earlier.is_hit(was, face) { hit.has(id) }
+  prove every at, earlier in old @specimens {
+    if earlier.is_hit(was, face) { hit.has(at) }
   }
 
-  hits = hit.map(id => @specimens[id].record())
-  prove every id in hit { hits.has(@specimens[id].record()) }
+  hits = hit.map(at => @specimens[at].record())
+  prove every at in hit { hits.has(@specimens[at].record()) }
   (falls, hits)
 }
 
 // Has the beach follow a cliff whose courses were `before`, and take the rock that it has lost and
 // the fossils that it no longer holds.
-fn settle(edit beach: Beach, edit specimens: Map<Int, Specimen>, cliff: Cliff, before: [Course]) {
+fn settle(edit beach: Beach, edit specimens: List<Specimen>, cliff: Cliff, before: [Course]) {
   proved require cliff.has_retreated_from(before) and not before.is_empty()
   proved require every course in before { beach.landward_end() <= course.face }
-  proved require every _, specimen in specimens {
+  proved require every specimen in specimens {
     specimen.fits(cliff)
       and specimen.rests_on(beach)
       and (specimen.place is :in_cliff(_)) == specimen.is_held(before)
@@ -665,16 +681,15 @@ fn settle(edit beach: Beach, edit specimens: Map<Int, Specimen>, cliff: Cliff, b
   claim every course in cliff.courses { beach.landward_end() <= course.face }
   claim any course in cliff.courses { course.face < beach.landward_end() + strip_width }
 
-  claim specimens.keys() == (old specimens).keys()
-  claim every id, specimen in specimens {
-    (old specimens).has(id)
-      and specimen.fits(cliff)
+  claim specimens.size == (old specimens).size
+  claim every specimen in specimens {
+    specimen.fits(cliff)
       and specimen.rests_on(beach)
       and (specimen.place is :in_cliff(_)) == specimen.is_held(cliff.courses)
   }
 
-  claim every id, was in old specimens {
-    specimens.get(id) is some(specimen)
+  claim every at, was in old specimens {
+    specimens.get(at) is some(specimen)
       and specimen.follows(was)
       and if was.place is :in_cliff(_) and not was.is_held(cliff.courses) {
         specimen.place is :on_beach(_) | :lost(_) and specimen.is_left_behind(was, old beach)
@@ -688,7 +703,7 @@ fn settle(edit beach: Beach, edit specimens: Map<Int, Specimen>, cliff: Cliff, b
   landings = drop_debris(edit beach, cliff, before)
   prove beach.is_heaped_on(old beach)
   prove beach.has_landing(foot)
-  for _, edit specimen in specimens { specimen.fall(cliff, before, foot, landings) }
+  for edit specimen in specimens { specimen.fall(cliff, before, foot, landings) }
 }
 
 // Puts on the beach all the rock that the cliff has lost since its courses were `before`, and
@@ -729,9 +744,10 @@ export fn Shore.finds(self) -> List<Record> {
 
   back = @cliff.back()
   var finds = List<Record>()
-  for _, specimen in @specimens {
-    invariant finds.map(find => find.id) + _rest.keys().filter(id => @shows(id))
-      == @ids().filter(id => @shows(id))
+  for at, specimen in @specimens {
+    invariant finds == @specimens[..at]
+      .filter(done => done.is_exposed(@cliff, @beach, @water))
+      .map(done => done.record())
 
     // Most fossils are behind every face, and this saves searching the courses of each.
     if specimen.place is :in_cliff(spot) and spot.distance > back { continue }
@@ -745,22 +761,23 @@ export fn Shore.finds(self) -> List<Record> {
 export fn Shore.collect(edit self, id: Int) -> Record fails Refusal {
   claim succeeds == (old self).shows(id)
   claim if succeeds {
-    (old self).record(id) == result and @specimens[id].place is :collected
+    (old self).record(id) == result and @specimen(id)?.place == :collected
   }
 
   // The reason that's given is true.
-  claim (fails :unknown_id) == not (old @specimens).has(id)
-  claim if fails reason and (old @specimens).get(id) is some(was) {
+  claim (fails :unknown_id) == not (old self).ids().has(id)
+  claim if fails reason and (old self).specimen(id) is some(was) {
     was.is_refused_for(reason, @cliff, @beach, @water)
   }
 
   // Nothing else changes.
   claim @cliff == old @cliff and @beach == old @beach and @water == old @water
-  claim every other, specimen in old @specimens {
-    if fails or other != id { @specimens.get(other) == specimen }
+  claim every at, specimen in old @specimens {
+    if fails or specimen.fossil.id != id { @specimens.get(at) == specimen }
   }
 
-  edit specimen = @specimens.get(id) else fail :unknown_id
+  at = @positions.get(id) else fail :unknown_id
+  edit specimen = @specimens[at]
   found = specimen.record()
   specimen.collect(@cliff, @beach, @water)
   found
@@ -768,16 +785,16 @@ export fn Shore.collect(edit self, id: Int) -> Record fails Refusal {
 
 // Returns what has become of a fossil, whether or not it can be seen, or none for an unknown id.
 export fn Shore.record(self, id: Int) -> Record? {
-  claim (result is not none) == @specimens.has(id)
+  claim (result is not none) == @ids().has(id)
   claim if result is some(record) {
-    spec specimen = @specimens[id]
-    record.id == id
+    @specimen(id) is some(specimen)
+      and record.id == id
       and record.layer == specimen.fossil.layer
       and record.wear == specimen.wear
       and record.place == specimen.place
   }
 
-  @specimens.get(id)?.record()
+  @specimens[try @positions.get(id)].record()
 }
 
 // Returns the cliff's profile, from its base up.

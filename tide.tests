@@ -255,7 +255,7 @@ fn Model.of(shore: Shore) -> Model {
     start: shore.beach.start,
     strips: shore.beach.strips.map(strip => (strip.bedrock, strip.debris.sum() + strip.sand)),
     water: shore.water,
-    fossils: shore.specimens.map((_, specimen) => (specimen.fossil, specimen.record())),
+    fossils: shore.specimens.map(specimen => (specimen.fossil, specimen.record())),
   }
 }
 

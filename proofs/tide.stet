@@ -4,20 +4,20 @@ part of tide
 
 // Washing each fossil in the same surf sorts all of them.
 proof fn ebb_sorts_fossils(now: Shore, midway: Shore, surf: Surf, reach: Int) {
-  require every id, was in midway.specimens {
-    now.specimens.get(id) is some(specimen)
+  require every at, was in midway.specimens {
+    now.specimens.get(at) is some(specimen)
       and specimen.fossil == was.fossil
       and specimen.is_washed_from(was, now.beach, surf, reach)
   }
 
   claim now.has_sorted_fossils(midway)
 
-  prove every id, lighter in midway.specimens {
+  prove every at, lighter in midway.specimens {
     every other, heavier in midway.specimens {
-      fossil.are_sorted((lighter, now.specimens[id]), (heavier, now.specimens[other]), now.beach)
+      fossil.are_sorted((lighter, now.specimens[at]), (heavier, now.specimens[other]), now.beach)
     }
   } by {
-    lighter_now = now.specimens[id]
+    lighter_now = now.specimens[at]
     fossil.washing_sorts(
       (lighter, lighter_now),
       (heavier, now.specimens[other]),
