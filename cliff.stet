@@ -44,6 +44,10 @@ pub data Fall {
 
 pub type Cliff { pub readonly layers: List<Layer>, pub readonly courses: List<Course> }
   claim every course in @courses { course.layer < @layers.size }
+  // None is left wetter than its limit, so it takes more rain to slump one.
+  claim every course in @courses {
+    if @layers[course.layer].wetness_limit is some(limit) { course.wetness <= limit }
+  }
   // The courses are stacked from the ground up, with no gaps or overlaps.
   claim every i, course in @courses {
     course.base == if i == 0 { 0 } else { @courses[i - 1].top }

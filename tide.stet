@@ -415,6 +415,16 @@ export fn Shore.pass_tide(edit self, tide: Tide, weather: Weather) -> LowTide fa
     every fall in result.falls { @cliff.explains(fall, old @cliff, weather, ground) }
   }
 
+  // A course that's under the sea for the whole tide only dries, and never slumps.
+  claim if succeeds {
+    every i, was in old @cliff.courses {
+      if was.top <= tide.low {
+        @cliff.courses[i].wetness == max(was.wetness - weather.drying, 0)
+          and every fall in result.falls { fall.course != i or fall.cause != :soaked }
+      }
+    }
+  }
+
   // Rock never falls because of a cut under a standing ledge that juts at least as far as it does.
   claim if succeeds {
     every fall in result.falls { @cliff.respects_ledges(fall) }

@@ -79,6 +79,7 @@ fn is_in_view(shore: Shore, fossil: Fossil, record: Record, water: Int) -> Bool 
 // Something that a run has checked, so that a test can tell that it wasn't too quiet.
 type Event =
   | slump
+  | rain_on_the_sea
   | collapse
   | left_behind_beach
   | covered
@@ -158,6 +159,16 @@ fn watch(beds: [Bed], shape: (Digit, Digit, Digit), burials: [Burial], days: [Da
       fallen = low_tide.falls.filter(fall => fall.course == index).sum(fall => fall.depth)
       cut = course.face - before[index].face - fallen
       expect cut == 0 or (cut > 0 and course.base < tide.high + weather.waves / 2)
+    }
+
+    // Rain reaches just the courses that rise above both the beach and low water.
+    for index, was in before {
+      is_sheltered = was.top <= foot.surface or was.top <= tide.low
+      wetness = max(was.wetness + (if is_sheltered { 0 } else { weather.rain }) - weather.drying, 0)
+      slumps = layers[was.layer].wetness_limit is some(limit) and wetness > limit
+      expect shore.courses()[index].wetness == if slumps { 0 } else { wetness }
+      expect low_tide.falls.any(fall => fall.course == index and fall.cause == :soaked) == slumps
+      if foot.surface < was.top <= tide.low and weather.rain > 0 { seen.add(:rain_on_the_sea) }
     }
 
     for fall in low_tide.falls {
