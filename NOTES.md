@@ -33,6 +33,7 @@ kept, and that's a fourth refusal. The other way to keep it would be to drop the
     shore as making it with that list.
 18. A shore gives the same answers, whichever part of a program made it and whichever calls it. So it
     can't hold a Map or a Set, whose hashes differ in each linked copy of the library.
+19. Rain never wets a course that's under the sea for the whole tide.
 
 ## Other rules
 - A new shore's first bad number is sought in the layers in order, then the slope, then the fossils
@@ -53,8 +54,9 @@ kept, and that's a fourth refusal. The other way to keep it would be to drop the
   breaks back to the course beneath it. Falls work upward within one tide, so a ledge that falls
   shields nothing.
 - A course's wetness rises by the rain and falls by the drying, but never below zero. Past the limit,
-  300 mm of it slumps and leaves it dry. No rain reaches a course that the beach has buried.
-  Cutting and collapses leave a course as wet as it was.
+  300 mm of it slumps and leaves it dry. Cutting and collapses leave a course as wet as it was.
+- No rain reaches a course whose top is no higher than the beach at the foot, or than that tide's
+  low water. It still dries. One a millimetre higher gets all the rain. The sea soaks nothing.
 - A tide lists its slumps and then its collapses, each from the base up. A course can have both.
 - All debris lands at the foot of the cliff, even from behind a ledge, and rolls down any step over
   600 mm. Sand that it buries becomes mud. It never rolls off the seaward end, so on a very narrow

@@ -216,7 +216,8 @@ Rock and sand:
   standing. Support here is as NOTES.md defines it.
 - Waves cut only the courses whose base they reach, and no deeper than they are high.
 - A course's wetness follows the rain and the drying. No rain gets to one that the beach has buried,
-  and a slump leaves it dry.
+  and a slump leaves it dry. One whose top is no higher than the tide's low water only dries, and
+  never slumps.
 - Rock never falls because of a cut under a standing ledge that juts at least as far as it does.
 - Each fall is listed once, with its true cause and depth. With the cut of the waves or the spade,
   the falls are all that the cliff lost.

@@ -166,13 +166,14 @@ pub fn Cliff.chip(edit self, index: Size) {
   course.face += blow_depth / @layers[course.layer].hardness
 }
 
-// Returns the rain that a course would hold after some weather, with the beach up to `ground`.
-spec fn wetness_after(course: Course, weather: Weather, ground: Int) -> Int {
-  max(course.wetness + (if course.top > ground { weather.rain } else { 0 }) - weather.drying, 0)
+// Returns the rain that a course would hold after some weather, with the cliff covered up to
+// `cover`.
+spec fn wetness_after(course: Course, weather: Weather, cover: Int) -> Int {
+  max(course.wetness + (if course.top > cover { weather.rain } else { 0 }) - weather.drying, 0)
 }
 
-spec fn is_soaked(course: Course, layer: Layer, weather: Weather, ground: Int) -> Bool {
-  layer.wetness_limit is some(limit) and wetness_after(course, weather, ground) > limit
+spec fn is_soaked(course: Course, layer: Layer, weather: Weather, cover: Int) -> Bool {
+  layer.wetness_limit is some(limit) and wetness_after(course, weather, cover) > limit
 }
 
 // Whether no fall is listed twice. The slumps are first, and each kind is from the base up.
@@ -190,15 +191,16 @@ spec fn lists(falls: [Fall], course: Int, cause: Cause) -> Bool {
 
 // Wets and dries the face. A course that's too wet slumps, which leaves dry rock showing.
 //
-// No rain gets to a course that's buried, below `ground`. Otherwise clay that the sea can't clear
-// would go on slumping onto a heap that was higher than the cliff.
-pub fn Cliff.soak(edit self, weather: Weather, ground: Int) -> List<Fall> {
+// No rain gets to a course whose top is no higher than `cover`, which is where the beach or the sea
+// comes up to. If the beach let it through, clay that the sea can't clear would go on slumping onto
+// a heap that was higher than the cliff.
+pub fn Cliff.soak(edit self, weather: Weather, cover: Int) -> List<Fall> {
   claim @layers == old @layers and @courses.size == old @courses.size
   claim every i, was in old @courses {
-    if is_soaked(was, @layers[was.layer], weather, ground) {
+    if is_soaked(was, @layers[was.layer], weather, cover) {
       @courses[i] == Course { ..was, face: was.face + slump_depth, wetness: 0 }
     } else {
-      @courses[i].wetness == wetness_after(was, weather, ground)
+      @courses[i].wetness == wetness_after(was, weather, cover)
         and @courses[i] == Course { ..was, wetness: @courses[i].wetness }
     }
   }
@@ -207,17 +209,17 @@ pub fn Cliff.soak(edit self, weather: Weather, ground: Int) -> List<Fall> {
     fall.cause == :soaked
       and fall.depth == slump_depth
       and (old @courses).get(fall.course) is some(was)
-      and is_soaked(was, @layers[was.layer], weather, ground)
+      and is_soaked(was, @layers[was.layer], weather, cover)
   }
 
   claim are_in_order(result)
   claim every i, was in old @courses {
-    if is_soaked(was, @layers[was.layer], weather, ground) { lists(result, i, :soaked) }
+    if is_soaked(was, @layers[was.layer], weather, cover) { lists(result, i, :soaked) }
   }
 
   var falls = List<Fall>()
   for index, edit course in @courses {
-    if course.top > ground { course.wetness += weather.rain }
+    if course.top > cover { course.wetness += weather.rain }
     course.wetness = max(course.wetness - weather.drying, 0)
     if @layers[course.layer].wetness_limit is some(limit) and course.wetness > limit {
       falls.push(Fall { course: index, depth: slump_depth, cause: :soaked })
@@ -385,8 +387,8 @@ pub fn Cliff.collapse(edit self) -> List<Fall> {
   falls
 }
 
-// These are the rules for a whole tide, which found the cliff as `earlier`, and the beach
-// at its foot up to `ground`.
+// These are the rules for a whole tide, which found the cliff as `earlier`, and in which the beach
+// or the sea kept the rain off it up to `cover`.
 
 // Rock that was neither too wet nor unsupported lost only what waves cut where they reached it.
 pub spec fn Cliff.kept_sound_rock(
@@ -394,51 +396,45 @@ pub spec fn Cliff.kept_sound_rock(
   earlier: Cliff,
   reach: Int,
   weather: Weather,
-  ground: Int,
+  cover: Int,
 ) -> Bool {
   @layers == earlier.layers
     and @courses.size == earlier.courses.size
     and every i, was in earlier.courses {
       layer = @layers[was.layer]
       most_cut = if was.base < reach { weather.waves } else { 0 }
-      is_soaked(was, layer, weather, ground)
+      is_soaked(was, layer, weather, cover)
         or lacks_support(@courses, i, was.face, layer.max_overhang)
         or 0 <= @courses[i].face - was.face <= most_cut
     }
 }
 
 // Nothing is left hanging, and whatever got too wet has slumped.
-pub spec fn Cliff.shed_unsound_rock(self, earlier: Cliff, weather: Weather, ground: Int) -> Bool {
+pub spec fn Cliff.shed_unsound_rock(self, earlier: Cliff, weather: Weather, cover: Int) -> Bool {
   @courses.size == earlier.courses.size and every i, course in @courses {
     layer = @layers[course.layer]
     was = earlier.courses[i]
     not lacks_support(@courses, i, course.face, layer.max_overhang)
-      and (course.face > was.face or not is_soaked(was, layer, weather, ground))
+      and (course.face > was.face or not is_soaked(was, layer, weather, cover))
   }
 }
 
 // Each course keeps its layer and its heights, and holds just the rain that the weather left in it.
-pub spec fn Cliff.has_weathered(self, earlier: Cliff, weather: Weather, ground: Int) -> Bool {
+pub spec fn Cliff.has_weathered(self, earlier: Cliff, weather: Weather, cover: Int) -> Bool {
   @courses.size == earlier.courses.size and every i, was in earlier.courses {
     course = @courses[i]
-    has_slumped = is_soaked(was, earlier.layers[was.layer], weather, ground)
+    has_slumped = is_soaked(was, earlier.layers[was.layer], weather, cover)
     course == Course { ..was, face: course.face, wetness: course.wetness }
-      and course.wetness == if has_slumped { 0 } else { wetness_after(was, weather, ground) }
+      and course.wetness == if has_slumped { 0 } else { wetness_after(was, weather, cover) }
   }
 }
 
 // The cause that a fall gives is true.
-pub spec fn Cliff.explains(
-  self,
-  fall: Fall,
-  earlier: Cliff,
-  weather: Weather,
-  ground: Int,
-) -> Bool {
+pub spec fn Cliff.explains(self, fall: Fall, earlier: Cliff, weather: Weather, cover: Int) -> Bool {
   match fall.cause {
     :unsupported => @had_lost_support(fall)
     :soaked => earlier.courses.get(fall.course) is some(was)
-      and is_soaked(was, earlier.layers[was.layer], weather, ground)
+      and is_soaked(was, earlier.layers[was.layer], weather, cover)
   }
 }
 
@@ -451,10 +447,10 @@ pub spec fn Cliff.is_accounted_for(
   waves: Int,
   reach: Int,
   weather: Weather,
-  ground: Int,
+  cover: Int,
 ) -> Bool {
   @courses.size == earlier.courses.size and every i, was in earlier.courses {
-    slumped = if is_soaked(was, earlier.layers[was.layer], weather, ground) {
+    slumped = if is_soaked(was, earlier.layers[was.layer], weather, cover) {
       slump_depth
     } else {
       0

@@ -404,15 +404,15 @@ export fn Shore.pass_tide(edit self, tide: Tide, weather: Weather) -> LowTide fa
   }
 
   // Rock falls when it should, and only then, and each fall has the cause that's reported.
-  spec ground = (old @beach).foot()
+  spec cover = max((old @beach).foot(), tide.low)
   claim if succeeds {
-    @cliff.kept_sound_rock(old @cliff, tide.high + weather.waves / 2, weather, ground)
+    @cliff.kept_sound_rock(old @cliff, tide.high + weather.waves / 2, weather, cover)
   }
 
-  claim if succeeds { @cliff.has_weathered(old @cliff, weather, ground) }
-  claim if succeeds { @cliff.shed_unsound_rock(old @cliff, weather, ground) }
+  claim if succeeds { @cliff.has_weathered(old @cliff, weather, cover) }
+  claim if succeeds { @cliff.shed_unsound_rock(old @cliff, weather, cover) }
   claim if succeeds {
-    every fall in result.falls { @cliff.explains(fall, old @cliff, weather, ground) }
+    every fall in result.falls { @cliff.explains(fall, old @cliff, weather, cover) }
   }
 
   // A course that's under the sea for the whole tide only dries, and never slumps.
@@ -435,7 +435,7 @@ export fn Shore.pass_tide(edit self, tide: Tide, weather: Weather) -> LowTide fa
   claim if succeeds {
     spec run_up = tide.high + weather.waves / 2
     spec at_foot = (old @beach).surf(weather.waves, run_up).at_cliff
-    @cliff.is_accounted_for(result.falls, old @cliff, at_foot, run_up, weather, ground)
+    @cliff.is_accounted_for(result.falls, old @cliff, at_foot, run_up, weather, cover)
   }
 
   // The beach and the sea gain exactly what the cliff loses.
@@ -447,9 +447,9 @@ export fn Shore.pass_tide(edit self, tide: Tide, weather: Weather) -> LowTide fa
   reach = sea.reach(tide, weather)
   before = copy @cliff.courses
   @cliff.undercut(@beach.surf(weather.waves, reach).at_cliff, reach)
-  slumps = @cliff.soak(weather, @beach.foot())
+  slumps = @cliff.soak(weather, max(@beach.foot(), tide.low))
   collapses = @cliff.collapse()
-  prove @cliff.kept_sound_rock(old @cliff, reach, weather, ground)
+  prove @cliff.kept_sound_rock(old @cliff, reach, weather, cover)
   settle(edit @beach, edit @specimens, @cliff, before)
   spec midway = self
   prove every at, was in old @specimens {
