@@ -46,6 +46,7 @@ void a_fossil_is_followed_from_burial_to_collection() {
 
   EXPECT(shore.collect(7).wear == finds[0].wear);
   EXPECT(shore.finds().empty() && shore.record(7).place.kind == tide_Place_collected);
+  EXPECT(shore.record(7).wear == finds[0].wear);
   EXPECT(refusal<tide::Refused>(collect) == "it has already been collected");
   EXPECT(refusal<tide::Refused>([&] { shore.collect(8); }) == "no fossil has that id");
   EXPECT(refusal<std::out_of_range>([&] { shore.record(8); }) == "no fossil has the id 8");
@@ -378,12 +379,12 @@ void a_year_passes_over_a_hundred_thousand_fossils() {
   }
 
   tide::Shore shore({clay, limestone}, slope, fossils);
-  size_t bagged = 0;
+  std::vector<tide_Record> bag;
   for (int number = 0; number < 705; number++) {
     tide_Weather weather = number % 60 < 3 ? storm : tide_Weather{300, 2, 3};
     for (const tide_Record &find : shore.pass_tide(springs, weather).finds) {
       EXPECT(shore.collect(find.id).wear == find.wear);
-      bagged++;
+      bag.push_back(find);
     }
   }
 
@@ -391,7 +392,8 @@ void a_year_passes_over_a_hundred_thousand_fossils() {
   for (const tide_Fossil &fossil : fossils) {
     collected += shore.record(fossil.id).place.kind == tide_Place_collected;
   }
-  EXPECT(bagged > 1000 && collected == bagged);
+  EXPECT(bag.size() > 1000 && collected == bag.size());
+  for (const tide_Record &find : bag) EXPECT(shore.record(find.id).wear == find.wear);
 }
 
 void the_largest_numbers_do_not_overflow() {
