@@ -34,6 +34,7 @@ kept, and that's a fourth refusal. The other way to keep it would be to drop the
 18. A shore gives the same answers, whichever part of a program made it and whichever calls it. So it
     can't hold a Map or a Set, whose hashes differ in each linked copy of the library.
 19. Rain never wets a course that's under the sea for the whole tide.
+20. Collecting a fossil changes nothing in its record but its place.
 
 ## Other rules
 - A new shore's first bad number is sought in the layers in order, then the slope, then the fossils

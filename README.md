@@ -191,8 +191,8 @@ Fossils:
   cliff, it's uncovered when some of it shows in the face, above the beach. A refusal gives a true
   reason, and changes nothing. A tide never collects anything.
 - Collecting returns the fossil's true record, and leaves the cliff, the beach, the water and the
-  other fossils as they were. That `record(id)` gives the same wear afterward is neither proved nor
-  tested.
+  other fossils as they were. It changes nothing in that record but the place, so `record(id)` gives
+  the wear that the fossil was found with, for good.
 - The finds are exactly the fossils that can be collected. Each is listed once, in the order that you
   gave, with its true layer, wear and place.
 

@@ -770,9 +770,10 @@ export fn Shore.finds(self) -> List<Record> {
 // Takes a fossil off the shore for good, and returns its record as it was found.
 export fn Shore.collect(edit self, id: Int) -> Record fails Refusal {
   claim succeeds == (old self).shows(id)
-  claim if succeeds {
-    (old self).record(id) == result and @specimen(id)?.place == :collected
-  }
+  claim if succeeds { (old self).record(id) == result }
+
+  // Only its place changes. Shore's claims then keep a collected fossil as it is for good.
+  claim if succeeds { @record(id) == Record { ..result, place: :collected } }
 
   // The reason that's given is true.
   claim (fails :unknown_id) == not (old self).ids().has(id)
