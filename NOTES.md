@@ -1,11 +1,5 @@
 # Notes
 
-## Open question
-Should a fossil be refused if it's buried where the rock has already gone? The ticket for burying
-lists three refusals, and says that any other fossil is then in the cliff. But one that no standing
-rock holds would hang in the air, or lie loose and never be washed, against rule 8. So the rule is
-kept, and that's a fourth refusal. The other way to keep it would be to drop the fossil on the beach.
-
 ## Rules that must always hold
 1. A fossil keeps its identity and its original layer.
 2. A fossil is always in exactly one place, and one that's collected or lost never comes back.

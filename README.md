@@ -148,6 +148,14 @@ Either part can make a shore, use it or dispose of it, and they can take turns. 
 - Each part has its own `tide_use_allocator`. If one calls it, all have to, with the same allocator.
 - A shore is for one thread at a time, as it is in any program.
 
+## Limits that could mislead a class
+
+- A new strip of beach starts bare, so it can open a trench at the foot and uncover a fossil.
+- A falling fossil lands by the cliff's new foot, which can be inland of where it was buried.
+- Even a little debris turns all of its strip's sand to mud.
+- A long run of gentle waves can build a bank that shelters the cliff until a storm.
+- A course slumps at most once in a tide, however hard it rains.
+
 ## What's proved
 
 A *course* is a slice of one layer, at most 250 mm high. A *strip* is one metre of the beach, and the

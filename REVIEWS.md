@@ -1,5 +1,9 @@
 # Reviews
 
+The owner has settled all ten questions below. Rain no longer reaches clay that's under the sea (9),
+and the rest of the behaviour stays, with its limits in README.md. The bug across shared libraries
+is fixed, and a collected fossil's wear is now proved.
+
 ## 2027-01-09, after burying was added (350bc95)
 
 **No bug was found.**

@@ -15,7 +15,7 @@ pub data Fossil {
   layer: Size,
   // How far its underside is above the base of that layer.
   height: Length,
-  // How much rock is in front of it.
+  // How far inland its seaward edge is from where the face began, and not from where that is now.
   depth: Length,
   // How far across it is, both ways.
   size: Extent,
