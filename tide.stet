@@ -452,11 +452,8 @@ export fn Shore.pass_tide(edit self, tide: Tide, weather: Weather) -> LowTide fa
   prove @cliff.kept_sound_rock(old @cliff, reach, weather, cover)
   settle(edit @beach, edit @specimens, @cliff, before)
   spec midway = self
-  prove every at, was in old @specimens {
-    midway.specimens.get(at) is some(specimen) and (specimen == was or was.place is :in_cliff(_))
-  }
 
-  prove none_newly_collected(old @specimens, midway.specimens)
+  // So far things have only fallen, which is the first half of the claim on the beach.
   prove midway.has_fallen_from(old self)
 
   // The ebb works on the beach as the falls have left it.
@@ -464,14 +461,8 @@ export fn Shore.pass_tide(edit self, tide: Tide, weather: Weather) -> LowTide fa
   @beach.shift_sand(surf, weather.waves, reach)
   @beach.sort_debris(surf)
   for edit specimen in @specimens { specimen.wash(@beach, surf, reach) }
-  prove every at, was in midway.specimens {
-    @specimens.get(at) is some(specimen) and specimen.follows(was)
-  }
 
-  prove none_newly_collected(midway.specimens, @specimens)
   prove every specimen in midway.specimens { specimen.is_over(@beach) }
-  prove every specimen in @specimens { specimen.rests_on(@beach) }
-  prove every specimen in @specimens { specimen.fits(@cliff) }
   prove every at, earlier in midway.specimens {
     @specimens[at].is_spared(earlier, @beach, weather.waves, reach)
   } by {
@@ -663,10 +654,6 @@ fn Shore.strike(edit self, index: Size) -> (List<Fall>, List<Record>) {
     if not earlier.is_hit(was, face) and earlier.place is :in_cliff(_) and falls.is_empty() {
       earlier.is_held(@cliff.courses)
     }
-  }
-
-  prove every at, earlier in old @specimens {
-    if earlier.is_hit(was, face) { hit.has(at) }
   }
 
   hits = hit.map(at => @specimens[at].record())
