@@ -97,8 +97,9 @@ fossil 7: grams 0 is out of range
 ```
 
 To bury a fossil, give it just as you would to a new shore, with its depth from where the face began.
-It needs no footing or reach, and among finds and hits it comes after all that were there before. A
-bad one throws `std::invalid_argument`, and changes nothing, for the first of these that applies:
+It needs no footing or reach, so it can go high on the cliff, behind the beach or under the water.
+Among finds and hits it comes after all that were there before. A bad one throws
+`std::invalid_argument`, and changes nothing, for the first of these that applies:
 
 | Message | When |
 |-|-|
@@ -117,7 +118,7 @@ it changes nothing, and throws `tide::DigRefused` with the first `reason` that a
 |-|-|
 | `tide_DigRefusal_nowhere_to_stand` | The beach at the foot is no higher than the water |
 | `tide_DigRefusal_below_the_beach` | The course's base is lower than the beach at the foot |
-| `tide_DigRefusal_out_of_reach` | Its top is over 2 m above that beach, or its face over 2 m inland of the most seaward face |
+| `tide_DigRefusal_out_of_reach` | Its top is over 2 m above that beach, or its face over 2 m inland of the most seaward face, even one that the beach hides |
 
 Each blow looks at every course and fossil, so it can take nearly as long as a tide.
 
