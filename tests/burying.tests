@@ -3,53 +3,25 @@
 import random
 import ../beach { Slope }
 import ../cliff { Layer }
-import ../fossil { Fossil, Record, Spot }
+import ../fossil { Fossil, Record }
 import ../sea { Tide, Weather }
 import ../tide { Dig, Shore }
-
-const clay = Layer {
-  thickness: 1000,
-  hardness: 5,
-  max_overhang: 200,
-  wetness_limit: none,
-  breaks_into: :mud,
-}
-
-const slope = Slope { width: 30_000, drop: 1500, sand: 0 }
-
-fn ammonite(id: Int, height: Int, depth: Int) -> Fossil {
-  Fossil { id, layer: 0, height, depth, size: 40, grams: 20_000, hardness: 30 }
-}
-
-fn in_cliff(id: Int, distance: Int, height: Int, wear: Int = 0) -> Record {
-  Record { id, layer: 0, wear, place: :in_cliff(Spot { distance, height }) }
-}
-
-fn on_beach(id: Int, distance: Int, height: Int, wear: Int) -> Record {
-  Record { id, layer: 0, wear, place: :on_beach(Spot { distance, height }) }
-}
-
-fn ids(records: [Record]) -> List<Int> { records.map(record => record.id) }
-
-fn finds_after_storm(edit shore: Shore) -> List<Record> {
-  shore.pass_tide(
-    Tide { high: 2000, low: -2000 },
-    Weather { waves: 2000, rain: 0, drying: 0 },
-  ).finds
+import ./samples {
+  ammonite, clay, faces, foot, ids, in_cliff, on_beach, slope, still, storm, surge,
 }
 
 fn finds_at_water(edit shore: Shore, water: Int) -> List<Record> {
-  shore.pass_tide(Tide { high: water, low: water }, Weather { waves: 0, rain: 0, drying: 0 }).finds
+  shore.pass_tide(Tide { high: water, low: water }, still).finds
 }
 
 test "a buried fossil is covered, until digging brings it down" {
   var shore = Shore.new([clay], slope, [])
-  shore.bury(ammonite(7, height: 900, depth: 100))
-  expect shore.record(7) == in_cliff(7, 100, 900)
+  shore.bury(Fossil { ..ammonite, id: 7, height: 900, depth: 100 })
+  expect shore.record(7) == in_cliff(100, 900, id: 7)
   expect shore.collect(7) fails :covered
 
   for _ in 0..2 { _ = shore.dig(1, 10) }
-  expect shore.finds() == [on_beach(7, -900, 87, wear: 2)]
+  expect shore.finds() == [on_beach(-900, 87, wear: 2, id: 7)]
 }
 
 test "a fossil that's buried in a dug face is a find at once, and is hit in its turn" {
@@ -57,61 +29,61 @@ test "a fossil that's buried in a dug face is a find at once, and is hit in its 
   _ = shore.dig(1, 5)
   expect shore.courses()[1].face == 100
 
-  shore.bury(ammonite(1, height: 300, depth: 100))
-  shore.bury(ammonite(2, height: 300, depth: 101))
+  shore.bury(Fossil { ..ammonite, id: 1, height: 300, depth: 100 })
+  shore.bury(Fossil { ..ammonite, id: 2, height: 300, depth: 101 })
   expect ids(shore.finds()) == [1]
   expect shore.dig(1, 100) == Dig {
     blows: 1,
     falls: [],
-    hits: [in_cliff(1, 100, 300, wear: 200), in_cliff(2, 101, 300, wear: 200)],
+    hits: [in_cliff(100, 300, wear: 200), in_cliff(101, 300, wear: 200, id: 2)],
   }
 }
 
 test "a buried fossil comes after all the others, even where one was collected" {
-  var shore = Shore.new([clay], slope, [ammonite(9, height: 300, depth: 0)])
-  shore.bury(ammonite(5, height: 800, depth: 0))
-  shore.bury(ammonite(1, height: 100, depth: 0))
+  var shore = Shore.new([clay], slope, [Fossil { ..ammonite, id: 9, height: 300, depth: 0 }])
+  shore.bury(Fossil { ..ammonite, id: 5, height: 800, depth: 0 })
+  shore.bury(Fossil { ..ammonite, id: 1, height: 100, depth: 0 })
   expect ids(shore.finds()) == [9, 5, 1]
 
   _ = shore.collect(5)
-  shore.bury(ammonite(3, height: 800, depth: 0))
+  shore.bury(Fossil { ..ammonite, id: 3, height: 800, depth: 0 })
   expect ids(shore.finds()) == [9, 1, 3] and shore.record(5)?.place == :collected
 }
 
 test "a fossil can be buried out of reach, or under the water" {
   var shore = Shore.new([clay, Layer { ..clay, thickness: 4000 }], slope, [])
   _ = finds_at_water(edit shore, 500)
-  shore.bury(Fossil { ..ammonite(1, height: 3500, depth: 0), layer: 1 })
-  shore.bury(ammonite(2, height: 500, depth: 0))
-  expect shore.finds() == [Record { ..in_cliff(1, 0, 4500), layer: 1 }]
+  shore.bury(Fossil { ..ammonite, id: 1, layer: 1, height: 3500 })
+  shore.bury(Fossil { ..ammonite, id: 2, height: 500, depth: 0 })
+  expect shore.finds() == [Record { ..in_cliff(0, 4500), layer: 1 }]
   expect shore.collect(2) fails :under_water
   expect ids(finds_at_water(edit shore, 499)) == [1, 2]
 }
 
 test "a fossil can be buried behind the beach" {
   var shore = Shore.new([clay], Slope { ..slope, sand: 500 }, [])
-  shore.bury(ammonite(1, height: 0, depth: 0))
-  expect shore.record(1) == in_cliff(1, 0, 0)
+  shore.bury(ammonite)
+  expect shore.record(1) == in_cliff(0, 0)
   expect shore.collect(1) fails :covered
 }
 
 test "a fossil's depth is from where the face began, however far that has gone back" {
   var shore = Shore.new([clay], slope, [])
-  _ = finds_after_storm(edit shore)
+  _ = shore.pass_tide(surge, storm)
   courses = shore.courses()
   ground = shore.ground()
-  expect courses.all(course => course.face == 300) and ground.last()?.surface == 30
+  expect faces(shore).all(face => face == 300) and foot(shore) == 30
 
-  shore.bury(ammonite(1, height: 700, depth: 400))
+  shore.bury(Fossil { ..ammonite, id: 1, height: 700, depth: 400 })
   expect shore.courses() == courses and shore.ground() == ground and shore.finds() == []
-  expect finds_after_storm(edit shore) == [on_beach(1, -600, 110, wear: 34)]
+  expect shore.pass_tide(surge, storm).finds == [on_beach(-600, 110, wear: 34)]
 }
 
 test "an id can't be used again, even if its fossil has been lost or collected" {
   var shore = Shore.new([clay], slope, [
-    Fossil { ..ammonite(1, height: 300, depth: 0), hardness: 6 },
-    ammonite(2, height: 800, depth: 0),
-    ammonite(3, height: 800, depth: 500),
+    Fossil { ..ammonite, id: 1, height: 300, depth: 0, hardness: 6 },
+    Fossil { ..ammonite, id: 2, height: 800, depth: 0 },
+    Fossil { ..ammonite, id: 3, height: 800, depth: 500 },
   ])
   _ = shore.dig(1, 1)
   _ = shore.collect(2)
@@ -119,34 +91,34 @@ test "an id can't be used again, even if its fossil has been lost or collected" 
 
   id = each(1, 2, 3)
   records = [1, 2, 3].map(other => shore.record(other))
-  expect shore.bury(ammonite(id, height: 600, depth: 900)) fails :duplicate_id(at_fault)
-    and at_fault == id
+  again = Fossil { ..ammonite, id, height: 600, depth: 900 }
+  expect shore.bury(again) fails :duplicate_id(at_fault) and at_fault == id
   expect [1, 2, 3].map(other => shore.record(other)) == records
 }
 
 test "a fossil is refused for its id before its layer, and a refusal doesn't use the id up" {
-  var shore = Shore.new([clay], slope, [ammonite(1, height: 300, depth: 500)])
-  expect shore.bury(ammonite(1, height: 1000, depth: 0)) fails :duplicate_id(1)
-  expect shore.bury(ammonite(2, height: 1000, depth: 0)) fails :outside_its_layer(2)
-  in_no_layer = Fossil { ..ammonite(2, height: 0, depth: 0), layer: 1 }
-  expect shore.bury(in_no_layer) fails :outside_its_layer(2)
+  var shore = Shore.new([clay], slope, [Fossil { ..ammonite, id: 1, height: 300, depth: 500 }])
+  expect shore.bury(Fossil { ..ammonite, id: 1, height: 1000 }) fails :duplicate_id(1)
+  expect shore.bury(Fossil { ..ammonite, id: 2, height: 1000 }) fails :outside_its_layer(2)
+  expect shore.bury(Fossil { ..ammonite, id: 2, layer: 1 }) fails :outside_its_layer(2)
   expect shore.record(2) is none
 
-  shore.bury(ammonite(2, height: 999, depth: 0))
-  expect finds_at_water(edit shore, -2000) == [in_cliff(2, 0, 999)]
+  shore.bury(Fossil { ..ammonite, id: 2, height: 999, depth: 0 })
+  expect finds_at_water(edit shore, -2000) == [in_cliff(0, 999, id: 2)]
 }
 
 test "a fossil can't be buried where the rock has gone, and that's the last reason to refuse it" {
-  var shore = Shore.new([clay], slope, [ammonite(1, height: 300, depth: 500)])
-  _ = finds_after_storm(edit shore)
-  expect shore.bury(ammonite(1, height: 700, depth: 260)) fails :duplicate_id(1)
-  expect shore.bury(ammonite(2, height: 1000, depth: 260)) fails :outside_its_layer(2)
-  expect shore.bury(ammonite(2, height: 700, depth: 260)) fails :rock_has_gone(2)
+  var shore = Shore.new([clay], slope, [Fossil { ..ammonite, id: 1, height: 300, depth: 500 }])
+  _ = shore.pass_tide(surge, storm)
+  in_the_air = Fossil { ..ammonite, id: 2, height: 700, depth: 260 }
+  expect shore.bury(Fossil { ..in_the_air, id: 1 }) fails :duplicate_id(1)
+  expect shore.bury(Fossil { ..in_the_air, height: 1000 }) fails :outside_its_layer(2)
+  expect shore.bury(in_the_air) fails :rock_has_gone(2)
   expect shore.record(2) is none
 
   // The face is at 300, so a millimetre of this one is in the rock.
-  shore.bury(ammonite(2, height: 700, depth: 261))
-  expect shore.finds() == [in_cliff(2, 261, 700)]
+  shore.bury(Fossil { ..in_the_air, depth: 261 })
+  expect shore.finds() == [in_cliff(261, 700, id: 2)]
 }
 
 test "in a notch, a millimetre of the rock above or below is enough to hold a fossil" {
@@ -154,11 +126,11 @@ test "in a notch, a millimetre of the rock above or below is enough to hold a fo
   _ = shore.dig(1, 5)
 
   // The notch is from 250 to 500, and its roof is of the next layer.
-  expect shore.bury(ammonite(1, height: 250, depth: 0)) fails :rock_has_gone(1)
-  expect shore.bury(ammonite(1, height: 460, depth: 0)) fails :rock_has_gone(1)
-  shore.bury(ammonite(1, height: 249, depth: 0))
-  shore.bury(ammonite(2, height: 461, depth: 0))
-  expect shore.finds() == [in_cliff(1, 0, 249), in_cliff(2, 0, 461)]
+  expect shore.bury(Fossil { ..ammonite, id: 1, height: 250, depth: 0 }) fails :rock_has_gone(1)
+  expect shore.bury(Fossil { ..ammonite, id: 1, height: 460, depth: 0 }) fails :rock_has_gone(1)
+  shore.bury(Fossil { ..ammonite, id: 1, height: 249, depth: 0 })
+  shore.bury(Fossil { ..ammonite, id: 2, height: 461, depth: 0 })
+  expect shore.finds() == [in_cliff(0, 249), in_cliff(0, 461, id: 2)]
 }
 
 const beds = [

@@ -1,59 +1,27 @@
 // Digging at the cliff between tides.
 
 import ../beach { Slope }
-import ../cliff { Fall, Layer }
-import ../fossil { Fossil, Record, Spot }
-import ../sea { Tide, Weather }
+import ../cliff { Layer }
+import ../fossil { Fossil, Record }
+import ../sea { Tide }
 import ../tide { Dig, Shore }
-
-const clay = Layer {
-  thickness: 1000,
-  hardness: 5,
-  max_overhang: 200,
-  wetness_limit: none,
-  breaks_into: :mud,
+import ./samples {
+  ammonite, clay, faces, far_out, foot, in_cliff, on_beach, shower, slope, still, storm, surfaces,
+  surge, unsupported, wetness,
 }
 
 const chalk = Layer { ..clay, thickness: 2500, hardness: 1, max_overhang: 10_000 }
 
-// The beach at the foot starts at -50.
-const slope = Slope { width: 30_000, drop: 1500, sand: 0 }
-
-const ammonite = Fossil {
-  id: 1,
-  layer: 0,
-  height: 300,
-  depth: 50,
-  size: 40,
-  grams: 20_000,
-  hardness: 30,
-}
-
-const still = Weather { waves: 0, rain: 0, drying: 0 }
-
-fn faces(shore: Shore) -> List<Int> { shore.courses().map(course => course.face) }
-
-fn surfaces(shore: Shore) -> List<Int> { shore.ground().map(ground => ground.surface) }
-
-fn foot(shore: Shore) -> Int? { shore.ground().last()?.surface }
+// The third blow at course 1 of the clay reaches it.
+const in_the_way = Fossil { ..ammonite, height: 300, depth: 50 }
 
 fn quiet(blows: Int) -> Dig { Dig { blows, falls: [], hits: [] } }
 
 fn hitting(blows: Int, hits: [Record]) -> Dig { Dig { blows, falls: [], hits } }
 
-fn in_cliff(distance: Int, height: Int, wear: Int, id: Int = 1) -> Record {
-  Record { id, layer: 0, wear, place: :in_cliff(Spot { distance, height }) }
-}
-
-fn on_beach(distance: Int, height: Int, wear: Int) -> Record {
-  Record { id: 1, layer: 0, wear, place: :on_beach(Spot { distance, height }) }
-}
-
 fn worn_away(id: Int) -> Record {
   Record { id, layer: 0, wear: 1000, place: :lost(:worn_away) }
 }
-
-fn unsupported(course: Int, depth: Int) -> Fall { Fall { course, depth, cause: :unsupported } }
 
 test "a dig undercuts the rock above until it falls, with a fossil that it never hit" {
   var shore = Shore.new([clay], slope, [Fossil { ..ammonite, height: 900, depth: 100 }])
@@ -67,7 +35,7 @@ test "a dig undercuts the rock above until it falls, with a fossil that it never
 }
 
 test "a dig stops when it hits a fossil, which can then be collected from the cliff" {
-  var shore = Shore.new([clay], slope, [ammonite])
+  var shore = Shore.new([clay], slope, [in_the_way])
   hit = in_cliff(50, 300, wear: 200)
   expect shore.dig(1, 100) == hitting(3, [hit])
   expect shore.finds() == [hit] and shore.collect(1) == hit
@@ -75,7 +43,7 @@ test "a dig stops when it hits a fossil, which can then be collected from the cl
 }
 
 test "a fossil that's left is hit again until it drops out, and its fall adds to its wear" {
-  var shore = Shore.new([clay], slope, [ammonite])
+  var shore = Shore.new([clay], slope, [in_the_way])
   expect shore.dig(1, 100) == hitting(3, [in_cliff(50, 300, wear: 200)])
   expect shore.dig(1, 100) == hitting(1, [in_cliff(50, 300, wear: 400)])
   expect shore.dig(1, 100) == hitting(1, [on_beach(-950, -28, wear: 601)])
@@ -83,9 +51,9 @@ test "a fossil that's left is hit again until it drops out, and its fall adds to
 
 test "one blow can hit several fossils, and wear a soft one away in the cliff" {
   var shore = Shore.new([clay], slope, [
-    Fossil { ..ammonite, id: 9, depth: 60 },
+    Fossil { ..in_the_way, id: 9, depth: 60 },
     Fossil { ..ammonite, id: 4, hardness: 6, height: 400, depth: 41 },
-    Fossil { ..ammonite, id: 5, depth: 61 },
+    Fossil { ..in_the_way, id: 5, depth: 61 },
     Fossil { ..ammonite, id: 6, height: 210, depth: 0 },
   ])
   hit = in_cliff(60, 300, wear: 200, id: 9)
@@ -102,7 +70,7 @@ test "a fossil that another course holds isn't hit once the face is past it, and
   expect shore.dig(1, 5) == quiet(5)
   expect shore.record(1) == in_cliff(0, 230, wear: 400)
 
-  _ = shore.pass_tide(Tide { high: 2000, low: -2000 }, Weather { ..still, waves: 2000 })
+  _ = shore.pass_tide(surge, storm)
   expect shore.record(1) == on_beach(-1000, 22, wear: 400)
   expect shore.collect(1) fails :covered
 }
@@ -119,15 +87,12 @@ test "one blow at a ledge can bring down the rock that it shielded, and dries no
     slope,
     [],
   )
-  for _ in 0..2 {
-    _ = shore.pass_tide(Tide { high: -2000, low: -2000 }, Weather { ..still, rain: 30 })
-  }
-
+  for _ in 0..2 { _ = shore.pass_tide(far_out, shower) }
   expect faces(shore) == [600, 0, 300, 0]
 
   expect shore.dig(1, 1000) == Dig { blows: 1, falls: [unsupported(3, 300)], hits: [] }
   expect faces(shore) == [600, 2, 300, 300]
-  expect shore.courses().map(course => course.wetness) == [0, 60, 0, 60]
+  expect wetness(shore) == [0, 60, 0, 60]
 }
 
 test "a dig stops when its own spoil has buried the course" {

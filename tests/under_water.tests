@@ -1,50 +1,34 @@
 // Rain on a cliff that the sea doesn't leave.
 
-import ../beach { Slope }
 import ../cliff { Fall, Layer }
 import ../sea { Tide, Weather }
 import ../tide { Shore }
+import ./samples { clay, faces, slope, slumps, wetness }
 
-const clay = Layer {
-  thickness: 1000,
-  hardness: 5,
-  max_overhang: 200,
-  wetness_limit: 90,
-  breaks_into: :mud,
-}
-
-const slope = Slope { width: 30_000, drop: 1500, sand: 0 }
+const layers = [Layer { ..clay, wetness_limit: 90 }]
 
 fn falls_in_rain(edit shore: Shore, low: Int, rain: Int, drying: Int = 0) -> List<Fall> {
   shore.pass_tide(Tide { high: 5000, low }, Weather { waves: 0, rain, drying }).falls
 }
 
-fn slumps(courses: [Size]) -> List<Fall> {
-  courses.map(course => Fall { course, depth: 300, cause: :soaked })
-}
-
-fn faces(shore: Shore) -> List<Int> { shore.courses().map(course => course.face) }
-
-fn wetness(shore: Shore) -> List<Int> { shore.courses().map(course => course.wetness) }
-
 test "a shower does nothing to a cliff that's under the sea" {
-  var shore = Shore.new([clay], slope, [])
+  var shore = Shore.new(layers, slope, [])
   expect falls_in_rain(edit shore, low: 4000, rain: 100) == []
   expect faces(shore) == [0, 0, 0, 0] and wetness(shore) == [0, 0, 0, 0]
 }
 
 test "rain reaches a course until low water is level with its top" {
-  var level = Shore.new([clay], slope, [])
+  var level = Shore.new(layers, slope, [])
   expect falls_in_rain(edit level, low: 500, rain: 100) == slumps([2, 3])
   expect faces(level) == [0, 0, 300, 300] and wetness(level) == [0, 0, 0, 0]
 
-  var lower = Shore.new([clay], slope, [])
+  var lower = Shore.new(layers, slope, [])
   expect falls_in_rain(edit lower, low: 499, rain: 100) == slumps([1, 2, 3])
   expect faces(lower) == [0, 300, 300, 300]
 }
 
 test "a course under the sea keeps its wetness, less the drying" {
-  var shore = Shore.new([clay], slope, [])
+  var shore = Shore.new(layers, slope, [])
   _ = falls_in_rain(edit shore, low: -2000, rain: 80)
   expect wetness(shore) == [80, 80, 80, 80]
 
