@@ -1,18 +1,4 @@
-const limestone = Layer {
-  thickness: 500,
-  hardness: 30,
-  max_overhang: 1000,
-  wetness_limit: none,
-  breaks_into: :boulders,
-}
-
-const clay = Layer {
-  thickness: 500,
-  hardness: 5,
-  max_overhang: 200,
-  wetness_limit: 40,
-  breaks_into: :mud,
-}
+import ./tests/samples { clay, limestone, slumping_clay }
 
 fn Cliff.faces(self) -> List<Int> { @courses.map(course => course.face) }
 
@@ -23,19 +9,19 @@ test "courses fill each layer exactly, whatever its thickness" {
 }
 
 test "waves cut soft rock faster, and only as high as they reach" {
-  var cliff = Cliff.new([limestone, clay])
+  var cliff = Cliff.new([limestone, Layer { ..clay, thickness: 500 }])
   cliff.undercut(2000, 750)
   expect cliff.faces() == [50, 50, 300, 0]
 }
 
 test "gentle waves cut nothing" {
-  var cliff = Cliff.new([clay])
+  var cliff = Cliff.new([Layer { ..clay, thickness: 500 }])
   cliff.undercut(500, 9000)
   expect cliff.faces() == [0, 0]
 }
 
 test "the back of a notch is sheltered" {
-  var cliff = Cliff.new([clay])
+  var cliff = Cliff.new([Layer { ..clay, thickness: 500 }])
   cliff.undercut(2500, 250)
   cliff.undercut(2500, 250)
   expect cliff.faces() == [400 + 380, 0]
@@ -125,7 +111,7 @@ fn Cliff.rain_on(edit self, rain: Int, drying: Int) -> List<Fall> {
 }
 
 test "clay stands at its wetness limit, and slumps past it" {
-  var cliff = carved([(limestone, 0), (clay, 0)])
+  var cliff = carved([(limestone, 0), (slumping_clay, 0)])
   expect cliff.rain_on(25, 0) == [] and cliff.rain_on(15, 0) == []
   expect cliff.rain_on(1, 0) == [Fall { course: 1, depth: 300, cause: :soaked }]
   expect cliff.faces() == [0, 300]
@@ -135,7 +121,7 @@ test "clay stands at its wetness limit, and slumps past it" {
 }
 
 test "dry spells let clay take more rain, but a drought can't be saved up" {
-  var cliff = carved([(clay, 0)])
+  var cliff = carved([(slumping_clay, 0)])
   for _ in 0..10 {
     expect cliff.rain_on(40, 0) == [] and cliff.rain_on(0, 1000) == []
   }
@@ -144,7 +130,7 @@ test "dry spells let clay take more rain, but a drought can't be saved up" {
 }
 
 test "rain reaches a course until the beach is level with its top" {
-  var cliff = carved([(clay, 0), (clay, 0)])
+  var cliff = carved([(slumping_clay, 0), (slumping_clay, 0)])
   _ = cliff.soak(Weather { waves: 0, rain: 10, drying: 0 }, 249)
   _ = cliff.soak(Weather { waves: 0, rain: 10, drying: 0 }, 250)
   expect cliff.courses.map(course => course.wetness) == [10, 20]

@@ -1,7 +1,7 @@
 import ./beach { Slope }
-import ./cliff { Layer }
+import ./tests/samples { ammonite, clay, in_cliff, on_beach, worn_away }
 
-const ammonite = Fossil { id: 7, layer: 0, height: 0, depth: 0, size: 80, grams: 400, hardness: 20 }
+const urchin = Fossil { ..ammonite, size: 80, grams: 400, hardness: 20 }
 
 // A level beach of 20 metres, whose surface is at `sand`.
 fn level_beach(sand: Length) -> Beach { Beach.new(Slope { width: 20_000, drop: 0, sand }) }
@@ -10,59 +10,55 @@ fn lying(fossil: Fossil, distance: Int, height: Int) -> Specimen {
   Specimen { fossil, course: 0, place: :on_beach(Spot { distance, height }) }
 }
 
-fn Specimen.washed(take self, beach: Beach, waves: Length, reach: Int = 9000) -> (Place, Wear) {
+fn Specimen.washed(take self, beach: Beach, waves: Length, reach: Int = 9000) -> Record {
   @wash(beach, beach.surf(waves, reach), reach)
-  (@place, @wear)
+  @record()
 }
-
-fn on_beach(distance: Int, height: Int) -> Place { :on_beach(Spot { distance, height }) }
 
 test "a storm rolls a light fossil further than a heavy one, and wears both" {
   beach = level_beach(0)
-  expect lying(Fossil { ..ammonite, grams: 100 }, -1000, 0).washed(beach, 2000)
-    == (on_beach(-7000, 0), 50)
-  expect lying(Fossil { ..ammonite, grams: 1600 }, -1000, 0).washed(beach, 2000)
-    == (on_beach(-2500, 0), 50)
+  expect lying(Fossil { ..urchin, grams: 100 }, -1000, 0).washed(beach, 2000)
+    == on_beach(-7000, 0, wear: 50)
+  expect lying(Fossil { ..urchin, grams: 1600 }, -1000, 0).washed(beach, 2000)
+    == on_beach(-2500, 0, wear: 50)
 }
 
 test "a buried fossil is safe, and one that's partly buried is worn where it lies" {
-  expect lying(ammonite, -1000, 0).washed(level_beach(80), 2000) == (on_beach(-1000, 0), 0)
-  expect lying(ammonite, -1000, 0).washed(level_beach(79), 2000) == (on_beach(-1000, 0), 50)
+  expect lying(urchin, -1000, 0).washed(level_beach(80), 2000) == on_beach(-1000, 0, wear: 0)
+  expect lying(urchin, -1000, 0).washed(level_beach(79), 2000) == on_beach(-1000, 0, wear: 50)
 }
 
 test "a fossil sinks with the beach, and is safe above the waves" {
-  expect lying(ammonite, -1000, 900).washed(level_beach(500), 2000, reach: 500)
-    == (on_beach(-1000, 500), 0)
+  expect lying(urchin, -1000, 900).washed(level_beach(500), 2000, reach: 500)
+    == on_beach(-1000, 500, wear: 0)
 }
 
 test "a fossil that's dragged past the end of the beach is lost" {
   beach = level_beach(0)
-  expect lying(ammonite, -16_500, 0).washed(beach, 2000).0 == on_beach(-20_000, 0)
-  expect lying(ammonite, -16_501, 0).washed(beach, 2000).0 == :lost(:washed_out_to_sea)
+  expect lying(urchin, -16_500, 0).washed(beach, 2000) == on_beach(-20_000, 0, wear: 50)
+  expect lying(urchin, -16_501, 0).washed(beach, 2000).place == :lost(:washed_out_to_sea)
 }
 
 test "a soft fossil wears away" {
-  soft = lying(Fossil { ..ammonite, grams: 50_000, hardness: 1 }, -1000, 0)
-  expect soft.washed(level_beach(0), 1998) == (on_beach(-1000, 0), 999)
-  expect soft.washed(level_beach(0), 3000) == (:lost(:worn_away), 1000)
+  soft = lying(Fossil { ..urchin, grams: 50_000, hardness: 1 }, -1000, 0)
+  expect soft.washed(level_beach(0), 1998) == on_beach(-1000, 0, wear: 999)
+  expect soft.washed(level_beach(0), 3000) == worn_away()
 }
 
 test "a longer fall does more damage" {
-  var cliff = Cliff.new([
-    Layer { thickness: 9000, hardness: 5, max_overhang: 0, wetness_limit: 0, breaks_into: :mud },
-  ])
+  var cliff = Cliff.new([Layer { ..clay, thickness: 9000, max_overhang: 0, wetness_limit: 0 }])
   before = copy cliff.courses
   _ = cliff.soak(sea.Weather { waves: 0, rain: 1, drying: 0 }, 0)
   landings = cliff.courses.map(_ => some(Landing { distance: -1000, height: 200 }))
   foot = Landing { distance: -1000, height: 0 }
   for (height, landed, wear) in [(0, 0, 0), (2200, 200, 10), (8200, 200, 40)] {
-    var specimen = bury(Fossil { ..ammonite, height }, cliff) else panic("it's inside the layer")
+    var specimen = bury(Fossil { ..urchin, height }, cliff) else panic("it's inside the layer")
     specimen.fall(cliff, before, foot, landings)
-    expect specimen.place == on_beach(-1000, landed) and specimen.wear == wear
+    expect specimen.record() == on_beach(-1000, landed, wear)
   }
 }
 
-fn in_cliff(fossil: Fossil) -> Specimen {
+fn embedded(fossil: Fossil) -> Specimen {
   Specimen {
     fossil,
     course: 0,
@@ -83,14 +79,13 @@ test "a blow hits a fossil that its course held, once the face has reached it" {
     (499, 100, true),
     (500, 100, false),
   )
-  var specimen = in_cliff(Fossil { ..ammonite, height, depth })
+  var specimen = embedded(Fossil { ..urchin, height, depth })
   expect specimen.strike(notched, 120) == is_hit
-  expect specimen.place == :in_cliff(Spot { distance: depth, height })
-  expect specimen.wear == if is_hit { 300 } else { 0 }
+  expect specimen.record() == in_cliff(depth, height, wear: if is_hit { 300 } else { 0 })
 }
 
 test "blows wear a fossil away where it's buried, and then there's nothing to hit" {
-  var specimen = in_cliff(Fossil { ..ammonite, height: 300, depth: 100, hardness: 7 })
+  var specimen = embedded(Fossil { ..urchin, height: 300, depth: 100, hardness: 7 })
   expect specimen.strike(notched, 101) and specimen.wear == 857
   expect specimen.strike(notched, 102) and specimen.wear == 1000
   expect specimen.place == :lost(:worn_away) and not specimen.strike(notched, 103)

@@ -1,4 +1,5 @@
-const still = Weather { waves: 0, rain: 0, drying: 0 }
+import ./tests/samples { still }
+
 const slack = Tide { high: 0, low: 0 }
 
 test refusal {

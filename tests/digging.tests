@@ -7,7 +7,7 @@ import ../sea { Tide }
 import ../tide { Dig, Shore }
 import ./samples {
   ammonite, clay, faces, far_out, foot, in_cliff, on_beach, shower, slope, still, storm, surfaces,
-  surge, unsupported, wetness,
+  surge, unsupported, wetness, worn_away,
 }
 
 const chalk = Layer { ..clay, thickness: 2500, hardness: 1, max_overhang: 10_000 }
@@ -18,10 +18,6 @@ const in_the_way = Fossil { ..ammonite, height: 300, depth: 50 }
 fn quiet(blows: Int) -> Dig { Dig { blows, falls: [], hits: [] } }
 
 fn hitting(blows: Int, hits: [Record]) -> Dig { Dig { blows, falls: [], hits } }
-
-fn worn_away(id: Int) -> Record {
-  Record { id, layer: 0, wear: 1000, place: :lost(:worn_away) }
-}
 
 test "a dig undercuts the rock above until it falls, with a fossil that it never hit" {
   var shore = Shore.new([clay], slope, [Fossil { ..ammonite, height: 900, depth: 100 }])
@@ -57,7 +53,7 @@ test "one blow can hit several fossils, and wear a soft one away in the cliff" {
     Fossil { ..ammonite, id: 6, height: 210, depth: 0 },
   ])
   hit = in_cliff(60, 300, wear: 200, id: 9)
-  expect shore.dig(1, 100) == hitting(3, [hit, worn_away(4)])
+  expect shore.dig(1, 100) == hitting(3, [hit, worn_away(id: 4)])
   expect shore.record(5) == in_cliff(61, 300, wear: 0, id: 5)
   expect shore.finds() == [hit, in_cliff(0, 210, wear: 0, id: 6)]
   expect shore.collect(4) fails :lost

@@ -18,6 +18,14 @@ pub const clay = Layer {
 // One downpour slumps it, and so do two showers.
 pub const slumping_clay = Layer { ..clay, wetness_limit: 40 }
 
+pub const limestone = Layer {
+  thickness: 500,
+  hardness: 30,
+  max_overhang: 1000,
+  wetness_limit: none,
+  breaks_into: :boulders,
+}
+
 // The beach at the foot starts at -50, or at 150 with the sand.
 pub const slope = Slope { width: 30_000, drop: 1500, sand: 0 }
 pub const sandy_slope = Slope { ..slope, sand: 200 }
@@ -51,6 +59,10 @@ pub fn in_cliff(distance: Int, height: Int, wear: Int = 0, id: Int = 1) -> Recor
 
 pub fn on_beach(distance: Int, height: Int, wear: Int = 0, id: Int = 1) -> Record {
   Record { id, layer: 0, wear, place: :on_beach(Spot { distance, height }) }
+}
+
+pub fn worn_away(id: Int = 1) -> Record {
+  Record { id, layer: 0, wear: 1000, place: :lost(:worn_away) }
 }
 
 pub fn unsupported(course: Int, depth: Int) -> Fall { Fall { course, depth, cause: :unsupported } }
