@@ -7,15 +7,11 @@
 #include <random>
 
 #include "expect.hpp"
+#include "samples.hpp"
 
 namespace {
 
 const Part &program = this_part, &library = shared_library_part();
-
-const tide_Layer clay = {1000, 5, 200, {}, tide_Grade_mud};
-const tide_Slope slope = {.width = 30'000, .drop = 1500, .sand = 0};
-
-tide_Fossil in_face(int64_t id) { return {id, 0, 300, 0, 40, 20'000, 30}; }
 
 std::vector<int64_t> ids(const std::vector<tide_Record> &records) {
   std::vector<int64_t> all;

@@ -2,6 +2,7 @@
 // The types have to be outside any function or unnamed namespace, or g++ doesn't look at them.
 #include <cstdio>
 
+#include "samples.hpp"
 #include "shore.hpp"
 
 struct Day {
@@ -15,9 +16,8 @@ struct Outing {
 };
 
 int main() {
-  const tide_Layer clay = {1000, 5, 200, {}, tide_Grade_mud};
-  Day day = {{.high = 5000, .low = -2000}, {0, 0, 0}};
-  Outing outing = {{{clay}, {30'000, 1500, 0}, {{1, 0, 300, 0, 40, 20'000, 30}}}, {}};
+  Day day = {{.high = 5000, .low = -2000}, still};
+  Outing outing = {{{clay}, slope, {in_face(1)}}, {}};
   outing.finds = outing.shore.pass_tide(day.tide, day.weather).finds;
   if (outing.finds.size() != 1) return 1;
   std::puts("A caller's own types kept the library's values.");

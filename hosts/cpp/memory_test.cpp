@@ -5,6 +5,7 @@
 #include <new>
 #include <utility>
 
+#include "samples.hpp"
 #include "shore.hpp"
 
 namespace {
@@ -31,19 +32,15 @@ const tide_Allocator counting_allocator = {
 // How many more times `new` works before it throws, or -1 if there's no limit.
 int news_left = -1;
 
-const tide_Layer clay = {.thickness = 2000,
-                         .hardness = 5,
-                         .max_overhang = 200,
-                         .wetness_limit = {.is_some = true, .value = 40},
-                         .breaks_into = tide_Grade_mud};
-const tide_Slope slope = {.width = 30'000, .drop = 1500, .sand = 200};
-const tide_Fossil in_face = {
+const tide_Fossil giant = {
     .id = 7, .layer = 0, .height = 1500, .depth = 0, .size = 400, .grams = 9000, .hardness = 90};
 
-// This tide has both finds and falls.
-void pass_downpour(tide::Shore &shore) {
-  shore.pass_tide({.high = 1000, .low = -2000}, {.waves = 0, .rain = 50, .drying = 0});
+tide::Shore shore_with(const std::vector<tide_Fossil> &fossils) {
+  return tide::Shore({deep_clay}, sandy_slope, fossils);
 }
+
+// This tide has both finds and falls.
+void pass_downpour(tide::Shore &shore) { shore.pass_tide(springs, downpour); }
 
 // Digs at the fossil until a blow both hits it and brings rock down.
 void dig_until_a_fall(tide::Shore &shore) {
@@ -56,7 +53,7 @@ void dig_until_a_fall(tide::Shore &shore) {
 
 // Buries enough fossils that the shore has to make more room for them.
 void bury_many(tide::Shore &shore) {
-  tide_Fossil fossil = in_face;
+  tide_Fossil fossil = giant;
   for (fossil.id = 100; fossil.id < 200; fossil.id++) shore.bury(fossil);
 }
 
@@ -67,7 +64,7 @@ bool frees_everything(const char *name, void (*action)(tide::Shore &)) {
     bool ran_out = false;
     blocks_held = 0;
     try {
-      tide::Shore shore({clay}, slope, {in_face});
+      tide::Shore shore = shore_with({giant});
       if (blocks_held == 0) std::abort();  // The blocks aren't being counted.
       news_left = allowed;
       action(shore);
@@ -103,10 +100,10 @@ int main() {
   tide_use_allocator(&counting_allocator);
 
   const std::pair<const char *, void (*)(tide::Shore &)> actions[] = {
-      {"a bad shore", [](auto &) { tide::Shore({clay}, slope, {in_face, in_face}); }},
-      {"a bad number", [](auto &) { tide::Shore({clay}, slope, {in_face, tide_Fossil{}}); }},
+      {"a bad shore", [](auto &) { shore_with({giant, giant}); }},
+      {"a bad number", [](auto &) { shore_with({giant, tide_Fossil{}}); }},
       {"bury", bury_many},
-      {"a bad burial", [](auto &shore) { shore.bury(in_face); }},
+      {"a bad burial", [](auto &shore) { shore.bury(giant); }},
       {"a burial with a bad number", [](auto &shore) { shore.bury(tide_Fossil{}); }},
       {"pass_tide", pass_downpour},
       {"a bad tide", [](auto &shore) { shore.pass_tide({.high = 0, .low = 1}, {}); }},

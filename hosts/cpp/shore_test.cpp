@@ -4,27 +4,20 @@
 #include <functional>
 
 #include "expect.hpp"
+#include "samples.hpp"
 
 namespace {
 
-const tide_Layer clay = {.thickness = 2000,
-                         .hardness = 5,
-                         .max_overhang = 200,
-                         .wetness_limit = {.is_some = true, .value = 40},
-                         .breaks_into = tide_Grade_mud};
-const tide_Layer limestone = {.thickness = 500,
-                              .hardness = 30,
-                              .max_overhang = 300,
-                              .wetness_limit = {},
-                              .breaks_into = tide_Grade_boulders};
-const tide_Slope slope = {.width = 30'000, .drop = 1500, .sand = 200};
-const tide_Tide springs = {.high = 1000, .low = -2000};
-const tide_Weather storm = {.waves = 2000, .rain = 0, .drying = 0};
-const tide_Fossil ammonite = {
+const tide_Layer caprock = {.thickness = 500,
+                            .hardness = 30,
+                            .max_overhang = 300,
+                            .wetness_limit = {},
+                            .breaks_into = tide_Grade_boulders};
+const tide_Fossil belemnite = {
     .id = 7, .layer = 0, .height = 1500, .depth = 100, .size = 80, .grams = 400, .hardness = 30};
 
 void a_storm_undercuts_the_cliff() {
-  tide::Shore shore({clay, limestone}, slope, {});
+  tide::Shore shore({deep_clay, caprock}, sandy_slope, {});
   EXPECT(shore.ground().size() == 30 && shore.ground()[0].distance == -30'000);
   EXPECT(shore.pass_tide(springs, storm).falls.empty());
   EXPECT(shore.courses().front().face == 270 && shore.courses().back().face == 0);
@@ -34,7 +27,7 @@ void a_storm_undercuts_the_cliff() {
 }
 
 void a_fossil_is_followed_from_burial_to_collection() {
-  tide::Shore shore({clay, limestone}, slope, {ammonite});
+  tide::Shore shore({deep_clay, caprock}, sandy_slope, {belemnite});
   auto collect = [&] { shore.collect(7); };
   EXPECT(shore.record(7).place.kind == tide_Place_in_cliff);
   EXPECT(shore.record(7).place.in_cliff.height == 1500);
@@ -53,15 +46,15 @@ void a_fossil_is_followed_from_burial_to_collection() {
 }
 
 void a_fossil_that_is_under_water_or_lost_is_refused() {
-  tide_Fossil in_face = ammonite, fragile = ammonite;
-  in_face.depth = 0;
+  tide_Fossil showing = belemnite, fragile = belemnite;
+  showing.depth = 0;
   fragile.id = 8;
   fragile.grams = 50'000;
   fragile.hardness = 1;
-  tide::Shore shore({clay}, slope, {in_face, fragile});
+  tide::Shore shore({deep_clay}, sandy_slope, {showing, fragile});
   EXPECT(shore.finds().size() == 1 && shore.finds()[0].id == 7);
 
-  EXPECT(shore.pass_tide({.high = 2000, .low = 1500}, {0, 0, 0}).finds.empty());
+  EXPECT(shore.pass_tide({.high = 2000, .low = 1500}, still).finds.empty());
   EXPECT(refusal<tide::Refused>([&] { shore.collect(7); }) == "it's under the water");
 
   for (int number = 0; number < 30; number++) shore.pass_tide(springs, storm);
@@ -73,7 +66,7 @@ void a_fossil_that_is_under_water_or_lost_is_refused() {
 }
 
 void a_slump_shows_in_the_falls_and_the_profiles() {
-  tide::Shore shore({clay, limestone}, slope, {});
+  tide::Shore shore({deep_clay, caprock}, sandy_slope, {});
   auto falls = shore.pass_tide(springs, {.waves = 0, .rain = 50, .drying = 5}).falls;
   EXPECT(falls.size() == 8 && falls[7].course == 7 && falls[7].depth == 300);
   EXPECT(falls[7].cause == tide_Cause_soaked);
@@ -89,17 +82,17 @@ void a_slump_shows_in_the_falls_and_the_profiles() {
 }
 
 void a_bad_shore_is_refused() {
-  EXPECT(refusal([] { tide::Shore({}, slope, {}); }) == "the cliff has no layers");
-  EXPECT(refusal([] { tide::Shore({clay}, slope, {ammonite, ammonite}); }) ==
+  EXPECT(refusal([] { tide::Shore({}, sandy_slope, {}); }) == "the cliff has no layers");
+  EXPECT(refusal([] { tide::Shore({deep_clay}, sandy_slope, {belemnite, belemnite}); }) ==
          "two fossils have the id 7");
-  EXPECT(refusal([] { tide::Shore({limestone}, slope, {ammonite}); }) ==
+  EXPECT(refusal([] { tide::Shore({caprock}, sandy_slope, {belemnite}); }) ==
          "fossil 7 is outside its layer");
 }
 
 void a_bad_number_is_traced() {
-  std::vector<tide_Layer> layers = {clay, limestone};
-  tide_Slope beach = slope;
-  std::vector<tide_Fossil> fossils = {ammonite, ammonite};
+  std::vector<tide_Layer> layers = {deep_clay, caprock};
+  tide_Slope beach = sandy_slope;
+  std::vector<tide_Fossil> fossils = {belemnite, belemnite};
   auto build = [&] { tide::Shore(layers, beach, fossils); };
 
   layers[1].breaks_into = 7;
@@ -108,12 +101,12 @@ void a_bad_number_is_traced() {
   fossils[1].grams = 0;
   fossils[1].hardness = 101;
   EXPECT(refusal(build) == "layer 1: breaks_into 7 is out of range");
-  layers[1] = limestone;
+  layers[1] = caprock;
   EXPECT(refusal(build) == "slope: width 0 is out of range");
-  beach = slope;
+  beach = sandy_slope;
   EXPECT(refusal(build) == "fossil 7: grams 0 is out of range");
 
-  fossils[1] = ammonite;
+  fossils[1] = belemnite;
   fossils[1].layer = -1;
   EXPECT(refusal(build) == "fossil 7: layer -1 is out of range");
   fossils[1].layer = 5;
@@ -127,9 +120,9 @@ void a_bad_number_is_traced() {
 
 // Everything that a shore is made from.
 struct Plan {
-  std::vector<tide_Layer> layers = {clay, clay};
-  tide_Slope beach = slope;
-  std::vector<tide_Fossil> fossils = {ammonite, {3, 0, 0, 0, 80, 400, 30}};
+  std::vector<tide_Layer> layers = {deep_clay, deep_clay};
+  tide_Slope beach = sandy_slope;
+  std::vector<tide_Fossil> fossils = {belemnite, {3, 0, 0, 0, 80, 400, 30}};
 
   std::string refused() const {
     return refusal([&] { tide::Shore(layers, beach, fossils); });
@@ -230,10 +223,10 @@ void every_number_of_a_shore_is_checked() {
   // A fossil can be in the last layer, and at the very top of it, but no further.
   Plan plan;
   for (int64_t layer : {1, 2}) {
-    for (int64_t height : {clay.thickness - 1, clay.thickness}) {
+    for (int64_t height : {deep_clay.thickness - 1, deep_clay.thickness}) {
       plan.fossils[0].layer = layer;
       plan.fossils[0].height = height;
-      EXPECT(plan.refused().empty() == (layer == 1 && height < clay.thickness));
+      EXPECT(plan.refused().empty() == (layer == 1 && height < deep_clay.thickness));
     }
   }
 }
@@ -261,7 +254,7 @@ void the_first_bad_number_is_named() {
 void a_bad_number_comes_before_the_other_refusals() {
   Plan no_layers, same_ids, outside;
   no_layers.layers.clear();
-  same_ids.fossils.push_back(ammonite);
+  same_ids.fossils.push_back(belemnite);
   outside.fossils[0].layer = 5;
   for (Plan plan : {no_layers, same_ids, outside}) {
     plan.fossils.push_back({-9, 0, 0, 0, 80, 0, 30});
@@ -278,7 +271,7 @@ void a_wetness_limit_that_is_absent_is_never_out_of_range() {
 }
 
 void a_bad_tide_is_refused_and_the_shore_carries_on() {
-  tide::Shore shore({clay}, slope, {});
+  tide::Shore shore({deep_clay}, sandy_slope, {});
   EXPECT(refusal([&] { shore.pass_tide({.high = 0, .low = 1}, storm); }) ==
          "low water is above high water");
   EXPECT(refusal([&] { shore.pass_tide({.high = INT64_MAX, .low = 0}, storm); }) ==
@@ -291,9 +284,9 @@ void a_bad_tide_is_refused_and_the_shore_carries_on() {
 }
 
 void a_dig_returns_its_blows_falls_and_hits() {
-  tide_Fossil deeper = ammonite;
+  tide_Fossil deeper = belemnite;
   deeper.depth = 220;
-  tide::Shore shore({clay}, slope, {deeper});
+  tide::Shore shore({deep_clay}, sandy_slope, {deeper});
   tide::Dig dig = shore.dig(6, 4);
   EXPECT(dig.blows == 4 && dig.falls.empty() && dig.hits.empty());
 
@@ -306,7 +299,7 @@ void a_dig_returns_its_blows_falls_and_hits() {
 }
 
 void a_bad_dig_is_impossible_input() {
-  tide::Shore shore({clay}, slope, {});
+  tide::Shore shore({deep_clay}, sandy_slope, {});
   for (int64_t course : {INT64_MIN, int64_t{-1}, int64_t{8}, INT64_MAX}) {
     EXPECT(refusal([&] { shore.dig(course, 0); }) == "there's no course " + std::to_string(course));
   }
@@ -318,7 +311,7 @@ void a_bad_dig_is_impossible_input() {
 }
 
 void a_refused_dig_gives_its_reason() {
-  tide::Shore shore({clay, limestone}, slope, {});
+  tide::Shore shore({deep_clay, caprock}, sandy_slope, {});
   auto is_refused = [&](int64_t course, tide_DigRefusal reason, const std::string &message) {
     try {
       shore.dig(course, 1);
@@ -331,13 +324,12 @@ void a_refused_dig_gives_its_reason() {
   // The beach at the foot is at 150.
   EXPECT(is_refused(0, tide_DigRefusal_below_the_beach, "its base is lower than the beach"));
   EXPECT(is_refused(8, tide_DigRefusal_out_of_reach, "it's out of reach"));
-  shore.pass_tide({.high = 150, .low = 150}, {0, 0, 0});
+  shore.pass_tide({.high = 150, .low = 150}, still);
   EXPECT(is_refused(0, tide_DigRefusal_nowhere_to_stand, "there's nowhere to stand"));
 }
 
 void a_bad_burial_is_refused_for_its_first_reason() {
-  const tide_Layer bed = {1000, 5, 200, {}, tide_Grade_mud};
-  tide::Shore shore({bed}, {30'000, 1500, 0}, {{1, 0, 300, 500, 40, 20'000, 30}});
+  tide::Shore shore({clay}, slope, {{1, 0, 300, 500, 40, 20'000, 30}});
   auto refused = [&](int64_t id, int64_t layer, int64_t height, int64_t grams = 20'000) {
     return refusal([&] { shore.bury({id, layer, height, 0, 40, grams, 30}); });
   };
@@ -349,7 +341,7 @@ void a_bad_burial_is_refused_for_its_first_reason() {
   EXPECT(refusal<std::out_of_range>([&] { shore.record(2); }) == "no fossil has the id 2");
   EXPECT(refused(2, 0, 999).empty());
 
-  auto finds = shore.pass_tide({.high = -2000, .low = -2000}, {0, 0, 0}).finds;
+  auto finds = shore.pass_tide({.high = -2000, .low = -2000}, still).finds;
   EXPECT(finds.size() == 1 && finds[0].id == 2 && finds[0].place.in_cliff.height == 999);
 
   shore.dig(1, 5);
@@ -371,14 +363,14 @@ void a_million_fossils_are_buried_one_by_one_in_the_largest_cliff() {
 }
 
 void a_year_passes_over_a_hundred_thousand_fossils() {
-  std::vector<tide_Fossil> fossils(100'000, ammonite);
+  std::vector<tide_Fossil> fossils(100'000, belemnite);
   for (int64_t id = 0; tide_Fossil &fossil : fossils) {
     fossil.id = id++;
     fossil.height = id * 7 % 2000;
     fossil.depth = id * 13 % 50'000;
   }
 
-  tide::Shore shore({clay, limestone}, slope, fossils);
+  tide::Shore shore({deep_clay, caprock}, sandy_slope, fossils);
   std::vector<tide_Record> bag;
   for (int number = 0; number < 705; number++) {
     tide_Weather weather = number % 60 < 3 ? storm : tide_Weather{300, 2, 3};
