@@ -1,9 +1,11 @@
-// Rain on a cliff that the sea doesn't leave.
+// A cliff that the sea doesn't leave.
 
+import ../beach { Slope }
 import ../cliff { Fall, Layer }
+import ../fossil { Fossil }
 import ../sea { Tide, Weather }
 import ../tide { Shore }
-import ./samples { clay, faces, slope, slumps, wetness }
+import ./samples { ammonite, clay, faces, ids, slope, slumps, wetness }
 
 const layers = [Layer { ..clay, wetness_limit: 90 }]
 
@@ -37,4 +39,18 @@ test "a course under the sea keeps its wetness, less the drying" {
 
   expect falls_in_rain(edit shore, low: -2000, rain: 21) == slumps([0, 1, 2, 3])
   expect faces(shore) == [300, 300, 300, 300]
+}
+
+test "until the first tide, the sea is level with a beach that has no drop" {
+  var shore = Shore.new([clay], Slope { ..slope, drop: 0 }, [
+    Fossil { ..ammonite, id: 1, height: 0 },
+    Fossil { ..ammonite, id: 2, height: 1 },
+    Fossil { ..ammonite, id: 3, height: 0, depth: 1 },
+  ])
+  expect ids(shore.finds()) == [2]
+  expect shore.collect(1) fails :under_water
+
+  // This one is under the water too.
+  expect shore.collect(3) fails :covered
+  expect shore.dig(1, 1) fails :nowhere_to_stand
 }
