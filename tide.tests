@@ -1,4 +1,3 @@
-import random
 import ./fossil { Spot }
 import ./tests/samples {
   ammonite, downpour, faces, ids, limestone, sandy_slope, slope, slumping_clay, springs, still,
@@ -220,261 +219,9 @@ test "rain can't reach clay that its own debris has buried, so the heap stops gr
   expect shore.pass_tide(springs, downpour).falls == []
 }
 
-// A slow model of digging and burying, written from the tickets' words. It starts from a copy of a
-// shore's numbers, and calls none of the library's helpers.
-data Model {
-  layers: List<Layer>,
-  courses: List<Course>,
-  start: Int,
-  // Each strip's bedrock, and the area of all that's on it.
-  strips: List<(Int, Int)>,
-  water: Int,
-  fossils: List<(Fossil, Record)>,
-}
+// What a shore keeps private, for tests/model.tests to copy. Only this file of tests can see it.
+pub data Insides { cliff: Cliff, beach: Beach, water: Int, specimens: List<Specimen> }
 
-fn Model.of(shore: Shore) -> Model {
-  Model {
-    layers: shore.cliff.layers,
-    courses: shore.courses(),
-    start: shore.beach.start,
-    strips: shore.beach.strips.map(strip => (strip.bedrock, strip.debris.sum() + strip.sand)),
-    water: shore.water,
-    fossils: shore.specimens.map(specimen => (specimen.fossil, specimen.record())),
-  }
-}
-
-fn Model.level(self, strip: Int) -> Int { @strips[strip].0 + @strips[strip].1 / 1000 }
-
-fn Model.refusal(self, index: Int, blows: Int) -> DigRefusal? {
-  foot = @level(@strips.size - 1)
-  if index < 0 or index >= @courses.size { return :no_such_course }
-  if blows < 1 or blows > 1000 { return :blows_out_of_range }
-  if foot <= @water { return :nowhere_to_stand }
-  if @courses[index].base < foot { return :below_the_beach }
-
-  is_too_deep = @courses.any(other => @courses[index].face > other.face + 2000)
-  if @courses[index].top > foot + 2000 or is_too_deep { :out_of_reach } else { none }
-}
-
-fn holds(course: Course, given: Fossil, spot: Spot) -> Bool {
-  min(course.top, spot.height + given.size) > max(course.base, spot.height)
-    and course.face < given.depth + given.size
-}
-
-fn worn(record: Record, more: Int, place: fossil.Place) -> Record {
-  wear = min(record.wear + more, 1000)
-  Record { ..record, wear, place: if wear == 1000 { :lost(:worn_away) } else { place } }
-}
-
-fn Model.collapse(edit self) -> List<Fall> {
-  var falls = List<Fall>()
-  for index in 1..@courses.size {
-    face = @courses[index].face
-    above_ledge = (@courses[..index].find_last_where(below => below.face <= face) else -1) + 1
-    limit = @layers[@courses[index].layer].max_overhang
-    if @courses[above_ledge..index].any(below => below.face - face > limit) {
-      @courses[index].face = @courses[index - 1].face
-      falls.push(Fall { course: index, depth: @courses[index].face - face, cause: :unsupported })
-    }
-  }
-
-  falls
-}
-
-// Returns the strip where some debris stops, and the height of its middle.
-fn Model.heap(edit self, area: Int) -> (Int, Int) {
-  var strip = @strips.size - 1
-  while strip > 0 and @level(strip) - @level(strip - 1) > 600 { strip -= 1 }
-  middle = @level(strip) + area / 2000
-  @strips[strip].1 += area
-  (strip, middle)
-}
-
-fn Model.blow(edit self, index: Int) -> Dig {
-  before = copy @courses
-  foot = (@strips.size - 1, @level(@strips.size - 1))
-  face = before[index].face + 100 / @layers[before[index].layer].hardness
-  @courses[index].face = face
-  falls = @collapse()
-
-  while @courses.all(course => course.face >= @start + (@strips.size + 1) * 1000) {
-    @strips.push((0, 0))
-  }
-
-  var landings = List<(Int, Int)>()
-  for at, was in before {
-    landings.push(@heap((@courses[at].face - was.face) * (was.top - was.base)))
-  }
-
-  var hits = List<Record>()
-  for at in 0..@fossils.size {
-    given = @fossils[at].0
-    var record = @fossils[at].1
-    :in_cliff(spot) = record.place else continue
-    is_hit = holds(before[index], given, spot) and face >= given.depth
-    if is_hit {
-      record = worn(record, 6000 / given.hardness, :in_cliff(spot))
-    }
-
-    if record.wear < 1000 and not @courses.any(course => holds(course, given, spot)) {
-      lowest = before.find_where(course => holds(course, given, spot)) else panic("it was held")
-      (strip, level) = if spot.height < foot.1 { foot } else { landings[lowest] }
-      height = min(spot.height, level)
-      landed = Spot { distance: @start + strip * 1000 + given.depth % 1000, height }
-      record = worn(record, (spot.height - height) / 10 / given.hardness, :on_beach(landed))
-    }
-
-    if is_hit { hits.push(record) }
-    @fossils[at].1 = record
-  }
-
-  Dig { blows: 1, falls, hits }
-}
-
-// Digs, and compares the outcome with the model's and with digs of one blow. Returns a word for
-// each thing that happened.
-fn Shore.check_dig(edit self, course: Int, blows: Int) -> List<Text> {
-  var model = Model.of(self), stepped = copy self
-  if model.refusal(course, blows) is some(reason) {
-    expect @dig(course, blows) fails refused and refused == reason
-    expect self == stepped
-    return [reason.name]
-  }
-
-  var expected = Dig { blows: 0, falls: [], hits: [] }
-  while expected.falls == []
-      and expected.hits == []
-      and model.refusal(course, blows - expected.blows) is none {
-    one = model.blow(course)
-    expect stepped.dig(course, 1) == one
-    expected = Dig { ..one, blows: expected.blows + 1 }
-  }
-
-  expect @dig(course, blows) == expected
-  expect Model.of(self) == model and self == stepped
-
-  var seen: List<Text> = expected.hits.map(hit => match hit.place {
-    :in_cliff(_) => "dented"
-    :on_beach(_) => "dug out"
-    :lost(_) | :collected => "smashed"
-  })
-
-  if expected.falls != [] { seen.push("fall") }
-  if expected.falls == [] and expected.hits == [] and expected.blows < blows {
-    seen.push("stopped")
-  }
-
-  seen
-}
-
-// Returns why a fossil is refused, or else buries it.
-fn Model.bury(edit self, given: Fossil) -> BadShore? {
-  if @fossils.any(other => other.0.id == given.id) { return :duplicate_id(given.id) }
-  if given.layer >= @layers.size or given.height >= @layers[given.layer].thickness {
-    return :outside_its_layer(given.id)
-  }
-
-  base = @layers[..given.layer].sum(layer => layer.thickness)
-  spot = Spot { distance: given.depth, height: base + given.height }
-  if not @courses.any(course => holds(course, given, spot)) { return :rock_has_gone(given.id) }
-
-  @fossils.push(
-    (given, Record { id: given.id, layer: given.layer, wear: 0, place: :in_cliff(spot) })
-  )
-  none
-}
-
-// Buries a fossil, and compares the outcome with the model's. Returns a word for what happened.
-fn Shore.check_burial(edit self, given: Fossil) -> Text {
-  var model = Model.of(self)
-  earlier = copy self
-  if model.bury(given) is some(reason) {
-    expect @bury(given) fails refused and refused == reason
-    expect self == earlier
-    return match reason {
-      :duplicate_id(_) => "id in use"
-      :outside_its_layer(_) => "outside"
-      :rock_has_gone(_) => "no rock"
-      :no_layers => panic("a shore has layers")
-    }
-  }
-
-  @bury(given)
-  expect Model.of(self) == model and @beach == earlier.beach
-  if ids(@finds()).has(given.id) { "found at once" } else { "hidden" }
-}
-
-// Makes a shore from a seed, and checks many digs on it, with tides and collecting in between. It
-// tries to bury `burials` more fossils before each.
-fn dig_through_a_season(seed: Int, burials: Int = 0) -> Set<Text> {
-  var rng = random.new(seed), seen = Set<Text>()
-  layers = List.filled_by(1 + rng.below(5), _ => Layer {
-    thickness: 1 + rng.below(1200),
-    hardness: [1, 2, 3, 7, 30, 100][rng.below(6)],
-    max_overhang: [0, 100, 300, 1500, 5000][rng.below(5)],
-    wetness_limit: if rng.below(3) == 0 { rng.below(100) } else { none },
-    breaks_into: beach.Grade.all[rng.below(4)],
-  })
-
-  fossils = List.filled_by(rng.below(30), number => {
-    layer = rng.below(layers.size)
-    Fossil {
-      id: number * 7 % 31,
-      layer,
-      height: rng.below(layers[layer].thickness) / 10 * 10,
-      depth: rng.below(200) * 10,
-      size: 10 + rng.below(40) * 10,
-      grams: 1 + rng.below(5000),
-      hardness: 1 + rng.below(100),
-    }
-  })
-
-  shape = Slope { width: 1 + rng.below(9000), drop: rng.below(3000), sand: rng.below(400) }
-  var shore = Shore.new(layers, shape, fossils)
-  for _ in 0..60 {
-    for _ in 0..burials {
-      given = Fossil {
-        id: rng.below(100),
-        layer: rng.below(layers.size + 1),
-        height: rng.below(80) * 10,
-        depth: rng.below(200) * 10,
-        size: 10 + rng.below(40) * 10,
-        grams: 1 + rng.below(5000),
-        hardness: 1 + rng.below(100),
-      }
-
-      seen.add(shore.check_burial(given))
-    }
-
-    course = rng.below(min(shore.courses().size, 14) + 2) - 1
-    seen.extend(shore.check_dig(course, [0, 1, 2, 7, 30, 100][rng.below(6)]))
-    if rng.below(4) > 0 { continue }
-
-    tide = Tide { high: 1000 + rng.below(1500), low: 1000 - rng.below(4000) }
-    weather = Weather { waves: rng.below(2500), rain: rng.below(30), drying: 5 }
-    if shore.pass_tide(tide, weather).finds.first() is some(find) { _ = shore.collect(find.id) }
-  }
-
-  seen
-}
-
-test "a dig does what the model does, and what that many digs of one blow do" (seed: u32) {
-  _ = dig_through_a_season(seed)
-}
-
-test "those digs meet every refusal, and every way to stop" {
-  var seen = Set<Text>()
-  for seed in 0..20 { seen.add_all(dig_through_a_season(seed)) }
-  expect DigRefusal.all.all(reason => seen.has(reason.name))
-  expect ["dented", "dug out", "smashed", "fall", "stopped"].all(word => seen.has(word))
-}
-
-test "a burial does what the model does, and so do the digs after it" (seed: u32) {
-  _ = dig_through_a_season(seed, burials: 1)
-}
-
-test "those burials meet every refusal, and some are finds at once" {
-  var seen = Set<Text>()
-  for seed in 0..10 { seen.add_all(dig_through_a_season(seed, burials: 1)) }
-  expect ["id in use", "outside", "no rock", "found at once", "hidden"].all(word => seen.has(word))
+pub fn insides(shore: Shore) -> Insides {
+  Insides { cliff: shore.cliff, beach: shore.beach, water: shore.water, specimens: shore.specimens }
 }
