@@ -3,7 +3,7 @@
 
 import random
 import ../beach { Grade, Ground, Slope }
-import ../cliff { Course, Layer }
+import ../cliff { Course, Fall, Layer }
 import ../fossil { Fossil, Record, Spot }
 import ../sea { Tide, Weather }
 import ../tide { Shore }
@@ -49,6 +49,12 @@ fn burial_spot(fossil: Fossil, layers: [Layer]) -> Spot {
   Spot { distance: fossil.depth, height: base + fossil.height }
 }
 
+fn foot_of(shore: Shore) -> Ground { shore.ground().last() else panic("there's always a beach") }
+
+fn record_of(shore: Shore, fossil: Fossil) -> Record {
+  shore.record(fossil.id) else panic("no fossil is forgotten")
+}
+
 fn ground_at(shore: Shore, distance: Int) -> Ground {
   [ground] = shore.ground().filter(ground => 0 <= distance - ground.distance < 1000)
     else panic("a fossil on the beach is in one strip")
@@ -62,7 +68,7 @@ fn is_in_view(shore: Shore, fossil: Fossil, record: Record, water: Int) -> Bool 
     :in_cliff(spot) => {
       [course] = shore.courses().filter(course => course.base <= spot.height < course.top)
         else panic("a fossil in the cliff is in one course")
-      foot = shore.ground().last() else panic("there's always a beach")
+      foot = foot_of(shore)
       expect course.layer == fossil.layer
       spot.height > water and courses_around(shore.courses(), fossil, spot).any(around => {
         around.face >= spot.distance and min(around.top, spot.height + fossil.size) > foot.surface
@@ -139,6 +145,73 @@ fn check_dropping(
   }
 }
 
+// A tide that has just passed, with the shore as it was before and the falls that were reported.
+data Passed { tide: Tide, weather: Weather, earlier: Shore, falls: List<Fall> }
+
+// Above the waves, the falls that are reported are all that the cliff lost.
+fn check_cutting(shore: Shore, passed: Passed, edit seen: Set<Event>) {
+  reach = passed.tide.high + passed.weather.waves / 2
+  for index, course in shore.courses() {
+    fallen = passed.falls.filter(fall => fall.course == index).sum(fall => fall.depth)
+    cut = course.face - passed.earlier.courses()[index].face - fallen
+    expect cut == 0 or (cut > 0 and course.base < reach)
+  }
+
+  for fall in passed.falls {
+    seen.add(if fall.cause == :soaked { :slump } else { :collapse })
+  }
+}
+
+// Rain reaches just the courses that rise above both the beach and low water.
+fn check_rain(shore: Shore, layers: [Layer], passed: Passed, edit seen: Set<Event>) {
+  Passed { tide, weather, earlier, falls } = passed
+  foot = foot_of(earlier)
+  for index, was in earlier.courses() {
+    is_sheltered = was.top <= foot.surface or was.top <= tide.low
+    wetness = max(was.wetness + (if is_sheltered { 0 } else { weather.rain }) - weather.drying, 0)
+    slumps = layers[was.layer].wetness_limit is some(limit) and wetness > limit
+    expect shore.courses()[index].wetness == if slumps { 0 } else { wetness }
+    expect falls.any(fall => fall.course == index and fall.cause == :soaked) == slumps
+    if foot.surface < was.top <= tide.low and weather.rain > 0 { seen.add(:rain_on_the_sea) }
+  }
+}
+
+// A fossil keeps its id and layer. Until it's collected, it stays just as it was buried for as long
+// as any rock holds it.
+fn check_record(shore: Shore, layers: [Layer], fossil: Fossil, is_collected: Bool) {
+  record = record_of(shore, fossil)
+  expect record.id == fossil.id and record.layer == fossil.layer
+  expect (record.place is :collected) == is_collected
+  expect (record.place is :lost(:worn_away)) == (record.wear == 1000)
+
+  spot = burial_spot(fossil, layers)
+  is_held = courses_around(shore.courses(), fossil, spot)
+    .any(around => around.face < spot.distance + fossil.size)
+  if is_held and not is_collected {
+    expect record.place == :in_cliff(spot) and record.wear == 0
+  } else {
+    expect record.place is not :in_cliff(_)
+  }
+}
+
+fn records_in_view(shore: Shore, fossils: [Fossil], water: Int) -> List<Record> {
+  fossils
+    .filter(fossil => is_in_view(shore, fossil, record_of(shore, fossil), water))
+    .map(fossil => record_of(shore, fossil))
+}
+
+// Tries to collect each of `wanted`, which has to succeed just for those that are in view.
+fn check_collecting(edit shore: Shore, wanted: [Fossil], in_view: [Record], edit bag: List<Int>) {
+  for fossil in wanted {
+    if in_view.first_where(record => record.id == fossil.id) is some(record) {
+      expect shore.collect(fossil.id) == record
+      bag.push(fossil.id)
+    } else {
+      expect shore.collect(fossil.id) fails
+    }
+  }
+}
+
 // Checks the shore after each day's tide, and returns what there was to check.
 fn watch(beds: [Bed], shape: (Digit, Digit, Digit), burials: [Burial], days: [Day]) -> Set<Event> {
   layers = beds.map(to_layer)
@@ -149,67 +222,26 @@ fn watch(beds: [Bed], shape: (Digit, Digit, Digit), burials: [Burial], days: [Da
   for day in days {
     tide = Tide { high: 2500 - day.high * 400, low: 2500 - day.high * 400 - day.fall * 900 }
     weather = Weather { waves: day.waves * 450, rain: day.rain * 8, drying: 10 }
-    before = shore.courses()
-    foot = shore.ground().last() else panic("there's always a beach")
-    records_before = fossils.filter_map(fossil => shore.record(fossil.id))
+    earlier = copy shore
     low_tide = shore.pass_tide(tide, weather)
+    passed = Passed { tide, weather, earlier, falls: low_tide.falls }
 
-    // Above the waves, the falls that are reported are all that the cliff lost.
-    for index, course in shore.courses() {
-      fallen = low_tide.falls.filter(fall => fall.course == index).sum(fall => fall.depth)
-      cut = course.face - before[index].face - fallen
-      expect cut == 0 or (cut > 0 and course.base < tide.high + weather.waves / 2)
-    }
-
-    // Rain reaches just the courses that rise above both the beach and low water.
-    for index, was in before {
-      is_sheltered = was.top <= foot.surface or was.top <= tide.low
-      wetness = max(was.wetness + (if is_sheltered { 0 } else { weather.rain }) - weather.drying, 0)
-      slumps = layers[was.layer].wetness_limit is some(limit) and wetness > limit
-      expect shore.courses()[index].wetness == if slumps { 0 } else { wetness }
-      expect low_tide.falls.any(fall => fall.course == index and fall.cause == :soaked) == slumps
-      if foot.surface < was.top <= tide.low and weather.rain > 0 { seen.add(:rain_on_the_sea) }
-    }
-
-    for fall in low_tide.falls {
-      seen.add(if fall.cause == :soaked { :slump } else { :collapse })
-    }
-
-    var in_view = List<Record>()
+    check_cutting(shore, passed, edit seen)
+    check_rain(shore, layers, passed, edit seen)
     for fossil in fossils {
-      record = shore.record(fossil.id) else panic("no fossil is forgotten")
-      expect record.id == fossil.id and record.layer == fossil.layer
-      expect (record.place is :collected) == bag.has(fossil.id)
-      expect (record.place is :lost(:worn_away)) == (record.wear == 1000)
-      check_dropping(shore, fossil, records_before[fossil.id], record, foot, edit seen)
-      check_washing(shore, fossil, records_before[fossil.id], record, edit seen)
-
-      // Until it's collected, it stays just as it was buried for as long as any rock holds it.
-      spot = burial_spot(fossil, layers)
-      is_held = courses_around(shore.courses(), fossil, spot)
-        .any(around => around.face < spot.distance + fossil.size)
-      if is_held and not bag.has(fossil.id) {
-        expect record.place == :in_cliff(spot) and record.wear == 0
-      } else {
-        expect record.place is not :in_cliff(_)
-      }
-
-      if is_in_view(shore, fossil, record, tide.low) { in_view.push(record) }
+      check_record(shore, layers, fossil, is_collected: bag.has(fossil.id))
+      (was, now) = (record_of(earlier, fossil), record_of(shore, fossil))
+      check_dropping(shore, fossil, was, now, foot_of(earlier), edit seen)
+      check_washing(shore, fossil, was, now, edit seen)
     }
 
+    in_view = records_in_view(shore, fossils, tide.low)
     expect low_tide.finds == in_view
-
-    for fossil in fossils.filter(fossil => fossil.id % 10 == day.picks) {
-      if in_view.first_where(record => record.id == fossil.id) is some(record) {
-        expect shore.collect(fossil.id) == record
-        bag.push(fossil.id)
-        seen.add(:collected)
-      } else {
-        expect shore.collect(fossil.id) fails
-      }
-    }
+    wanted = fossils.filter(fossil => fossil.id % 10 == day.picks)
+    check_collecting(edit shore, wanted, in_view, edit bag)
   }
 
+  if not bag.is_empty() { seen.add(:collected) }
   seen
 }
 
