@@ -3,7 +3,7 @@
 // Every length is in whole millimetres. A height is measured up from the base of the cliff, and a
 // distance inland from where its face began, so the beach starts out at negative distances.
 
-part proofs/tide
+part shore/terms, proofs/tide
 
 import sorted { SortedMap }
 import ./beach { Beach, Ground, Landing, Slope, Surf, strip_width }
@@ -83,165 +83,6 @@ pub type Shore {
     @specimens.size == old @specimens.size and @ids() == (old self).ids()
   }
   claim every method { @cliff.layers == old @cliff.layers }
-
-// Returns the fossil that has an id, if there is one.
-spec fn Shore.specimen(self, id: Int) -> Specimen? { @specimens.get(try @positions.get(id)) }
-
-// Whether a fossil is uncovered and above the water.
-spec fn Shore.shows(self, id: Int) -> Bool {
-  @specimen(id) is some(specimen) and specimen.is_exposed(@cliff, @beach, @water)
-}
-
-// Returns the ids of the fossils, in the order that they were given.
-spec fn Shore.ids(self) -> [Int] { @specimens.map(specimen => specimen.fossil.id) }
-
-// Whether `finds` has the true record of every fossil that shows, once and in order, and nothing
-// else.
-spec fn Shore.is_listed_by(self, finds: [Record]) -> Bool {
-  exposed = @specimens.filter(specimen => specimen.is_exposed(@cliff, @beach, @water))
-  finds == exposed.map(specimen => specimen.record())
-    and every find in finds { @shows(find.id) and @record(find.id) == find }
-}
-
-// Whether `beach` is `earlier` with the rock that `cliff` has lost since its courses were `before`.
-// That comes down a course at a time, from the base up, as its own layer's grade, at `landings`.
-spec fn has_debris(
-  beach: Beach,
-  earlier: Beach,
-  cliff: Cliff,
-  before: [Course],
-  landings: [Landing?],
-) -> Bool {
-  if landings.is_empty() { return beach == earlier }
-
-  last = landings.size - 1
-  was = before.get(last) else return false
-  course = cliff.courses.get(last) else return false
-  layer = cliff.layers.get(course.layer) else return false
-  lost = (course.face - was.face) * (was.top - was.base)
-  match landings[last] {
-    none => lost == 0 and has_debris(beach, earlier, cliff, before, landings[..last])
-    some(landing) => lost > 0 and any lower: Beach {
-      has_debris(lower, earlier, cliff, before, landings[..last])
-        and beach.has_received(lower, layer.breaks_into, lost, landing)
-    }
-  }
-}
-
-// Whether a beach and the fossils, each given as it was and as it is now, have taken just what
-// `cliff` has let go since its courses were `before`. A fossil that has dropped out lies in the
-// debris of its own rock, with the added wear of its fall, unless it was behind the beach and so is
-// left at the foot.
-spec fn has_settled(
-  beach: (Beach, Beach),
-  specimens: ([Specimen], [Specimen]),
-  cliff: Cliff,
-  before: [Course],
-) -> Bool {
-  opaque
-
-  beach.1.is_heaped_on(beach.0) and any foot: Landing {
-    beach.0.has_foot(foot) and any landings: List<Landing?> {
-      landings.size == cliff.courses.size
-        and (any widened: Beach {
-          widened.is_widened_from(beach.0) and has_debris(beach.1, widened, cliff, before, landings)
-        })
-        and every at, was in specimens.0 {
-          specimens.1.get(at) is some(specimen)
-            and if was.place is :in_cliff(_) and not was.is_held(cliff.courses) {
-              specimen.has_dropped_from(was, before, foot, landings)
-            } else {
-              specimen == was
-            }
-        }
-    }
-  }
-}
-
-// Whether it's `earlier` partway through a tide, when rock has fallen and nothing has been washed.
-spec fn Shore.has_fallen_from(self, earlier: Shore) -> Bool {
-  has_settled(
-    (earlier.beach, @beach),
-    (earlier.specimens, @specimens),
-    @cliff,
-    earlier.cliff.courses,
-  )
-}
-
-// Whether no fossil has been dragged further than a lighter one that was loose in the same strip.
-spec fn Shore.has_sorted_fossils(self, earlier: Shore) -> Bool {
-  every at, lighter in earlier.specimens {
-    every other, heavier in earlier.specimens {
-      @specimens.get(at) is some(lighter_now)
-        and @specimens.get(other) is some(heavier_now)
-        and fossil.are_sorted((lighter, lighter_now), (heavier, heavier_now), @beach)
-    }
-  }
-}
-
-// Whether it's what `midway` became as `surf` worked on its beach.
-spec fn Shore.has_ebbed_from(self, midway: Shore, surf: Surf, waves: Length, reach: Int) -> Bool {
-  @cliff == midway.cliff
-    and @has_sorted_fossils(midway)
-    and midway.beach.has_surf(surf, waves, reach)
-    and @beach.extends(midway.beach)
-    and @beach.sediment() == midway.beach.sediment()
-    and (any shifted: Beach {
-      shifted.is_shifted_from(midway.beach, surf, waves, reach)
-        and @beach.is_sorted_from(shifted, surf)
-    })
-    and every at, was in midway.specimens {
-      @specimens.get(at) is some(specimen)
-        and specimen.is_washed_from(was, @beach, surf, reach)
-        and specimen.is_spared(was, @beach, waves, reach)
-    }
-}
-
-spec fn none_newly_collected(earlier: [Specimen], now: [Specimen]) -> Bool {
-  every at, specimen in now {
-    if specimen.place is :collected { earlier.get(at) == specimen }
-  }
-}
-
-// Whether `hits` has the record of each fossil that's hit as course `index` of `earlier` goes back
-// to `face`, as it is now, once and in order, and nothing else.
-spec fn Shore.has_hits(self, hits: [Record], earlier: Shore, index: Int, face: Int) -> Bool {
-  course = earlier.cliff.courses.get(index) else return false
-  struck = range_list(0, earlier.specimens.size).filter(at => earlier.is_hit(at, course, face))
-  hits.size == struck.size and every i, at in struck {
-    @specimens.get(at) is some(specimen) and specimen.record() == hits[i]
-  }
-}
-
-spec fn Shore.is_hit(self, at: Int, course: Course, face: Int) -> Bool {
-  @specimens.get(at) is some(specimen) and specimen.is_hit(course, face)
-}
-
-spec fn Shore.can_dig(self, course: Int) -> Bool {
-  every reason: DigRefusal { not reason.applies(@cliff, @beach, @water, course, 1) }
-}
-
-// Returns the shore that one blow would leave, with its falls and hits, if there's such a course.
-fn Shore.after_blow(self, course: Int) -> (Shore, List<Fall>, List<Record>)? {
-  if not 0 <= course < @cliff.courses.size { return none }
-
-  var shore = copy self
-  (falls, hits) = shore.strike(course)
-  (shore, falls, hits)
-}
-
-// The same for `count` blows in turn. It's none if any would be refused, or if one before the last
-// had a fall or a hit.
-spec fn Shore.after_blows(self, course: Int, count: Int) -> (Shore, List<Fall>, List<Record>)? {
-  if count <= 0 { return (self, [], []) }
-
-  (shore, falls, hits) = try @after_blows(course, count - 1)
-  if falls.is_empty() and hits.is_empty() and shore.can_dig(course) {
-    shore.after_blow(course)
-  } else {
-    none
-  }
-}
 
 // Makes a sheer, dry cliff from its layers, lowest first, with the fossils buried in it. Until
 // the first tide, the sea is level with the bedrock at the end of the beach.
@@ -330,42 +171,6 @@ export fn Shore.bury(edit self, given: Fossil) fails BadShore {
   if not specimen.has_holder(@cliff) { fail :rock_has_gone(given.id) }
   _ = @positions.put(given.id, @specimens.size)
   @specimens.push(specimen)
-}
-
-// Burying a list of fossils in order, in a shore that was just made with none, gives the same shore
-// as making it with that list, and a list that's refused one way is refused the other. Nothing
-// calls this, since it's here for its claim.
-pub fn burials_add_up(layers: [Layer], slope: Slope, fossils: [Fossil]) -> ProofOnly<Bool> {
-  claim result
-
-  at_once: Shore? = Shore.new(layers, slope, fossils) catch _ { none }
-  var one_by_one = Shore.new(layers, slope, []) catch _ { return proof_only(at_once is none) }
-  for index, given in fossils {
-    invariant one_by_one.ids() == fossils[..index].map(earlier => earlier.id)
-    invariant every at, earlier in fossils[..index] {
-      one_by_one.specimens[at].is_buried_as(earlier, layers)
-    }
-
-    invariant every at, later in fossils[..index] {
-      later.is_inside(layers) and every earlier in fossils[..at] { earlier.id != later.id }
-    }
-
-    prove one_by_one.ids().has(given.id)
-      == any earlier in fossils[..index] { earlier.id == given.id }
-    one_by_one.bury(given) catch _ { return proof_only(at_once is none) }
-  }
-
-  shore = at_once else return proof_only(false)
-  prove shore.cliff == one_by_one.cliff and shore.beach == one_by_one.beach
-  prove every at, specimen in shore.specimens { specimen == one_by_one.specimens[at] }
-  prove shore.specimens == one_by_one.specimens
-  prove every id: Int { shore.positions.get(id) == one_by_one.positions.get(id) }
-
-  // The two indexes give the same answers. How a SortedMap lays out its entries is its own affair.
-  proof_only(
-    identical(shore, Shore { ..one_by_one, positions: shore.positions })
-      and every id: Int { shore.positions.get(id) == one_by_one.positions.get(id) }
-  )
 }
 
 // Brings the sea in and takes it out again.
@@ -575,23 +380,6 @@ export fn Shore.dig(edit self, course: Int, blows: Int) -> Dig fails DigRefusal 
       return Dig { blows: struck, falls, hits }
     }
   }
-}
-
-// A dig that strikes many blows leaves the shore just as that many digs of one blow would, and none
-// of those is refused. Nothing calls this, since it's here for its claim.
-pub fn digs_add_up(shore: Shore, course: Int, blows: Int) -> ProofOnly<Bool> {
-  claim result
-
-  var at_once = copy shore, one_by_one = copy shore
-  dig = at_once.dig(course, blows) catch _ { return proof_only(true) }
-  for done in 0..dig.blows {
-    invariant shore.after_blows(course, done) is some(after) and identical(after.0, one_by_one)
-
-    proof blows_lead_up(shore, course, done + 1, dig.blows)
-    _ = one_by_one.dig(course, 1) catch _ { return proof_only(false) }
-  }
-
-  proof_only(identical(at_once, one_by_one))
 }
 
 // Strikes one blow at course `index`, and returns the falls and the fossils that it hit.
