@@ -53,6 +53,9 @@ pub fn refusal(tide: Tide, weather: Weather) -> BadTide? {
 // Returns the height that the waves run up to. They touch only what's lower.
 pub fn reach(tide: Tide, weather: Weather) -> Int { tide.high + weather.waves / 2 }
 
+// The same as `reach`, for claims. It's written out again so that they'd notice a slip in that.
+pub spec fn Tide.reach_in(self, weather: Weather) -> Int { @high + weather.waves / 2 }
+
 // Returns how far the backwash of one tide drags a loose fragment toward the sea.
 pub fn carry(grams: Grams, waves: Length) -> Int {
   // The claims on why a fossil is lost go by this function, so it needs limits of its own.

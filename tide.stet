@@ -187,7 +187,7 @@ export fn Shore.pass_tide(edit self, tide: Tide, weather: Weather) -> LowTide fa
   // It's lost only if they could have worn it away, or dragged it past the end.
   claim if succeeds {
     every at, earlier in old @specimens {
-      @specimens[at].is_spared(earlier, @beach, weather.waves, tide.high + weather.waves / 2)
+      @specimens[at].is_spared(earlier, @beach, weather.waves, tide.reach_in(weather))
     }
   }
 
@@ -203,7 +203,7 @@ export fn Shore.pass_tide(edit self, tide: Tide, weather: Weather) -> LowTide fa
   claim if succeeds {
     any midway: Shore {
       midway.has_fallen_from(old self) and any surf: Surf {
-        @has_ebbed_from(midway, surf, weather.waves, tide.high + weather.waves / 2)
+        @has_ebbed_from(midway, surf, weather.waves, tide.reach_in(weather))
       }
     }
   }
@@ -211,7 +211,7 @@ export fn Shore.pass_tide(edit self, tide: Tide, weather: Weather) -> LowTide fa
   // Rock falls when it should, and only then, and each fall has the cause that's reported.
   spec cover = max((old @beach).foot(), tide.low)
   claim if succeeds {
-    @cliff.kept_sound_rock(old @cliff, tide.high + weather.waves / 2, weather, cover)
+    @cliff.kept_sound_rock(old @cliff, tide.reach_in(weather), weather, cover)
   }
 
   claim if succeeds { @cliff.has_weathered(old @cliff, weather, cover) }
@@ -238,9 +238,15 @@ export fn Shore.pass_tide(edit self, tide: Tide, weather: Weather) -> LowTide fa
   // Each fall is listed once, with its true depth, and none is left out.
   claim if succeeds { are_in_order(result.falls) }
   claim if succeeds {
-    spec run_up = tide.high + weather.waves / 2
-    spec at_foot = (old @beach).surf(weather.waves, run_up).at_cliff
-    @cliff.is_accounted_for(result.falls, old @cliff, at_foot, run_up, weather, cover)
+    spec at_foot = (old @beach).surf(weather.waves, tide.reach_in(weather)).at_cliff
+    @cliff.is_accounted_for(
+      result.falls,
+      old @cliff,
+      at_foot,
+      tide.reach_in(weather),
+      weather,
+      cover,
+    )
   }
 
   // The beach and the sea gain exactly what the cliff loses.
@@ -254,45 +260,19 @@ export fn Shore.pass_tide(edit self, tide: Tide, weather: Weather) -> LowTide fa
   @cliff.undercut(@beach.surf(weather.waves, reach).at_cliff, reach)
   slumps = @cliff.soak(weather, max(@beach.foot(), tide.low))
   collapses = @cliff.collapse()
-  prove @cliff.kept_sound_rock(old @cliff, reach, weather, cover)
   settle(edit @beach, edit @specimens, @cliff, before)
   spec midway = self
-
-  // So far things have only fallen, which is the first half of the claim on the beach.
-  prove midway.has_fallen_from(old self)
 
   // The ebb works on the beach as the falls have left it.
   surf = @beach.surf(weather.waves, reach)
   @beach.shift_sand(surf, weather.waves, reach)
   @beach.sort_debris(surf)
   for edit specimen in @specimens { specimen.wash(@beach, surf, reach) }
-
-  prove every specimen in midway.specimens { specimen.is_over(@beach) }
-  prove every at, earlier in midway.specimens {
-    @specimens[at].is_spared(earlier, @beach, weather.waves, reach)
-  } by {
-    fossil.washing_spares(@specimens[at], earlier, @beach, surf, weather.waves, reach)
-  }
-
   @water = tide.low
-  prove every at, earlier in old @specimens {
-    @specimens[at].stays_buried(earlier, old @beach, @beach)
-  } by {
-    fossil.washing_leaves_buried(
-      @specimens[at],
-      midway.specimens[at],
-      earlier,
-      old @beach,
-      @beach,
-      surf,
-      reach,
-    )
-  }
-
-  proof ebb_sorts_fossils(self, midway, surf, reach)
 
   // `midway` and `surf` are the ones that the claim on the beach and its fossils asks for.
-  prove @has_ebbed_from(midway, surf, weather.waves, reach)
+  proof ebb_does_no_harm(self, midway, old self, surf, weather.waves, reach)
+  prove midway.has_fallen_from(old self) and @has_ebbed_from(midway, surf, weather.waves, reach)
   LowTide { finds: @finds(), falls: slumps + collapses }
 }
 

@@ -2,12 +2,46 @@
 
 part of tide
 
-// Washing each fossil in the same surf sorts all of them.
-proof fn ebb_sorts_fossils(now: Shore, midway: Shore, surf: Surf, reach: Int) {
+// A tide found the shore as `earlier`, and its falls left it as `midway`. Washing each fossil in
+// the same surf then sorts them by weight, and disturbs none that the beach protects.
+proof fn ebb_does_no_harm(
+  now: Shore,
+  midway: Shore,
+  earlier: Shore,
+  surf: Surf,
+  waves: Length,
+  reach: Int,
+) {
+  require now.beach.extends(earlier.beach) and every height in surf.at_strip { height <= waves }
+  require every at, was in earlier.specimens {
+    midway.specimens.get(at) is some(specimen)
+      and (specimen == was or specimen.is_left_behind(was, earlier.beach))
+  }
+
   require every at, was in midway.specimens {
     now.specimens.get(at) is some(specimen)
       and specimen.fossil == was.fossil
       and specimen.is_washed_from(was, now.beach, surf, reach)
+  }
+
+  claim every at, was in midway.specimens {
+    now.specimens[at].is_spared(was, now.beach, waves, reach)
+  } by {
+    fossil.washing_spares(now.specimens[at], was, now.beach, surf, waves, reach)
+  }
+
+  claim every at, was in earlier.specimens {
+    now.specimens[at].stays_buried(was, earlier.beach, now.beach)
+  } by {
+    fossil.washing_leaves_buried(
+      now.specimens[at],
+      midway.specimens[at],
+      was,
+      earlier.beach,
+      now.beach,
+      surf,
+      reach,
+    )
   }
 
   claim now.has_sorted_fossils(midway)
