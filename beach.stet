@@ -279,7 +279,7 @@ pub spec fn Beach.has_surf(self, surf: Surf, waves: Int, reach: Int) -> Bool {
 // Follows waves up the beach. No wave is higher than the water is deep, so a heap of debris takes
 // the force of the sea itself, and shelters what's behind it.
 pub fn Beach.surf(self, waves: Length, reach: Int) -> Surf {
-  claim result.at_strip.size == @strips.size and result.at_cliff <= waves
+  claim result.at_cliff <= waves
   claim every height in result.at_strip { height <= waves }
   claim @has_surf(result, waves, reach)
 

@@ -240,6 +240,13 @@ spec fn lacks_support(courses: [Course], index: Int, face: Int, max_overhang: In
   }
 }
 
+// Whether no rock is hanging without support.
+pub spec fn Cliff.is_supported(self) -> Bool {
+  every i, course in @courses {
+    not lacks_support(@courses, i, course.face, @layers[course.layer].max_overhang)
+  }
+}
+
 // Whether the piece that fell would be hanging without support, if it were put back.
 spec fn Cliff.had_lost_support(self, fall: Fall) -> Bool {
   @courses.get(fall.course) is some(course)
@@ -391,6 +398,8 @@ pub fn Cliff.collapse(edit self) -> List<Fall> {
 // or the sea kept the rain off it up to `cover`.
 
 // Rock that was neither too wet nor unsupported lost only what waves cut where they reached it.
+// This owes nothing to the list of falls or to the rate of cutting, so it would notice a slip in
+// those.
 pub spec fn Cliff.kept_sound_rock(
   self,
   earlier: Cliff,
@@ -407,16 +416,6 @@ pub spec fn Cliff.kept_sound_rock(
         or lacks_support(@courses, i, was.face, layer.max_overhang)
         or 0 <= @courses[i].face - was.face <= most_cut
     }
-}
-
-// Nothing is left hanging, and whatever got too wet has slumped.
-pub spec fn Cliff.shed_unsound_rock(self, earlier: Cliff, weather: Weather, cover: Int) -> Bool {
-  @courses.size == earlier.courses.size and every i, course in @courses {
-    layer = @layers[course.layer]
-    was = earlier.courses[i]
-    not lacks_support(@courses, i, course.face, layer.max_overhang)
-      and (course.face > was.face or not is_soaked(was, layer, weather, cover))
-  }
 }
 
 // Each course keeps its layer and its heights, and holds just the rain that the weather left in it.
@@ -438,8 +437,8 @@ pub spec fn Cliff.explains(self, fall: Fall, earlier: Cliff, weather: Weather, c
   }
 }
 
-// Whether the falls, with what waves cut, are just what each course lost. `waves` is their height
-// at the foot.
+// The falls, with what waves cut, are just what each course lost, and each one that got too wet has
+// slumped. `waves` is their height at the foot.
 pub spec fn Cliff.is_accounted_for(
   self,
   falls: [Fall],
@@ -469,13 +468,6 @@ spec fn is_reported(falls: [Fall], course: Int, cause: Cause, depth: Int) -> Boo
 }
 
 // The rest are the rules for digging.
-
-// Whether no rock is hanging without support.
-pub spec fn Cliff.is_supported(self) -> Bool {
-  every i, course in @courses {
-    not lacks_support(@courses, i, course.face, @layers[course.layer].max_overhang)
-  }
-}
 
 // Returns where the face of course `index` would be after some blows.
 pub spec fn Cliff.face_after(self, index: Int, blows: Int) -> Int {

@@ -210,15 +210,16 @@ export fn Shore.pass_tide(edit self, tide: Tide, weather: Weather) -> LowTide fa
 
   // Rock falls when it should, and only then, and each fall has the cause that's reported.
   spec cover = max((old @beach).foot(), tide.low)
+  claim if succeeds { @cliff.is_supported() }
   claim if succeeds {
     @cliff.kept_sound_rock(old @cliff, tide.reach_in(weather), weather, cover)
   }
 
-  claim if succeeds { @cliff.has_weathered(old @cliff, weather, cover) }
-  claim if succeeds { @cliff.shed_unsound_rock(old @cliff, weather, cover) }
   claim if succeeds {
     every fall in result.falls { @cliff.explains(fall, old @cliff, weather, cover) }
   }
+
+  claim if succeeds { @cliff.has_weathered(old @cliff, weather, cover) }
 
   // A course that's under the sea for the whole tide only dries, and never slumps.
   claim if succeeds {
@@ -238,15 +239,9 @@ export fn Shore.pass_tide(edit self, tide: Tide, weather: Weather) -> LowTide fa
   // Each fall is listed once, with its true depth, and none is left out.
   claim if succeeds { are_in_order(result.falls) }
   claim if succeeds {
-    spec at_foot = (old @beach).surf(weather.waves, tide.reach_in(weather)).at_cliff
-    @cliff.is_accounted_for(
-      result.falls,
-      old @cliff,
-      at_foot,
-      tide.reach_in(weather),
-      weather,
-      cover,
-    )
+    spec reach = tide.reach_in(weather)
+    spec at_foot = (old @beach).surf(weather.waves, reach).at_cliff
+    @cliff.is_accounted_for(result.falls, old @cliff, at_foot, reach, weather, cover)
   }
 
   // The beach and the sea gain exactly what the cliff loses.
