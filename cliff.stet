@@ -400,7 +400,7 @@ pub fn Cliff.collapse(edit self) -> List<Fall> {
 // Rock that was neither too wet nor unsupported lost only what waves cut where they reached it.
 // This owes nothing to the list of falls or to the rate of cutting, so it would notice a slip in
 // those.
-pub spec fn Cliff.kept_sound_rock(
+pub spec fn Cliff.sound_rock_is_only_cut(
   self,
   earlier: Cliff,
   reach: Int,
@@ -419,7 +419,12 @@ pub spec fn Cliff.kept_sound_rock(
 }
 
 // Each course keeps its layer and its heights, and holds just the rain that the weather left in it.
-pub spec fn Cliff.has_weathered(self, earlier: Cliff, weather: Weather, cover: Int) -> Bool {
+pub spec fn Cliff.wetness_follows_weather(
+  self,
+  earlier: Cliff,
+  weather: Weather,
+  cover: Int,
+) -> Bool {
   @courses.size == earlier.courses.size and every i, was in earlier.courses {
     course = @courses[i]
     has_slumped = is_soaked(was, earlier.layers[was.layer], weather, cover)
@@ -429,7 +434,13 @@ pub spec fn Cliff.has_weathered(self, earlier: Cliff, weather: Weather, cover: I
 }
 
 // The cause that a fall gives is true.
-pub spec fn Cliff.explains(self, fall: Fall, earlier: Cliff, weather: Weather, cover: Int) -> Bool {
+pub spec fn Cliff.cause_is_true(
+  self,
+  fall: Fall,
+  earlier: Cliff,
+  weather: Weather,
+  cover: Int,
+) -> Bool {
   match fall.cause {
     :unsupported => @had_lost_support(fall)
     :soaked => earlier.courses.get(fall.course) is some(was)
@@ -439,7 +450,7 @@ pub spec fn Cliff.explains(self, fall: Fall, earlier: Cliff, weather: Weather, c
 
 // The falls, with what waves cut, are just what each course lost, and each one that got too wet has
 // slumped. `waves` is their height at the foot.
-pub spec fn Cliff.is_accounted_for(
+pub spec fn Cliff.falls_match_losses(
   self,
   falls: [Fall],
   earlier: Cliff,

@@ -212,14 +212,14 @@ export fn Shore.pass_tide(edit self, tide: Tide, weather: Weather) -> LowTide fa
   spec cover = max((old @beach).foot(), tide.low)
   claim if succeeds { @cliff.is_supported() }
   claim if succeeds {
-    @cliff.kept_sound_rock(old @cliff, tide.reach_in(weather), weather, cover)
+    @cliff.sound_rock_is_only_cut(old @cliff, tide.reach_in(weather), weather, cover)
   }
 
   claim if succeeds {
-    every fall in result.falls { @cliff.explains(fall, old @cliff, weather, cover) }
+    every fall in result.falls { @cliff.cause_is_true(fall, old @cliff, weather, cover) }
   }
 
-  claim if succeeds { @cliff.has_weathered(old @cliff, weather, cover) }
+  claim if succeeds { @cliff.wetness_follows_weather(old @cliff, weather, cover) }
 
   // A course that's under the sea for the whole tide only dries, and never slumps.
   claim if succeeds {
@@ -241,7 +241,7 @@ export fn Shore.pass_tide(edit self, tide: Tide, weather: Weather) -> LowTide fa
   claim if succeeds {
     spec reach = tide.reach_in(weather)
     spec at_foot = (old @beach).surf(weather.waves, reach).at_cliff
-    @cliff.is_accounted_for(result.falls, old @cliff, at_foot, reach, weather, cover)
+    @cliff.falls_match_losses(result.falls, old @cliff, at_foot, reach, weather, cover)
   }
 
   // The beach and the sea gain exactly what the cliff loses.
