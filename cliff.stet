@@ -73,7 +73,7 @@ pub spec fn layer_base(layers: [Layer], index: Int) -> Int {
 
 const max_course_height = 250
 
-// Waves lower than this only wet the rock.
+// Waves that are no higher than this at the foot cut no rock.
 const gentle_waves = 500
 
 // How far in the rain soaks, and so how much comes away in a slump.

@@ -165,8 +165,9 @@ pub spec fn Specimen.is_buried_as(self, given: Fossil, layers: [Layer]) -> Bool 
     and spot.height == layer_base(layers, given.layer) + given.height
 }
 
+// Makes the specimen that a fossil would be in a cliff, whether or not the rock there still stands.
 // Returns none if the cliff has no such layer, or the fossil is above the top of it.
-pub fn bury(fossil: Fossil, cliff: Cliff) -> Specimen? {
+pub fn Specimen.of(fossil: Fossil, cliff: Cliff) -> Specimen? {
   claim (result is not none) == fossil.is_inside(cliff.layers)
   claim if result is some(specimen) {
     specimen.is_buried_as(fossil, cliff.layers) and specimen.fits(cliff)
@@ -258,9 +259,10 @@ pub spec fn Specimen.has_dropped_from(
   }
 }
 
-// Drops it once no course holds it, in among the debris of the lowest that did when the tide began,
-// unless it was behind the beach. `before` and `foot` are the courses and the top of the beach as
-// they were then, and `landings` is where each course's debris came to rest.
+// Drops it once no course holds it, after a tide or a blow. It lands in among the debris of the
+// lowest course that held it until then, unless it was behind the beach. `before` and `foot` are
+// the courses and the top of the beach as that tide or blow found them, and `landings` is where
+// each course's debris came to rest.
 pub fn Specimen.fall(
   edit self,
   cliff: Cliff,
@@ -284,7 +286,7 @@ pub fn Specimen.fall(
   if @lowest_holder(spot, cliff.courses) is not none { return }
   prove not @is_held(cliff.courses)
 
-  holder = @lowest_holder(spot, before) else panic("a fossil in the cliff was held until this tide")
+  holder = @lowest_holder(spot, before) else panic("a fossil in the cliff was held until now")
   prove @is_held_by(before[holder]) and not @is_held(before[..holder])
   debris = landings[holder] else panic("a face that passes a fossil has dropped debris")
 

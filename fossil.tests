@@ -52,7 +52,8 @@ test "a longer fall does more damage" {
   landings = cliff.courses.map(_ => some(Landing { distance: -1000, height: 200 }))
   foot = Landing { distance: -1000, height: 0 }
   for (height, landed, wear) in [(0, 0, 0), (2200, 200, 10), (8200, 200, 40)] {
-    var specimen = bury(Fossil { ..urchin, height }, cliff) else panic("it's inside the layer")
+    var specimen =
+      Specimen.of(Fossil { ..urchin, height }, cliff) else panic("it's inside the layer")
     specimen.fall(cliff, before, foot, landings)
     expect specimen.record() == on_beach(-1000, landed, wear)
   }

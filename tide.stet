@@ -19,7 +19,7 @@ pub type BadShore = no_layers | duplicate_id(Int) | outside_its_layer(Int) | roc
 
 // What there is to see when the sea has gone out.
 pub data LowTide {
-  // Each fossil that's uncovered and above the water, in the order that they were given.
+  // Each fossil that's uncovered and above the water, in the order given or buried.
   finds: List<Record>,
   // The rock that fell during this tide.
   falls: List<Fall>,
@@ -31,7 +31,7 @@ pub data Dig {
   blows: Int,
   // The rock that fell, from the base up. What the spade cut isn't a fall.
   falls: List<Fall>,
-  // Each fossil that was hit, as it is after the dig, in the order that they were given.
+  // Each fossil that was hit, as it is after the dig, in the order given or buried.
   hits: List<Record>,
 }
 
@@ -41,7 +41,7 @@ pub type Shore {
   beach: Beach,
   // The height of the sea, which stays at low water from one tide to the next.
   water: Int,
-  // The fossils, in the order that they were given.
+  // The fossils that it was made with, in the order given, and then each one that was buried later.
   specimens: List<Specimen>,
   // Each id's position in that list. A Map won't do, since each copy of the library that a program
   // links has its own seed for hashes, and so can't find the keys that another copy put in.
@@ -167,7 +167,7 @@ export fn Shore.bury(edit self, given: Fossil) fails BadShore {
   claim every at, specimen in old @specimens { @specimens.get(at) == specimen }
 
   if @positions.has(given.id) { fail :duplicate_id(given.id) }
-  specimen = fossil.bury(given, @cliff) else fail :outside_its_layer(given.id)
+  specimen = Specimen.of(given, @cliff) else fail :outside_its_layer(given.id)
   if not specimen.has_holder(@cliff) { fail :rock_has_gone(given.id) }
   _ = @positions.put(given.id, @specimens.size)
   @specimens.push(specimen)
@@ -357,7 +357,7 @@ export fn Shore.dig(edit self, course: Int, blows: Int) -> Dig fails DigRefusal 
   }
 }
 
-// Returns the fossils that can be collected now, in the order that they were given.
+// Returns the fossils that can be collected now, in the order given or buried.
 export fn Shore.finds(self) -> List<Record> {
   claim @is_listed_by(result)
 

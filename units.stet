@@ -1,4 +1,7 @@
 // The ranges of the numbers that a caller passes in.
+//
+// `check_ranges` in hosts/cpp/shore.hpp repeats them, field by field, so change the two together.
+// If it let through a number that's out of range here, burying that fossil would abort the caller.
 
 // Ten kilometres. It's far beyond any real shore, and keeps the arithmetic from overflowing.
 export const max_length = 10_000_000

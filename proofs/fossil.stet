@@ -2,7 +2,8 @@
 
 part of fossil
 
-// The rule for washing does no such harm.
+// Washing leaves a covered fossil alone, and drags only a loose one, toward the sea. It neither
+// drags nor wears one more than the waves offshore could have.
 pub proof fn washing_spares(
   now: Specimen,
   earlier: Specimen,
@@ -16,7 +17,7 @@ pub proof fn washing_spares(
   claim now.is_spared(earlier, beach, waves, reach)
 }
 
-// Nor does it disturb one that was left behind the beach, unless it scours down to it.
+// Washing doesn't disturb a fossil that was left behind the beach, unless it scours down to it.
 pub proof fn washing_leaves_buried(
   now: Specimen,
   midway: Specimen,
@@ -32,7 +33,7 @@ pub proof fn washing_leaves_buried(
   claim now.stays_buried(earlier, before, beach)
 }
 
-// The rule for washing sorts any two fossils in that way.
+// Of two fossils that lie loose in one strip, washing never drags the heavier further.
 pub proof fn washing_sorts(
   lighter: (Specimen, Specimen),
   heavier: (Specimen, Specimen),

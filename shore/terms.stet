@@ -10,7 +10,7 @@ spec fn Shore.shows(self, id: Int) -> Bool {
   @specimen(id) is some(specimen) and specimen.is_exposed(@cliff, @beach, @water)
 }
 
-// Returns the ids of the fossils, in the order that they were given.
+// Returns the ids of the fossils, in the order given or buried.
 spec fn Shore.ids(self) -> [Int] { @specimens.map(specimen => specimen.fossil.id) }
 
 // Whether `finds` has the true record of every fossil that shows, once and in order, and nothing

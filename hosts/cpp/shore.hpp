@@ -168,7 +168,7 @@ class Shore {
   }
 
   // The library decides what's out of range, but can't say where it was, so this finds it. The
-  // ranges are those that tide.h gives beside each field.
+  // ranges repeat those in units.stet, which tide.h gives beside each field.
   static void check_ranges(const std::vector<tide_Layer> &layers, const tide_Slope &slope,
                            const std::vector<tide_Fossil> &fossils) {
     for (size_t index = 0; const tide_Layer &layer : layers) {
@@ -191,6 +191,8 @@ class Shore {
 
   static void check_ranges(const tide_Fossil &fossil) {
     std::string owner = "fossil " + std::to_string(fossil.id);
+
+    // A layer's position is a Size, which is Stet's own type for one, and goes up to 2^56.
     check_range(owner, "layer", fossil.layer, 0, int64_t{1} << 56);
     check_range(owner, "height", fossil.height, 0, tide_max_length);
     check_range(owner, "depth", fossil.depth, 0, tide_max_length);
