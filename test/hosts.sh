@@ -49,6 +49,7 @@ dist/main
 
 compile hosts/cpp/lesson.cpp
 dist/lesson > dist/lesson.txt
+diff hosts/cpp/lesson.txt dist/lesson.txt
 test "$(grep -c '% worn$' dist/lesson.txt)" = 5
 test "$(grep -c '^After .*:$' dist/lesson.txt)" = 2
 grep -q '^  day 300: collected$' dist/lesson.txt
