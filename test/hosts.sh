@@ -16,7 +16,7 @@ compile() {
     sed "s|hosts/cpp/lesson\.cpp|$1|; s|dist/lesson|dist/$(basename "$1" .cpp)|" | sh -e
 }
 
-for name in shore_test memory_test keeping_test; do
+for name in shore_test memory_test keeping_test classes_test; do
   compile "hosts/cpp/$name.cpp"
   "dist/$name"
 done

@@ -4,10 +4,9 @@
 #include <cmath>
 #include <cstdio>
 #include <numbers>
-#include <numeric>
-#include <optional>
 #include <random>
 
+#include "classes.hpp"
 #include "shore.hpp"
 
 namespace {
@@ -42,7 +41,6 @@ const std::vector<Species> species = {
 
 constexpr int64_t fossil_count = 3000;
 constexpr int64_t followed = 2;  // The fossil whose story is told. It starts near the face.
-constexpr int64_t blows_per_visit = 200;
 constexpr int tides_in_fortnight = 28, tides_between_storms = 120;
 
 // The standard fixes this generator's numbers, so the lesson is the same everywhere.
@@ -66,10 +64,14 @@ std::vector<tide_Fossil> invent_fossils() {
   return fossils;
 }
 
-tide::Shore make_shore(const std::vector<tide_Fossil> &fossils) {
+std::vector<tide_Layer> layers_of_beds() {
   std::vector<tide_Layer> layers;
   for (const Bed &bed : beds) layers.push_back(bed.layer);
-  return tide::Shore(layers, {.width = 50'000, .drop = 2000, .sand = 400}, fossils);
+  return layers;
+}
+
+tide::Shore make_shore(const std::vector<tide_Fossil> &fossils) {
+  return tide::Shore(layers_of_beds(), {.width = 50'000, .drop = 2000, .sand = 400}, fossils);
 }
 
 // Springs and neaps come round every fortnight.
@@ -128,12 +130,6 @@ void draw(const char *title, const tide::Shore &shore, int64_t water) {
   std::puts("");
 }
 
-std::vector<tide_Record> beach_finds(const tide::Shore &shore) {
-  auto finds = shore.finds();
-  std::erase_if(finds, [](auto &find) { return find.place.kind != tide_Place_on_beach; });
-  return finds;
-}
-
 // Says where a fossil is, in words that change only when something happens to it.
 std::string whereabouts(const tide::Shore &shore, int64_t id) {
   auto finds = shore.finds();
@@ -145,61 +141,6 @@ std::string whereabouts(const tide::Shore &shore, int64_t id) {
     case tide_Place_collected: return "collected";
     default: return place.lost == tide_Loss_worn_away ? "worn away" : "washed out to sea";
   }
-}
-
-// The fossils that a class has taken home.
-using Bag = std::vector<tide_Record>;
-
-Bag comb_beach(tide::Shore &shore) {
-  Bag bag;
-  for (const tide_Record &find : beach_finds(shore)) bag.push_back(shore.collect(find.id));
-  return bag;
-}
-
-// Strikes the softest course that can be dug, and the highest on a tie, if there is one. It's just
-// one blow, since the spoil can lift the class within reach of a better course.
-std::optional<tide::Dig> strike_softest(tide::Shore &shore) {
-  auto courses = shore.courses();
-  std::vector<int64_t> choices(courses.size());
-  std::iota(choices.begin(), choices.end(), 0);
-  std::ranges::sort(choices, {}, [&](int64_t course) {
-    return std::pair(beds[courses[course].layer].layer.hardness, -course);
-  });
-
-  for (int64_t course : choices) {
-    try {
-      return shore.dig(course, 1);
-    } catch (const tide::DigRefused &) {
-      // The next softest may be within reach.
-    }
-  }
-  return std::nullopt;
-}
-
-// What came of one visit by the digging class, or of all of them.
-struct Digging {
-  Bag bag;
-  int64_t blows = 0;
-  int rockfalls = 0;
-};
-
-Digging dig_at_cliff(tide::Shore &shore) {
-  Digging visit;
-  while (visit.blows < blows_per_visit && visit.rockfalls == 0) {
-    std::optional<tide::Dig> dig = strike_softest(shore);
-    if (!dig) break;
-
-    visit.blows += dig->blows;
-    visit.rockfalls += !dig->falls.empty();
-    for (const tide_Record &hit : dig->hits) {
-      try {
-        visit.bag.push_back(shore.collect(hit.id));
-      } catch (const tide::Refused &) {
-        // It's worn away, or covered.
-      }
-    }
-  }
-  return visit;
 }
 
 double percent(double wear) { return wear * 100 / int{tide_full_wear}; }
@@ -215,11 +156,11 @@ std::string mean_wear(const Bag &bag) {
 }
 
 std::string table_row(const std::string &storm, const std::string &before, const Bag &combed,
-                      const Digging &digging, const std::string &rock_fell) {
+                      const Bag &dug, int64_t blows, const std::string &rock_fell) {
   char row[128];
   std::snprintf(row, sizeof row, "%5s %13s %6zu %10s %6zu %10s %6d %10s\n", storm.c_str(),
-                before.c_str(), combed.size(), mean_wear(combed).c_str(), digging.bag.size(),
-                mean_wear(digging.bag).c_str(), int(digging.blows), rock_fell.c_str());
+                before.c_str(), combed.size(), mean_wear(combed).c_str(), dug.size(),
+                mean_wear(dug).c_str(), int(blows), rock_fell.c_str());
   return row;
 }
 
@@ -240,8 +181,9 @@ int main() {
   tide::Shore combed_shore = make_shore(fossils), dug_shore = make_shore(fossils);
   std::string table, story, last_seen;
   size_t calm_finds = 0;
-  Bag all_combed;
-  Digging all_digging;
+  Bag all_combed, all_dug;
+  int64_t all_blows = 0;
+  int rockfalls = 0;
 
   auto follow = [&](int number) {
     std::string now = whereabouts(combed_shore, followed);
@@ -264,19 +206,19 @@ int main() {
       if (storm == storm_count) draw("After the storm:", combed_shore, tide.low);
       Bag combed = comb_beach(combed_shore);
       follow(number);
-      Digging digging = dig_at_cliff(dug_shore);
-      table += table_row(std::to_string(storm), std::to_string(calm_finds), combed, digging,
-                         digging.rockfalls > 0 ? "yes" : "no");
+      Digging digging = dig_at_cliff(dug_shore, layers_of_beds());
+      table += table_row(std::to_string(storm), std::to_string(calm_finds), combed, digging.bag,
+                         digging.blows, digging.has_rock_fallen ? "yes" : "no");
 
       all_combed.insert(all_combed.end(), combed.begin(), combed.end());
-      all_digging.bag.insert(all_digging.bag.end(), digging.bag.begin(), digging.bag.end());
-      all_digging.blows += digging.blows;
-      all_digging.rockfalls += digging.rockfalls;
+      all_dug.insert(all_dug.end(), digging.bag.begin(), digging.bag.end());
+      all_blows += digging.blows;
+      rockfalls += digging.has_rock_fallen;
     }
   }
 
-  table += table_row("Total", "", all_combed, all_digging,
-                     std::to_string(all_digging.rockfalls) + " of " + std::to_string(storm_count));
+  table += table_row("Total", "", all_combed, all_dug, all_blows,
+                     std::to_string(rockfalls) + " of " + std::to_string(storm_count));
 
   std::printf("* find  . sand  , mud  : pebbles  o cobbles  O boulders  / bedrock  ~ sea\n");
   for (const Bed &bed : beds) std::printf("%c %s  ", bed.shading, bed.name);
