@@ -41,7 +41,10 @@ const std::vector<Species> species = {
 
 constexpr int64_t fossil_count = 3000;
 constexpr int64_t followed = 2;  // The fossil whose story is told. It starts near the face.
-constexpr int tides_in_fortnight = 28, tides_between_storms = 120;
+constexpr int tides_in_fortnight = 28;
+
+// A season is two months of calm, and then a storm.
+constexpr int season_count = 12, calm_tides = 117, stormy_tides = 3;
 
 // The standard fixes this generator's numbers, so the lesson is the same everywhere.
 std::minstd_rand dice(1811);
@@ -81,7 +84,7 @@ tide_Tide tide_of(int number) {
   return {.high = rise - 300, .low = -rise - 300};
 }
 
-bool is_stormy(int number) { return number % tides_between_storms >= tides_between_storms - 3; }
+bool is_stormy(int number) { return number % (calm_tides + stormy_tides) >= calm_tides; }
 
 tide_Weather weather_of(int number) {
   if (is_stormy(number)) return {.waves = 2000 + below(1500), .rain = 15 + below(20), .drying = 0};
@@ -98,7 +101,7 @@ char shading(const tide_Ground &ground, int64_t height) {
 }
 
 // Draws the cross-section, with a star wherever the beach has a find.
-void draw(const char *title, const tide::Shore &shore, int64_t water) {
+std::string draw(const tide::Shore &shore, int64_t water) {
   constexpr int64_t row_height = 400, column_width = 750;
   auto ground = shore.ground();
   auto courses = shore.courses();
@@ -112,7 +115,7 @@ void draw(const char *title, const tide::Shore &shore, int64_t water) {
     if (find.place.kind == tide_Place_on_beach) found.push_back(find.place.on_beach.distance);
   }
 
-  std::puts(title);
+  std::string rows;
   for (int64_t height = courses.back().top - row_height / 2; height > -2200; height -= row_height) {
     auto course = std::ranges::find_if(courses, [&](auto &each) { return each.top > height; });
     std::string row;
@@ -125,9 +128,9 @@ void draw(const char *title, const tide::Shore &shore, int64_t water) {
       else if (has_find && height - row_height < here.surface) row += '*';
       else row += height < water ? '~' : ' ';
     }
-    std::puts(row.c_str());
+    rows += row + "\n";
   }
-  std::puts("");
+  return rows;
 }
 
 // Says where a fossil is, in words that change only when something happens to it.
@@ -143,6 +146,94 @@ std::string whereabouts(const tide::Shore &shore, int64_t id) {
   }
 }
 
+// The life of the fossil that's followed, with a line for each change in its whereabouts.
+struct Story {
+  std::string lines, last_seen;
+
+  void follow(const tide::Shore &shore, int tide_number) {
+    std::string now = whereabouts(shore, followed);
+    if (now == last_seen) return;
+
+    lines += "  day " + std::to_string(tide_number / 2 + 1) + ": " + now + "\n";
+    last_seen = now;
+  }
+};
+
+// What a season gave the two classes.
+struct Season {
+  size_t finds_before_storm = 0;
+  Bag combed;
+  Digging digging;
+  // The beach class's shore, if the season was drawn.
+  std::string calm_drawing, storm_drawing;
+};
+
+// The two classes' shores, which start out alike and get the same tides and weather.
+class Coast {
+ public:
+  explicit Coast(const std::vector<tide_Fossil> &fossils)
+      : combed_shore_(make_shore(fossils)), dug_shore_(make_shore(fossils)) {}
+
+  // Passes the calm and the storm, and then sends each class out.
+  Season pass_season(bool is_drawn) {
+    Season season;
+    pass_tides(calm_tides);
+    season.finds_before_storm = beach_finds(combed_shore_).size();
+    if (is_drawn) season.calm_drawing = draw(combed_shore_, tide_of(last_tide_).low);
+
+    pass_tides(stormy_tides);
+    if (is_drawn) season.storm_drawing = draw(combed_shore_, tide_of(last_tide_).low);
+
+    season.combed = comb_beach(combed_shore_);
+    story_.follow(combed_shore_, last_tide_);
+    season.digging = dig_at_cliff(dug_shore_, layers_of_beds());
+    return season;
+  }
+
+  const Story &story() const { return story_; }
+
+ private:
+  void pass_tides(int count) {
+    for (int passed = 0; passed < count; passed++) {
+      last_tide_++;
+      tide_Tide tide = tide_of(last_tide_);
+      tide_Weather weather = weather_of(last_tide_);
+      combed_shore_.pass_tide(tide, weather);
+      dug_shore_.pass_tide(tide, weather);
+      story_.follow(combed_shore_, last_tide_);
+    }
+  }
+
+  tide::Shore combed_shore_, dug_shore_;
+  Story story_;
+  int last_tide_ = -1;  // The number of the latest tide. The first is 0.
+};
+
+struct Totals {
+  Bag combed, dug;
+  int64_t blows = 0;
+  int rockfalls = 0;
+};
+
+Totals add_up(const std::vector<Season> &seasons) {
+  Totals totals;
+  for (const Season &season : seasons) {
+    totals.combed.insert(totals.combed.end(), season.combed.begin(), season.combed.end());
+    totals.dug.insert(totals.dug.end(), season.digging.bag.begin(), season.digging.bag.end());
+    totals.blows += season.digging.blows;
+    totals.rockfalls += season.digging.has_rock_fallen;
+  }
+  return totals;
+}
+
+void print_drawings(const Season &season) {
+  std::printf("After two months of calm:\n%s\n", season.calm_drawing.c_str());
+  std::printf("After the storm:\n%s\n", season.storm_drawing.c_str());
+  std::printf("* find  . sand  , mud  : pebbles  o cobbles  O boulders  / bedrock  ~ sea\n");
+  for (const Bed &bed : beds) std::printf("%c %s  ", bed.shading, bed.name);
+  std::printf("\n");
+}
+
 double percent(double wear) { return wear * 100 / int{tide_full_wear}; }
 
 std::string mean_wear(const Bag &bag) {
@@ -155,16 +246,32 @@ std::string mean_wear(const Bag &bag) {
   return text;
 }
 
-std::string table_row(const std::string &storm, const std::string &before, const Bag &combed,
-                      const Bag &dug, int64_t blows, const std::string &rock_fell) {
-  char row[128];
-  std::snprintf(row, sizeof row, "%5s %13s %6zu %10s %6zu %10s %6d %10s\n", storm.c_str(),
-                before.c_str(), combed.size(), mean_wear(combed).c_str(), dug.size(),
-                mean_wear(dug).c_str(), int(blows), rock_fell.c_str());
-  return row;
+void print_row(const std::string &storm, const std::string &before, const Bag &combed,
+               const Bag &dug, int64_t blows, const std::string &rock_fell) {
+  std::printf("%5s %13s %6zu %10s %6zu %10s %6d %10s\n", storm.c_str(), before.c_str(),
+              combed.size(), mean_wear(combed).c_str(), dug.size(), mean_wear(dug).c_str(),
+              int(blows), rock_fell.c_str());
+}
+
+void print_table(const std::vector<Season> &seasons, const Totals &totals) {
+  std::printf("\n                     Beach class       Digging class\n");
+  std::printf("Storm  Beach before  Taken  Mean wear  Taken  Mean wear  Blows  Rock fell\n");
+  for (int number = 1; const Season &season : seasons) {
+    const Digging &digging = season.digging;
+    print_row(std::to_string(number++), std::to_string(season.finds_before_storm), season.combed,
+              digging.bag, digging.blows, digging.has_rock_fallen ? "yes" : "no");
+  }
+
+  print_row("Total", "", totals.combed, totals.dug, totals.blows,
+            std::to_string(totals.rockfalls) + " of " + std::to_string(seasons.size()));
+}
+
+void print_story(const Story &story) {
+  std::printf("\nThe life of one %s:\n%s", species_of(followed).name, story.lines.c_str());
 }
 
 void print_best(Bag bag) {
+  std::printf("\nThe beach class's best five:\n");
   std::ranges::stable_sort(bag, {}, &tide_Record::wear);
   bag.resize(std::min<size_t>(bag.size(), 5));
   for (const tide_Record &taken : bag) {
@@ -176,56 +283,15 @@ void print_best(Bag bag) {
 }  // namespace
 
 int main() {
-  constexpr int storm_count = 12;
-  std::vector<tide_Fossil> fossils = invent_fossils();
-  tide::Shore combed_shore = make_shore(fossils), dug_shore = make_shore(fossils);
-  std::string table, story, last_seen;
-  size_t calm_finds = 0;
-  Bag all_combed, all_dug;
-  int64_t all_blows = 0;
-  int rockfalls = 0;
-
-  auto follow = [&](int number) {
-    std::string now = whereabouts(combed_shore, followed);
-    if (now != last_seen) story += "  day " + std::to_string(number / 2 + 1) + ": " + now + "\n";
-    last_seen = now;
-  };
-
-  for (int number = 0; number < storm_count * tides_between_storms; number++) {
-    tide_Tide tide = tide_of(number);
-    tide_Weather weather = weather_of(number);
-    combed_shore.pass_tide(tide, weather);
-    dug_shore.pass_tide(tide, weather);
-    follow(number);
-
-    int storm = number / tides_between_storms + 1;
-    if (!is_stormy(number) && is_stormy(number + 1)) {
-      calm_finds = beach_finds(combed_shore).size();
-      if (storm == storm_count) draw("After two months of calm:", combed_shore, tide.low);
-    } else if (is_stormy(number) && !is_stormy(number + 1)) {
-      if (storm == storm_count) draw("After the storm:", combed_shore, tide.low);
-      Bag combed = comb_beach(combed_shore);
-      follow(number);
-      Digging digging = dig_at_cliff(dug_shore, layers_of_beds());
-      table += table_row(std::to_string(storm), std::to_string(calm_finds), combed, digging.bag,
-                         digging.blows, digging.has_rock_fallen ? "yes" : "no");
-
-      all_combed.insert(all_combed.end(), combed.begin(), combed.end());
-      all_dug.insert(all_dug.end(), digging.bag.begin(), digging.bag.end());
-      all_blows += digging.blows;
-      rockfalls += digging.has_rock_fallen;
-    }
+  Coast coast(invent_fossils());
+  std::vector<Season> seasons;
+  for (int number = 1; number <= season_count; number++) {
+    seasons.push_back(coast.pass_season(/*is_drawn=*/number == season_count));
   }
 
-  table += table_row("Total", "", all_combed, all_dug, all_blows,
-                     std::to_string(rockfalls) + " of " + std::to_string(storm_count));
-
-  std::printf("* find  . sand  , mud  : pebbles  o cobbles  O boulders  / bedrock  ~ sea\n");
-  for (const Bed &bed : beds) std::printf("%c %s  ", bed.shading, bed.name);
-  std::printf("\n\n                     Beach class       Digging class\n");
-  std::printf("Storm  Beach before  Taken  Mean wear  Taken  Mean wear  Blows  Rock fell\n");
-  std::printf("%s", table.c_str());
-  std::printf("\nThe life of one %s:\n%s", species_of(followed).name, story.c_str());
-  std::printf("\nThe beach class's best five:\n");
-  print_best(all_combed);
+  Totals totals = add_up(seasons);
+  print_drawings(seasons.back());
+  print_table(seasons, totals);
+  print_story(coast.story());
+  print_best(totals.combed);
 }
