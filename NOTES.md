@@ -69,9 +69,9 @@ README.md explains the words that are used here, such as *course*, *strip* and *
 - Waves grind debris finer. 50 mm of sand shelters the debris under it.
 
 ### Fossils
-- A fossil in the cliff lies in each course that it overlaps by at least a millimetre of height.
-  Touching a course doesn't count. A millimetre of standing rock is enough to hold it, and it may
-  overlap another fossil.
+- A fossil in the cliff lies in each course, of any layer, that it overlaps by at least a millimetre
+  of height. Touching a course doesn't count. A millimetre of standing rock is enough to hold it, and
+  it may overlap another fossil.
 - It's uncovered when one of those courses has come back to its seaward edge or further, and the
   part of it in that course rises above the beach at the foot. A part that's level with the beach is
   hidden.

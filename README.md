@@ -1,14 +1,18 @@
 # What the Tide Uncovers
 
-A library for C++ that undercuts a layered cliff, washes the debris across a beach, and follows each
-fossil from burial through exposure to collection or loss. You supply the layers, fossils, tides and
-weather, and keep the names and illustrations. At each low tide it returns the finds, with their
-wear and the layer that each came from. Between tides you can dig at the cliff, or bury another
-fossil in it. The same inputs always give the same shore.
+This is a library for C++ programs that teach fossil collecting. It undercuts a layered cliff, washes
+the debris across a beach, and follows each fossil until it's collected or lost. You supply the
+layers, fossils, tides and weather. At each low tide it returns the *finds*, which are the fossils
+that are uncovered and above the water, with their wear and the layer that each came from. The same
+inputs always give the same shore.
+
+A *shore* is one cross-section of a cliff and its beach. Each layer of the cliff is sliced into
+*courses*, at most 250 mm high, which erode and fall separately. A course's *face* is its seaward
+end. The beach is a row of *strips*, each a metre wide, and the *foot* is the strip next to the cliff.
 
 ## Build it, and run the lesson
 
-It needs Stet and a C++20 compiler, and is tested with g++ 12.
+You need Stet and a C++20 compiler, such as g++ 12. Run these commands in this folder:
 
 ```sh
 stet build --lib c tide.stet -o dist/c
@@ -19,9 +23,10 @@ c++ -std=c++20 -O2 -DSTET_HIDES_NOTHING -Idist/c -Ihosts/cpp hosts/cpp/lesson.cp
 dist/lesson
 ```
 
-The lesson runs two years of weather. It draws the shore before and after a storm, tells one fossil's
-story, and compares two classes, each on its own copy of the shore. After each storm, one collects
-every find on the beach. The other has 200 blows to dig with, and goes home if rock falls:
+The lesson runs two years of weather. It draws the shore, tells one fossil's story, and compares two
+classes, each on its own copy of the shore. After each storm, one collects every find on the beach.
+The other has 200 blows of a spade to dig with, and goes home if rock falls. All that it prints is in
+hosts/cpp/lesson.txt, including this table:
 
 ```text
                      Beach class       Digging class
@@ -43,9 +48,7 @@ Total                   70       7.1%     12      18.0%    325   12 of 12
 
 ## Call it
 
-Build your own program in the same way, in place of lesson.cpp. Give `-DSTET_HIDES_NOTHING` to each
-file that includes shore.hpp or tide.h, or g++ will warn of any type of yours that holds one of the
-library's.
+This program, hosts/cpp/example.cpp, buries an ammonite in clay and waits for a storm to uncover it:
 
 ```cpp
 #include <cstdio>
@@ -71,9 +74,26 @@ int main() {
 }
 ```
 
-The shore is one cross-section, and every length is in millimetres, up to 10 km. Heights are measured
-up from the base of the cliff, and distances inland from where its face began. Hardness is from 1 to
-100, and wear from 0 to 1000. dist/c/tide.h describes every field, and NOTES.md has the finer rules.
+Once you've built the library as above, these commands build and run it:
+
+```sh
+c++ -std=c++20 -O2 -DSTET_HIDES_NOTHING -Idist/c -Ihosts/cpp hosts/cpp/example.cpp \
+  dist/tide_rt.o dist/tide_try.o dist/c/libtide.a -pthread -o dist/example
+dist/example
+```
+
+It prints:
+
+```text
+Tide 1: fossil 7, from layer 0, 3.2% worn
+```
+
+Give `-DSTET_HIDES_NOTHING` to each file that includes shore.hpp or tide.h, or g++ will warn of any
+type of yours that holds one of the library's.
+
+Every length is in millimetres, up to 10 km. Heights are measured up from the base of the cliff, and
+distances inland from where its face began. Hardness is from 1 to 100, and wear from 0 to 1000.
+dist/c/tide.h describes every field, and NOTES.md has the finer rules.
 
 | `tide::Shore` | What it does |
 |-|-|
@@ -86,20 +106,13 @@ up from the base of the cliff, and distances inland from where its face began. H
 | `record(id)` | Says where any fossil is: in the cliff, on the beach, collected or lost |
 | `courses()`, `ground()` | Return the profiles of the cliff and the beach, for drawing |
 
-Impossible layers, fossils, tides or weather throw `std::invalid_argument`, and change nothing. If a
-new shore has a number that's out of range, the message names the first, with a layer's position or
-a fossil's id:
+Impossible layers, fossils, tides or weather throw `std::invalid_argument`, and change nothing. The
+message names a layer's, slope's or fossil's first bad number, as in `layer 1: hardness 0 is out of
+range`.
 
-```text
-layer 1: hardness 0 is out of range
-slope: width 0 is out of range
-fossil 7: grams 0 is out of range
-```
-
-To bury a fossil, give it just as you would to a new shore, with its depth from where the face began.
-It needs no footing or reach, so it can go high on the cliff, behind the beach or under the water.
-Among finds and hits it comes after all that were there before. A bad one throws
-`std::invalid_argument`, and changes nothing, for the first of these that applies:
+**Burying.** Give the fossil just as you would to a new shore, with its depth from where the face
+began. It can go high on the cliff, behind the beach or under the water, and among finds and hits it
+comes after all the others. It's impossible for the first of these reasons that applies:
 
 | Message | When |
 |-|-|
@@ -108,26 +121,18 @@ Among finds and hits it comes after all that were there before. A bad one throws
 | `fossil 7 is outside its layer` | There's no such layer, or its underside isn't below the top of it |
 | `fossil 7 is where the rock has gone` | The face has passed all of it, so no standing rock would hold it |
 
-To dig, give a course's position in `courses()`, and from 1 to 1000 blows. Any other course or number
-throws `std::invalid_argument`. A dig stops early after a blow that hits a fossil or brings rock
-down, or when digging there again would be refused. It collects nothing, and its `hits` are the
-records of the fossils that it hit and wore, as they are afterward. If the course can't be dug now,
-it changes nothing, and throws `tide::DigRefused` with the first `reason` that applies:
+**Digging.** Give a course's position in `courses()`, and from 1 to 1000 blows. Any other course or
+number throws `std::invalid_argument`, and the course is checked first. A dig stops early after a
+blow that hits a fossil or brings rock down, or when digging there again would be refused. It
+collects nothing, and its `hits` are the fossils that it hit and wore, as they are afterward. Each
+blow can take nearly as long as a tide. If the course can't be dug now, nothing changes, and it
+throws `tide::DigRefused` with the first `reason` that applies:
 
 | `reason` | When |
 |-|-|
 | `tide_DigRefusal_nowhere_to_stand` | The beach at the foot is no higher than the water |
 | `tide_DigRefusal_below_the_beach` | The course's base is lower than the beach at the foot |
 | `tide_DigRefusal_out_of_reach` | Its top is over 2 m above that beach, or its face over 2 m inland of the most seaward face, even one that the beach hides |
-
-Each blow looks at every course and fossil, so it can take nearly as long as a tide.
-
-A fossil is a square of its size. In the cliff, it can show in, or be held by, any course that it
-overlaps, of any layer. There are two limits to keep in mind when you draw one:
-
-- Any part that's higher than the top of the cliff neither shows nor holds it.
-- On the beach, the one strip under its seaward edge decides whether it's covered, even if it reaches
-  into the next, or into the rock at the foot of the cliff.
 
 ## Call it from a shared library too
 
@@ -156,128 +161,79 @@ Either part can make a shore, use it or dispose of it, and they can take turns. 
 - Even a little debris turns all of its strip's sand to mud.
 - A long run of gentle waves can build a bank that shelters the cliff until a storm.
 - A course slumps at most once in a tide, however hard it rains.
+- A fossil is a square of its size, and any part above the top of the cliff neither shows nor holds it.
+- On the beach, the strip under a fossil's seaward edge decides whether it's covered, even if it
+  reaches into the next strip, or into the cliff.
 
 ## What's proved
 
-A *course* is a slice of one layer, at most 250 mm high. A *strip* is one metre of the beach, and the
-*foot* is the strip next to the cliff. A fossil on the beach is *loose* if none of it is buried.
+Stet code states its rules as *claims*, and `stet prove --thorough` proves them for every input.
+tide.h calls them "not proved" because `stet build` skips the proofs. If you build with
+`stet release` in its place, tide.h calls them proved, apart from four that begin `every method`.
+Those are proved separately for each of the library's calls.
 
-A new shore:
+These are the rules that SPEC.md names:
 
-- If its numbers are in range, it's refused exactly when it has no layers, two fossils share an id,
-  or a fossil is outside its layer. The reason that's given is true.
-- Otherwise the cliff is sheer and dry, the beach has the slope that you gave, and each fossil is in
-  the cliff, unworn, at the height and depth that you gave.
+- Every fossil keeps its id and its original layer, and is always in exactly one place. It never
+  returns to the cliff, and once it's collected or lost its record never changes.
+- A fossil can be collected exactly while it's uncovered and all of it is above the water.
+- Rock falls only after losing its support or passing its wetness limit, as NOTES.md defines them.
+  No tide leaves such rock standing.
+- The finds are exactly the fossils that can be collected. Each is listed once, in the order given or
+  buried, with its true layer, wear and place.
 
-Burying:
+So are these:
 
-- A fossil whose numbers are in range is refused exactly when its id is in use, it's outside its
-  layer, or no standing rock would hold it. It's given the first of those reasons, and nothing
-  changes.
-- Otherwise it's in the cliff, unworn, at the height and depth that you gave, and last in the order
-  of the fossils. The cliff, the beach, the water and every other fossil stay as they were. All
-  that's proved below holds for it too.
-- Making a shore with no fossils, and then at once burying a list of them in order, gives the same
-  shore as making it with that list. If either way is refused, so is the other.
-
-Fossils:
-
-- Every fossil keeps its id and its original layer, and has exactly one place. It never returns to
-  the cliff, and once it's collected or lost its record never changes. Its wear never goes down.
-- A fossil is in the cliff exactly as long as standing rock holds some of it, unless it's collected
-  first or a spade wears it away. All that time it doesn't move, only a spade wears it, and its
-  underside is at the level of its own layer.
-- Dropping out of the cliff never lifts a fossil, and never panics. The rest of that tide washes it
-  like any other, and can drag it onto a higher strip. Where it drops goes by the foot as it was when
-  the tide or blow began:
-  - If its underside was lower than the beach there, it's left in that strip, at its own height and
-    no more worn.
-  - Otherwise it lands halfway up the debris of the lowest course that held it, or at its own height
-    if that's lower. The height of that fall adds to its wear.
-- On the beach, its lower, seaward corner is never in the air, in the bedrock or past either end.
-- It's lost only when its wear reaches 1000, or waves drag it past the seaward end.
-- Collecting succeeds exactly when the fossil is uncovered and all of it is above the water. In the
-  cliff, it's uncovered when some of it shows in the face, above the beach. A refusal gives a true
-  reason, and changes nothing. A tide never collects anything.
-- Collecting returns the fossil's true record, and leaves the cliff, the beach, the water and the
-  other fossils as they were. It changes nothing in that record but the place, so `record(id)` gives
-  the wear that the fossil was found with, for good.
-- The finds are exactly the fossils that can be collected. Each is listed once, in the order that you
-  gave, with its true layer, wear and place.
-
-Fossils in the waves:
-
-- A tide shifts the sand and debris first, and that decides whether a fossil on the beach is covered
-  or loose. The waves that count are those at its strip, which shallow water can make much lower than
-  the ones that you gave.
-- A covered fossil neither moves nor wears, and a partly buried one doesn't move.
-- Waves drag a fossil only seaward, and wear it according to their height.
-- Of two that lie loose in one strip, a tide never drags the heavier further than the lighter. If it
-  drags one at all, it drags it further than one of four times its weight.
-- Waves of a metre drag a loose fossil of up to a kilogram. Waves drag nothing more than seven times
-  their height, and nothing at all if they're 200 mm or lower.
-
-Rock and sand:
-
-- A tide is refused exactly when low water is above high water or a number is out of range, and then
-  gives a true reason and changes nothing.
-- Rock falls only after losing its support or passing its wetness limit, and no tide leaves such rock
-  standing. Support here is as NOTES.md defines it.
-- Waves cut only the courses whose base they reach, and no deeper than they are high.
-- A course's wetness follows the rain and the drying. No rain gets to one that the beach has buried,
-  and a slump leaves it dry. One whose top is no higher than the tide's low water only dries, and
-  never slumps.
-- Rock never falls because of a cut under a standing ledge that juts at least as far as it does.
-- Each fall is listed once, with its true cause and depth. With the cut of the waves or the spade,
-  the falls are all that the cliff lost.
-- In each tide or dig, the beach and the sea gain exactly as much as the cliff loses.
-- Each course's rock lands at the foot as its layer's grade, rolls down steep steps and no others,
-  and turns all the sand of the strip where it stops to mud. The beach also gains bare strips as the
-  cliff retreats. A fall changes nothing else on it.
-- Waves that are over a metre offshore take sand from the strips that they reach. Lower ones bring it
-  back, up to its first depth, while any is offshore. A flat calm brings none.
-- Waves drag debris only seaward, and not from under sheltering sand. From any one strip, they never
-  drag a heavier grade further than a lighter one.
-- `courses()` and `ground()` show the cliff and the beach that these rules are about. The courses
-  fill the layers exactly, and the beach ends less than a metre short of the nearest rock.
-
-Digging:
-
-- A dig is refused exactly when there's no such course, the blows are out of range, or one of the
-  three reasons in the table above applies. It gives the first of those, and changes nothing.
-- A dig that strikes many blows leaves the shore just as that many digs of one blow would.
-- It stops when its blows are used, after a blow that hits a fossil or brings rock down, or when
-  digging there again would be refused, and neither sooner nor later.
-- It cuts only its own course, by the same depth for each blow. Then all the rock that has lost its
-  support falls, and no other. The spoil and the fallen rock land as a tide's do.
-- A blow hits and wears exactly the fossils that its course held and that the face has reached. Each
-  is returned once, in the order that you gave, as it is after the dig.
-- A dig moves or wears no fossil but those that it hits or drops out of the cliff. It collects
-  nothing, washes nothing, and leaves the wetness and the water as they were.
+- **Refusals.** Given numbers in range, a new shore is refused exactly when it has no layers, two
+  fossils share an id, or one is outside its layer, and a burial for the first reason in its table. A
+  dig is refused just as described above, and a tide exactly when low water is above high water or a
+  number is out of range. Each refusal gives a true reason, and changes nothing.
+- **Making and burying.** A new cliff is sheer and dry, and its beach has your slope. Each fossil
+  starts unworn, where you put it. Burying one changes nothing else, and burying a list in a new,
+  empty shore gives the shore that's made with that list.
+- **Collecting.** It returns the fossil's true record, and changes only its place. No tide or dig
+  collects anything.
+- **Fossils in the cliff.** One stays where it is exactly as long as standing rock holds some of it,
+  unless it's collected or a spade wears it away. It then drops as NOTES.md says, and never upward.
+- **Wear and loss.** Wear never goes down. A fossil is lost only when its wear reaches 1000, or waves
+  drag it past the seaward end.
+- **Fossils on the beach.** A fossil's lower, seaward corner is never in the air or the bedrock. A
+  covered one neither moves nor wears. Waves drag only a *loose* one, none of which is buried, and
+  only seaward.
+- **Sorting.** From one strip, waves never drag the heavier fossil or grade of debris further. If they
+  drag a fossil at all, they drag it further than one of four times its weight. Waves of a metre at
+  its strip drag a kilogram. Waves drag nothing more than seven times their height, and nothing at all
+  if they're 200 mm or lower.
+- **The cliff.** Waves cut only the courses whose base they reach, and no deeper than they are high.
+  Wetness follows the weather, and no rain gets under the beach or low water. Rock never falls
+  because of a cut under a standing ledge that juts at least as far. Each fall is listed once, with
+  its true cause and depth, and none is left out.
+- **The beach.** It and the sea gain exactly what the cliff loses. Debris lands and rolls, and sand
+  comes and goes, as NOTES.md says, and a flat calm brings none. `courses()` and `ground()` show the
+  true cliff and beach.
+- **Digging.** A dig leaves the shore as that many digs of one blow would, and stops just when it
+  should. It cuts only its own course, and then all the rock that has lost its support falls. It
+  moves or wears no fossil but those that it hits or drops, and lists each hit once. It washes
+  nothing, and changes neither the wetness nor the water.
 
 ## What's only tested
 
-- Just how far waves drag a given weight, within the limits above.
-- Where a fossil lands within the metre of its strip.
-- That through tides, a fossil that's buried late fares as it would have if it had been there from
-  the start.
-- That a shore gives the same answers whichever part of a program made it, and whichever calls it.
-- All of the C++, including that it names the right number when one is out of range, that it throws
-  the right refusal for a dig or a burial, and that it frees what the library returns. The lesson's
-  table is only checked to add up, and to match the one above.
+`stet test --thorough --scripts` runs the tests, including those in C++. Only they check:
 
-The claims repeat the code's rates of cutting, wear, and the movement of sand and debris, so it's
-the tests' examples that check those numbers. They're chosen to teach, and not measured from a real
-coast.
+- The rates of cutting, wear, and the movement of sand and debris, since the claims repeat the code's
+  numbers. Those are chosen to teach, and not measured from a real coast.
+- Just how far waves drag a given weight, and where a fossil lands within its strip.
+- That through tides, a fossil that's buried late fares as if it had been there from the start.
+- That a shore gives the same answers whichever part of a program made it or calls it.
+- All of the C++, including the lesson, the exceptions, and freeing what the library returns.
 
 ## What's checked at run time
 
-The ranges of the numbers in layers, slopes and fossils are checked as they come in from C++. For
-`bury`, shore.hpp checks them first, since a bad number that reached `tide_Shore_bury` would abort
-the program.
+The numbers in layers, slopes and fossils are checked as they come in. Use shore.hpp to bury a
+fossil, since a bad number that reached `tide_Shore_bury` would abort your program.
 
-Apart from the one that dropping a fossil never panics, the proofs are about calls that return. The
-other indexes, and overflow, are checked at run time. A failed check would abort the program, as
-would the library's running out of memory once a shore is made. Nothing limits how far the cliff
-retreats, so overflow isn't ruled out, but three tides with the largest numbers are tested, and so
-is a dig of 1000 blows in a cliff of 10 km.
+Apart from one that dropping a fossil never panics, the proofs are about calls that return. Indexes
+and overflow are checked as the library runs, and a failed check would abort your program, as would
+running out of memory once a shore is made. Nothing limits how far the cliff retreats, so overflow
+isn't ruled out, but three tides with the largest numbers are tested, and so is a dig of 1000 blows
+in a cliff of 10 km.

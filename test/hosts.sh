@@ -16,6 +16,16 @@ compile() {
     sed "s|hosts/cpp/lesson\.cpp|$1|; s|dist/lesson|dist/$(basename "$1" .cpp)|" | sh -e
 }
 
+# Prints README.md's first block of code after a line that matches $1, in the language $2.
+block() {
+  sed -n "/$1/,\$p" README.md | sed -n '/^```'"$2"'$/,$p' | sed '1d; /^```$/,$d'
+}
+
+# README.md's example is the program that its commands build, and prints what it says.
+block '^## Call it$' cpp | diff - hosts/cpp/example.cpp
+readme 'example' | sh -e > dist/example.txt
+block '^It prints:$' text | diff - dist/example.txt
+
 for name in shore_test memory_test keeping_test classes_test; do
   compile "hosts/cpp/$name.cpp"
   "dist/$name"
