@@ -112,7 +112,8 @@ range`.
 
 **Burying.** Give the fossil just as you would to a new shore, with its depth from where the face
 began. It can go high on the cliff, behind the beach or under the water, and among finds and hits it
-comes after all the others. It's impossible for the first of these reasons that applies:
+comes after all the others. A bad one throws `std::invalid_argument`, for the first of these reasons
+that applies:
 
 | Message | When |
 |-|-|
